@@ -1,0 +1,3 @@
+# Simulation restart file thinner
+
+An HTTP service that stores simulation checkpoints, and thins them to a budget. SPEC.md describes it.

@@ -1,0 +1,45 @@
+// The stored data, and the rules that it follows. Rows are kept in memory, and each change is
+// synced to a log on disk before its response is sent.
+import json { Json }
+import server/saved_state { Tx }
+import server/store
+
+const name_characters = ascii_set_where(c => c is 'a'..='z' | '0'..='9' | '-' | '_')
+
+// The name of a group or a run, which goes in a path as it is.
+pub type Name = Text
+  where 1 <= it.size <= 100 and it.bytes.all(c => name_characters.has(c)),
+    "must be 1 to 100 lower-case letters, digits, hyphens or underscores"
+
+pub type Role = lead | engineer
+pub Role is Json
+
+// A group has no row of its own. It exists once it has a member.
+pub type State {
+  pub roles: store.Table<(Text, Text), Role> = store.Table(),  // by group and member id
+}
+
+pub State is store.Tables
+
+pub const database = saved_state.Database<State>.new()
+
+// The account role of an admin, who may create groups.
+pub const admin_role = 1
+
+pub fn State.has_group(self, group: Str) -> Bool { @roles.count_under(group) > 0 }
+
+pub State is saved_state.Stored {
+  keeps_members = true
+
+  // This runs after every change, whichever route made it. If a rule is broken, nothing is saved.
+  fn rules(before: State, after: State, edit tx: Tx) {
+    // A new table won't compile until it's listed here.
+    State { roles } = after
+
+    may_set_roles = roles.all_changes(before.roles, ((group, _), _, _) => {
+      tx.role >= admin_role and not before.has_group(group)
+    })
+
+    tx.guard_rule("only an admin creates a group", may_set_roles)
+  }
+}
