@@ -1,11 +1,18 @@
 // The routes for groups and their members.
 import error
 import json { Json }
-import server/http { Created, Reply, Request, Response, Staff }
+import server/http { Created, Reply, Request, Response, SignedIn, Staff }
+import server/saved_state { Tx }
 import server/verbs { Verbs }
-import ./state { database, Name }
+import ./access
+import ./state { database, Name, Role, State }
 
-pub fn add_routes(edit router: http.Router<Text>) { router.write("POST /groups", create) }
+pub fn add_routes(edit router: http.Router<Text>) {
+  router.write("POST /groups", create)
+  router.read("GET /groups/:group/members", list_members)
+  router.write("PUT /groups/:group/members/:name", set_role)
+  router.write("DELETE /groups/:group/members/:name", remove_member)
+}
 
 data NewGroup is Json { name: Name, lead: Text }
 
@@ -13,8 +20,68 @@ data NewGroup is Json { name: Name, lead: Text }
 fn create(admin: Staff<Text>, request: Request, new: NewGroup) -> Response {
   database.write(request, admin, (state, tx) => {
     if state.has_group(new.name) { fail error.conflict("That name is taken.", code: "taken") }
-    lead = tx.members.by_name(new.lead) else fail error.not_found("Nobody has that name.")
-    state.roles.insert((new.name, lead.id), :lead)
+    state.roles.insert((new.name, member_id(tx, new.lead)), :lead)
     Created(new).respond()
   })
+}
+
+fn member_id(tx: Tx, name: Str) -> Text {
+  member = tx.members.by_name(name) else fail error.not_found("Nobody has that name.")
+  member.id
+}
+
+data MemberView is Json { name: Text, role: Role }
+data MemberList is Json { members: List<MemberView> }
+
+fn list_members(caller: SignedIn<Text>, request: Request, group: Name) -> MemberList {
+  roles = database.read(request, state => {
+    membership = access.as_member(state, caller.id, group)
+    state.roles.all().under(membership.group).to_list()
+  })
+
+  accounts = database.members()
+  members = roles.map((((_, id), role)) => {
+    account = accounts.get(id) else panic("accounts are never removed")
+    MemberView { name: account.name, role }
+  })
+
+  MemberList { members: members.sorted_by(member => member.name[..]) }
+}
+
+data NewRole is Json { role: Role }
+
+fn set_role(
+  caller: SignedIn<Text>,
+  request: Request,
+  group: Name,
+  name: Str,
+  new: NewRole,
+) -> Response {
+  database.write(request, caller, (state, tx) => {
+    membership = access.as_lead(state, tx.user_id, group)
+    state.roles.put((membership.group, member_id(tx, name)), new.role)
+    check_has_lead(state, membership.group)
+    http.empty(204)
+  })
+}
+
+fn remove_member(caller: SignedIn<Text>, request: Request, group: Name, name: Str) -> Response {
+  database.write(request, caller, (state, tx) => {
+    membership = access.as_lead(state, tx.user_id, group)
+    id = member_id(tx, name)
+    if state.role(membership.group, id) is none {
+      fail error.not_found("They aren't in the group.")
+    }
+
+    state.roles.remove((membership.group, id))
+    check_has_lead(state, membership.group)
+    tx.withhold_stored_responses(id)
+    http.empty(204)
+  })
+}
+
+fn check_has_lead(state: State, group: Str) {
+  if not state.has_lead(group) {
+    fail error.conflict("A group needs a lead.", code: "last_lead")
+  }
 }

@@ -28,6 +28,10 @@ pub const admin_role = 1
 
 pub fn State.has_group(self, group: Str) -> Bool { @roles.count_under(group) > 0 }
 
+pub fn State.role(self, group: Str, user_id: Str) -> Role? { @roles.get((group, user_id)) }
+
+pub fn State.has_lead(self, group: Str) -> Bool { @roles.all().under(group).values().has(:lead) }
+
 pub State is saved_state.Stored {
   keeps_members = true
 
@@ -37,9 +41,16 @@ pub State is saved_state.Stored {
     State { roles } = after
 
     may_set_roles = roles.all_changes(before.roles, ((group, _), _, _) => {
-      tx.role >= admin_role and not before.has_group(group)
+      if before.has_group(group) {
+        before.role(group, tx.user_id) == :lead
+      } else {
+        tx.role >= admin_role
+      }
     })
 
-    tx.guard_rule("only an admin creates a group", may_set_roles)
+    tx.guard_rule("an admin creates a group, and then only its leads set roles", may_set_roles)
+
+    has_lead = roles.all_changes(before.roles, ((group, _), _, _) => after.has_lead(group))
+    tx.guard_rule("a group always has a lead", has_lead)
   }
 }

@@ -1,10 +1,11 @@
 // These tests break each rule in `State.rules` on purpose. The routes never do, so nothing else
 // would notice if a rule were weakened or removed.
 
-// Ann leads the group aero.
+// Ann leads the group aero, and Eve is an engineer in it.
 fn sample_state() -> State {
   var state = State {}
   state.roles.put(("aero", "ann"), :lead)
+  state.roles.put(("aero", "eve"), :engineer)
   state
 }
 
@@ -18,9 +19,16 @@ fn broken_rule(user_id: Str, make_edit: fn(edit State)) -> Text? {
   tx.broken_rule.map(failure => "{failure.text()}")
 }
 
-test "only an admin creates a group" {
-  rule = "only an admin creates a group"
+test "an admin creates a group, and then only its leads set roles" {
+  rule = "an admin creates a group, and then only its leads set roles"
   expect broken_rule("root", state => state.roles.put(("hydro", "bo"), :lead)) is none
   expect broken_rule("bo", state => state.roles.put(("hydro", "bo"), :lead)) == rule
   expect broken_rule("root", state => state.roles.put(("aero", "root"), :lead)) == rule
+  expect broken_rule("ann", state => state.roles.put(("aero", "eve"), :lead)) is none
+  expect broken_rule("eve", state => state.roles.put(("aero", "eve"), :lead)) == rule
+}
+
+test "a group always has a lead" {
+  expect broken_rule("ann", state => state.roles.remove(("aero", "ann")))
+    == "a group always has a lead"
 }
