@@ -1,7 +1,7 @@
 // Who may do what. Every member of a group works with all of its runs, and its leads also manage
 // its members and budgets.
 import error
-import ./state { State }
+import ./state { RunKey, State }
 
 // Shows that the caller is in this group. It can't be saved, so each read or change makes its own.
 pub check Membership { pub readonly group: Text }
@@ -25,4 +25,12 @@ pub fn as_lead(state: State, user_id: Str, group: Str) -> Membership {
   }
 
   membership
+}
+
+pub fn Membership.find_run(self, state: State, name: Str) -> RunKey {
+  claim if succeeds { result.0 == @group }
+
+  key: RunKey = (@group, name)
+  if not state.runs.has(key) { fail error.not_found("The group has no such run.") }
+  key
 }

@@ -74,6 +74,22 @@ test "when two leads remove each other at once, one stays" with scenarios {
   })
 }
 
+test "a member creates runs, and lists them in pages" with scenarios {
+  with_server(() => {
+    (ann, eve) = set_up_aero()
+    expect eve.post("/groups/aero/runs", `{"name":"wing"}`).status() == 201
+    expect eve.post("/groups/aero/runs", `{"name":"tail"}`).status() == 201
+    expect ann.post("/groups/aero/runs", `{"name":"wing"}`).text_at("error") == "taken"
+    expect ann.get("/groups/aero/runs/wing").int_at("stored_bytes") == 0
+    expect ann.get("/groups/aero/runs/nose").status() == 404
+
+    first = ann.get("/groups/aero/runs?limit=1")
+    expect first.text_at("runs.0.name") == "tail"
+    second = ann.get("/groups/aero/runs?from={first.text_at("next")}")
+    expect second.text_at("runs.0.name") == "wing" and second.json_at("next") == "null"
+  })
+}
+
 // Creates one group. The next two tests find each route by themselves.
 fn set_up_customer(name: Str) -> Customer {
   (admin, lead) = (log_in("root"), sign_up(name))
@@ -82,6 +98,8 @@ fn set_up_customer(name: Str) -> Customer {
   (engineer, spare) = (sign_up("{name}-engineer"), sign_up("{name}-spare"))
   expect lead.put("{group}/members/{name}-engineer", `{"role":"engineer"}`).status() == 204
   expect lead.put("{group}/members/{name}-spare", `{"role":"lead"}`).status() == 204
+  expect engineer.post("{group}/runs", json.object().put("name", "{name}-wing").finish()).status()
+    == 201
 
   Customer {
     people: [lead, engineer],

@@ -14,9 +14,14 @@ pub type Name = Text
 pub type Role = lead | engineer
 pub Role is Json
 
+pub type RunKey = (Text, Text)  // the group, and the name of the run
+
+pub data Run { stored_bytes: Int = 0 }
+
 // A group has no row of its own. It exists once it has a member.
 pub type State {
   pub roles: store.Table<(Text, Text), Role> = store.Table(),  // by group and member id
+  pub runs: store.Table<RunKey, Run> = store.Table(),
 }
 
 pub State is store.Tables
@@ -32,13 +37,15 @@ pub fn State.role(self, group: Str, user_id: Str) -> Role? { @roles.get((group, 
 
 pub fn State.has_lead(self, group: Str) -> Bool { @roles.all().under(group).values().has(:lead) }
 
+pub fn State.run(self, key: RunKey) -> Run { @runs.get(key) else panic("runs are never removed") }
+
 pub State is saved_state.Stored {
   keeps_members = true
 
   // This runs after every change, whichever route made it. If a rule is broken, nothing is saved.
   fn rules(before: State, after: State, edit tx: Tx) {
     // A new table won't compile until it's listed here.
-    State { roles } = after
+    State { roles, runs } = after
 
     may_set_roles = roles.all_changes(before.roles, ((group, _), _, _) => {
       if before.has_group(group) {
@@ -52,5 +59,11 @@ pub State is saved_state.Stored {
 
     has_lead = roles.all_changes(before.roles, ((group, _), _, _) => after.has_lead(group))
     tx.guard_rule("a group always has a lead", has_lead)
+
+    by_member = runs.all_changes(
+      before.runs,
+      ((group, _), _, _) => before.role(group, tx.user_id) is not none,
+    )
+    tx.guard_rule("only a group's members change its runs", by_member)
   }
 }

@@ -32,3 +32,9 @@ test "a group always has a lead" {
   expect broken_rule("ann", state => state.roles.remove(("aero", "ann")))
     == "a group always has a lead"
 }
+
+test "only a group's members change its runs" {
+  rule = "only a group's members change its runs"
+  expect broken_rule("eve", state => state.runs.put(("aero", "tail"), Run {})) is none
+  expect broken_rule("bo", state => state.runs.put(("aero", "tail"), Run {})) == rule
+}
