@@ -4,13 +4,16 @@
 import cores
 import settings
 import system
+import server/attachments
 import server/auth
 import server/config
 import server/http
 import server/members
 import server/saved_state
 import ./accounts
+import ./checkpoints
 import ./groups
+import ./history
 import ./runs
 import ./state { admin_role, database }
 
@@ -18,6 +21,7 @@ fn add_routes(edit router: http.Router<Text>) {
   accounts.add_routes(edit router)
   groups.add_routes(edit router)
   runs.add_routes(edit router)
+  checkpoints.add_routes(edit router)
   router.health("/healthz", () => true)
 }
 
@@ -30,10 +34,12 @@ fn main() {
   host = settings.host("HOST") else "127.0.0.1"
   port = settings.port("PORT") else 8080
   http_config = http.Config { max_body: 65_536, staff_role: admin_role }
+  quota = settings.int("GROUP_QUOTA_BYTES", 1, history.max_number) else history.max_number
+  files = attachments.Options { max_bytes_per_owner: quota, max_files_per_owner: 10_000_000 }
 
   // Check the settings first, since opening the data may upgrade it, and that can't be undone.
   http_config.validate(host)
-  with saved_state.Store = database.open() {
+  with saved_state.Store = database.open(saved_state.Options { files }) {
     members.add_admin_from_env("ADMIN_NAME", "ADMIN_PASSWORD", database, admin_role)
     cores.each(config.core_count(port), _ => {
       http.serve(

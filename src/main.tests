@@ -3,7 +3,7 @@ import json
 import tasks
 import server/access_test { Customer }
 import server/request_search
-import server/scenarios { Reply, TestClient, anonymous, as_user, kill, start }
+import server/scenarios { Reply, TestClient, anonymous, as_user, kill, power_loss, start }
 
 fn with_server(scene: fn()) {
   scenarios.run(main, settings: ["ADMIN_NAME=root", "ADMIN_PASSWORD=root password"], scene)
@@ -28,6 +28,19 @@ fn set_up_aero() -> (TestClient, TestClient) {
   expect create_group(log_in("root"), "aero", "ann").status() == 201
   expect ann.put("/groups/aero/members/eve", `{"role":"engineer"}`).status() == 204
   (ann, eve)
+}
+
+const wing = "/groups/aero/runs/wing"
+
+// Makes the group aero with an empty run, and returns its lead and its engineer.
+fn set_up_wing() -> (TestClient, TestClient) {
+  (ann, eve) = set_up_aero()
+  expect eve.post("/groups/aero/runs", `{"name":"wing"}`).status() == 201
+  (ann, eve)
+}
+
+fn upload(client: TestClient, run: Str, step: Int, seconds: Int, contents: [u8]) -> Reply {
+  client.call_with_bytes("PUT", "{run}/checkpoints/{step}?compute_seconds={seconds}", contents)
 }
 
 test "only an admin creates a group, and its name stays taken after a crash" with scenarios {
@@ -90,6 +103,62 @@ test "a member creates runs, and lists them in pages" with scenarios {
   })
 }
 
+test "a checkpoint comes back byte for byte after a power failure" with scenarios {
+  with_server(() => {
+    (ann, eve) = set_up_wing()
+    contents = List.filled_by(70_000, i => u8(i % 256))
+    expect upload(eve, wing, 100, 60, contents).int_at("bytes") == 70_000
+    expect upload(eve, wing, 100, 60, "other").text_at("error") == "already_stored"
+
+    power_loss()
+    start([])
+    expect ann.get("{wing}/checkpoints/100").bytes() == contents
+    expect ann.get("{wing}/checkpoints/99").status() == 404
+    expect ann.get(wing).int_at("stored_bytes") == 70_000
+  })
+}
+
+test "steps may arrive in any order, but their computing time can't go back" with scenarios {
+  with_server(() => {
+    (_, eve) = set_up_wing()
+    for step in [300, 9, 100] { expect upload(eve, wing, step, step, "a").status() == 201 }
+    for seconds in [99, 301] {
+      expect upload(eve, wing, 200, seconds, "a").text_at("error") == "out_of_order"
+    }
+
+    expect upload(eve, wing, 200, -1, "a").status() == 400
+    expect upload(eve, wing, -1, 0, "a").status() == 404
+    expect upload(eve, wing, 200, 100, "a").status() == 201
+    listed = eve.get("{wing}/checkpoints")
+    expect List.filled_by(4, i => listed.int_at("checkpoints.{i}.step")) == [9, 100, 200, 300]
+  })
+}
+
+test "of two uploads that contradict each other, only one is stored" with scenarios {
+  with_server(() => {
+    (_, eve) = set_up_wing()
+    statuses =
+      simulate(only: [], () => tasks.map_index(2, i => upload(eve, wing, i, 9 - i, "a").status()))
+    expect statuses.sorted() == [201, 409]
+  })
+}
+
+test "whatever fails, an acknowledged checkpoint is kept, and a retry stores it once"
+    with scenarios {
+  with_server(() => {
+    (_, eve) = set_up_wing()
+    clients = List.filled_by(2, i => eve.with_header("idempotency-key", "key-{i}"))
+    replies = simulate(() => tasks.map_index(2, i => upload(clients[i], wing, i, i, "step {i}")))
+    for i, reply in replies {
+      if reply.end is :status(201) { expect eve.get("{wing}/checkpoints/{i}").body == "step {i}" }
+      expect upload(clients[i], wing, i, i, "step {i}").status() == 201
+      expect eve.get("{wing}/checkpoints/{i}").body == "step {i}"
+    }
+
+    expect eve.get(wing).int_at("stored_bytes") == 12
+  })
+}
+
 // Creates one group. The next two tests find each route by themselves.
 fn set_up_customer(name: Str) -> Customer {
   (admin, lead) = (log_in("root"), sign_up(name))
@@ -100,6 +169,10 @@ fn set_up_customer(name: Str) -> Customer {
   expect lead.put("{group}/members/{name}-spare", `{"role":"lead"}`).status() == 204
   expect engineer.post("{group}/runs", json.object().put("name", "{name}-wing").finish()).status()
     == 201
+  run = "{group}/runs/{name}-wing"
+  for step in 1..=4 {
+    expect upload(engineer, run, step, step, "{name}'s airflow").status() == 201
+  }
 
   Customer {
     people: [lead, engineer],

@@ -1,8 +1,10 @@
 // The stored data, and the rules that it follows. Rows are kept in memory, and each change is
 // synced to a log on disk before its response is sent.
 import json { Json }
+import server/attachments
 import server/saved_state { Tx }
 import server/store
+import ./history { ByteCount, Seconds, Step }
 
 const name_characters = ascii_set_where(c => c is 'a'..='z' | '0'..='9' | '-' | '_')
 
@@ -15,13 +17,23 @@ pub type Role = lead | engineer
 pub Role is Json
 
 pub type RunKey = (Text, Text)  // the group, and the name of the run
+pub type StepKey = (Text, Text, Step)
 
-pub data Run { stored_bytes: Int = 0 }
+pub fn step_key(run: RunKey, step: Step) -> StepKey { (run.0, run.1, step) }
+
+pub data Run { stored_bytes: ByteCount = 0 }
+
+// `compute_seconds` is all the computing time that was spent to reach this step. `run` repeats
+// part of the row's key, because the rule that adds up each run's files sees only rows.
+pub data Checkpoint { run: RunKey, compute_seconds: Seconds, file: attachments.File? }
+
+pub fn Checkpoint.bytes(self) -> Size { @file?.blob.size else 0 }
 
 // A group has no row of its own. It exists once it has a member.
 pub type State {
   pub roles: store.Table<(Text, Text), Role> = store.Table(),  // by group and member id
   pub runs: store.Table<RunKey, Run> = store.Table(),
+  pub checkpoints: store.Table<StepKey, Checkpoint> = store.Table(),
 }
 
 pub State is store.Tables
@@ -39,13 +51,32 @@ pub fn State.has_lead(self, group: Str) -> Bool { @roles.all().under(group).valu
 
 pub fn State.run(self, key: RunKey) -> Run { @runs.get(key) else panic("runs are never removed") }
 
+// Saves a checkpoint, and keeps its run's total right.
+pub fn State.put_checkpoint(edit self, step: Step, take checkpoint: Checkpoint) {
+  key = checkpoint.run
+  var run = @run(key)
+  run.stored_bytes += checkpoint.bytes() - (@checkpoints.get(step_key(key, step))?.bytes() else 0)
+  @runs.put(key, run)
+  @checkpoints.put(step_key(key, step), checkpoint)
+}
+
+// Whether this computing time is between those of the step's neighbors. Uploads may finish in any
+// order, so there can be one on each side.
+pub fn State.is_in_order(self, key: RunKey, step: Step, compute_seconds: Seconds) -> Bool {
+  earlier = @checkpoints.all().under(key).before(step_key(key, step)).reversed().limit(1).values()
+  later = @checkpoints.all().under(key).after(step_key(key, step)).limit(1).values()
+  earlier.all(other => other.compute_seconds <= compute_seconds)
+    and later.all(other => compute_seconds <= other.compute_seconds)
+}
+
 pub State is saved_state.Stored {
   keeps_members = true
+  keeps_files = true
 
   // This runs after every change, whichever route made it. If a rule is broken, nothing is saved.
   fn rules(before: State, after: State, edit tx: Tx) {
     // A new table won't compile until it's listed here.
-    State { roles, runs } = after
+    State { roles, runs, checkpoints } = after
 
     may_set_roles = roles.all_changes(before.roles, ((group, _), _, _) => {
       if before.has_group(group) {
@@ -64,6 +95,34 @@ pub State is saved_state.Stored {
       before.runs,
       ((group, _), _, _) => before.role(group, tx.user_id) is not none,
     )
+      and checkpoints.all_changes(
+        before.checkpoints,
+        ((group, _, _), _, _) => before.role(group, tx.user_id) is not none,
+      )
     tx.guard_rule("only a group's members change its runs", by_member)
+
+    is_unaltered =
+      checkpoints.all_changes(before.checkpoints, (_, was, now) => was is none or was == now)
+    tx.guard_rule("a checkpoint is never altered or forgotten", is_unaltered)
+
+    in_order = checkpoints.all_changes(before.checkpoints, ((group, name, step), _, now) => {
+      now is some(checkpoint) and after.is_in_order((group, name), step, checkpoint.compute_seconds)
+    })
+
+    tx.guard_rule("computing time never goes back", in_order)
+
+    adds_up = checkpoints.totals_match(
+      before.checkpoints,
+      key: checkpoint => checkpoint.run,
+      amount: checkpoint => checkpoint.bytes(),
+      totals: runs,
+      totals_before: before.runs,
+      total: run => run.stored_bytes,
+    )
+    in_own_run = checkpoints.all_changes(
+      before.checkpoints,
+      ((group, name, _), _, now) => now?.run == (group, name),
+    )
+    tx.guard_rule("a run's total is the size of its files", adds_up and in_own_run)
   }
 }

@@ -1,11 +1,22 @@
 // These tests break each rule in `State.rules` on purpose. The routes never do, so nothing else
 // would notice if a rule were weakened or removed.
 
-// Ann leads the group aero, and Eve is an engineer in it.
+import server/attachments { fake_file }
+
+const wing: RunKey = ("aero", "wing")
+
+fn checkpoint_at(compute_seconds: Seconds, contents: Str = "data") -> Checkpoint {
+  Checkpoint { run: wing, compute_seconds, file: fake_file(contents) }
+}
+
+// Ann leads the group aero, and Eve is an engineer in it. Its run has steps 10 to 50, which took
+// ten seconds each.
 fn sample_state() -> State {
   var state = State {}
   state.roles.put(("aero", "ann"), :lead)
   state.roles.put(("aero", "eve"), :engineer)
+  state.runs.put(wing, Run {})
+  for step in 10..=50 by 10 { state.put_checkpoint(step, checkpoint_at(10 * step)) }
   state
 }
 
@@ -37,4 +48,24 @@ test "only a group's members change its runs" {
   rule = "only a group's members change its runs"
   expect broken_rule("eve", state => state.runs.put(("aero", "tail"), Run {})) is none
   expect broken_rule("bo", state => state.runs.put(("aero", "tail"), Run {})) == rule
+}
+
+test "a checkpoint is never altered or forgotten" {
+  rule = "a checkpoint is never altered or forgotten"
+  expect broken_rule("ann", state => state.put_checkpoint(20, checkpoint_at(201))) == rule
+  expect broken_rule("ann", state => state.put_checkpoint(20, checkpoint_at(200, "else"))) == rule
+  expect broken_rule("ann", state => state.checkpoints.remove(step_key(wing, 20))) == rule
+}
+
+test "computing time never goes back" {
+  seconds = each(199, 200, 300, 301)
+  broken = broken_rule("eve", state => state.put_checkpoint(25, checkpoint_at(seconds)))
+  expect broken == if 200 <= seconds <= 300 { none } else { "computing time never goes back" }
+}
+
+test "a run's total is the size of its files" {
+  rule = "a run's total is the size of its files"
+  expect broken_rule("eve", state => state.checkpoints.put(step_key(wing, 60), checkpoint_at(600)))
+    == rule
+  expect broken_rule("eve", state => state.runs.put(wing, Run {})) == rule
 }

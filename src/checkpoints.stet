@@ -1,0 +1,131 @@
+// The routes that upload, list and download a run's checkpoints.
+import error
+import json { Json }
+import server/attachments
+import server/http { Created, Reply, Request, SignedIn }
+import server/rules
+import server/verbs { Verbs }
+import ./access
+import ./history { Seconds, Step }
+import ./runs { Paging }
+import ./state { Checkpoint, database, Name, RunKey, State, step_key }
+
+const max_file_bytes = 1 << 40
+const max_checkpoints_per_run = 100_000
+
+pub fn add_routes(edit router: http.Router<Text>) {
+  router.read("GET /groups/:group/runs/:run/checkpoints", list)
+  router.stream("GET /groups/:group/runs/:run/checkpoints/:step", download)
+  router.with(http.Options { max_body: max_file_bytes, stream_body: true }, uploads => {
+    uploads.write_stream("PUT /groups/:group/runs/:run/checkpoints/:step", upload)
+  })
+}
+
+data CheckpointView { step: Int, compute_seconds: Int, bytes: Int?, sha256: Text? }
+CheckpointView is Json { writes_null = true }
+
+fn view_of(step: Int, checkpoint: Checkpoint) -> CheckpointView {
+  CheckpointView {
+    step,
+    compute_seconds: checkpoint.compute_seconds,
+    bytes: checkpoint.file?.blob.size,
+    sha256: checkpoint.file?.sha256,
+  }
+}
+
+data Progress is http.Query { compute_seconds: Seconds }
+
+fn upload(
+  caller: SignedIn<Text>,
+  edit out: http.Stream,
+  request: Request,
+  group: Name,
+  run: Name,
+  step: Step,
+  progress: Progress,
+) {
+  attachments.receive(
+    request,
+    rules.caller(caller),
+    database.upload_folder(),
+    max_file_bytes,
+    edit out,
+    database,
+    // This runs before the body is read, to save sending a huge file in vain, and again in the
+    // change that saves it.
+    (state, tx) => {
+      key = access.as_member(state, tx.user_id, group).find_run(state, run)
+      check_upload(state, key, step, progress.compute_seconds)
+      group
+    },
+    (state, tx, file) => {
+      key = access.as_member(state, tx.user_id, group).find_run(state, run)
+      checkpoint = Checkpoint { run: key, compute_seconds: progress.compute_seconds, file }
+      state.put_checkpoint(step, checkpoint)
+      Created(view_of(step, checkpoint)).respond()
+    },
+  )
+}
+
+// Fails unless the run can take a checkpoint with this step and computing time.
+fn check_upload(state: State, key: RunKey, step: Step, compute_seconds: Seconds) {
+  if state.checkpoints.has(step_key(key, step)) {
+    fail error.conflict("That step is already stored.", code: "already_stored")
+  }
+
+  if state.checkpoints.count_under(key) >= max_checkpoints_per_run {
+    fail error.conflict(
+      "A run can have {max_checkpoints_per_run} checkpoints.",
+      code: "too_many_checkpoints",
+    )
+  }
+
+  if not state.is_in_order(key, step, compute_seconds) {
+    fail error.conflict("A later step can't have less computing time.", code: "out_of_order")
+  }
+}
+
+data CheckpointList { checkpoints: List<CheckpointView>, next: Text? }
+CheckpointList is Json { writes_null = true }
+
+fn list(
+  caller: SignedIn<Text>,
+  request: Request,
+  group: Name,
+  run: Name,
+  paging: Paging,
+) -> CheckpointList {
+  database.read(request, state => {
+    key = access.as_member(state, caller.id, group).find_run(state, run)
+    rows = state.checkpoints.all().under(key)
+    page =
+      rows.page(paging.from, paging.limit, ((_, _, step), checkpoint) => view_of(step, checkpoint))
+    CheckpointList { checkpoints: page.items, next: page.next }
+  })
+}
+
+fn download(
+  caller: SignedIn<Text>,
+  edit out: http.Stream,
+  request: Request,
+  group: Name,
+  run: Name,
+  step: Step,
+) {
+  file = database.read(request, state => {
+    key = access.as_member(state, caller.id, group).find_run(state, run)
+    checkpoint = state.checkpoints.get(step_key(key, step))
+      else fail error.not_found("That step has no checkpoint.")
+    error.found(checkpoint.file)
+  })
+
+  name = "{run}-{step}.checkpoint"
+  attachments.send(
+    request,
+    database.upload_folder(),
+    file,
+    "application/octet-stream",
+    name,
+    edit out,
+  )
+}
