@@ -1,8 +1,8 @@
-// The routes that upload, list and download a run's checkpoints.
+// The routes that upload, list, download and pin a run's checkpoints.
 import error
 import json { Json }
 import server/attachments
-import server/http { Created, Reply, Request, SignedIn }
+import server/http { Created, Reply, Request, Response, SignedIn }
 import server/rules
 import server/verbs { Verbs }
 import ./access
@@ -16,12 +16,21 @@ const max_checkpoints_per_run = 100_000
 pub fn add_routes(edit router: http.Router<Text>) {
   router.read("GET /groups/:group/runs/:run/checkpoints", list)
   router.stream("GET /groups/:group/runs/:run/checkpoints/:step", download)
+  router.write("PATCH /groups/:group/runs/:run/checkpoints/:step", set_pin)
   router.with(http.Options { max_body: max_file_bytes, stream_body: true }, uploads => {
     uploads.write_stream("PUT /groups/:group/runs/:run/checkpoints/:step", upload)
   })
 }
 
-data CheckpointView { step: Int, compute_seconds: Int, bytes: Int?, sha256: Text? }
+data CheckpointView {
+  step: Int,
+  compute_seconds: Int,
+  bytes: Int?,
+  sha256: Text?,
+  is_pinned: Bool,
+  is_branch_point: Bool,
+}
+
 CheckpointView is Json { writes_null = true }
 
 fn view_of(step: Int, checkpoint: Checkpoint) -> CheckpointView {
@@ -30,6 +39,8 @@ fn view_of(step: Int, checkpoint: Checkpoint) -> CheckpointView {
     compute_seconds: checkpoint.compute_seconds,
     bytes: checkpoint.file?.blob.size,
     sha256: checkpoint.file?.sha256,
+    is_pinned: checkpoint.is_pinned,
+    is_branch_point: checkpoint.is_branch_point,
   }
 }
 
@@ -81,7 +92,10 @@ fn check_upload(state: State, key: RunKey, step: Step, compute_seconds: Seconds)
   }
 
   if not state.is_in_order(key, step, compute_seconds) {
-    fail error.conflict("A later step can't have less computing time.", code: "out_of_order")
+    fail error.conflict(
+      "Computing time can't go back, and a branch's steps come after its origin.",
+      code: "out_of_order",
+    )
   }
 }
 
@@ -114,9 +128,7 @@ fn download(
 ) {
   file = database.read(request, state => {
     key = access.as_member(state, caller.id, group).find_run(state, run)
-    checkpoint = state.checkpoints.get(step_key(key, step))
-      else fail error.not_found("That step has no checkpoint.")
-    error.found(checkpoint.file)
+    error.found(state.stored_checkpoint(key, step).file)
   })
 
   name = "{run}-{step}.checkpoint"
@@ -128,4 +140,23 @@ fn download(
     name,
     edit out,
   )
+}
+
+data Pin is Json { is_pinned: Bool }
+
+fn set_pin(
+  caller: SignedIn<Text>,
+  request: Request,
+  group: Name,
+  run: Name,
+  step: Step,
+  pin: Pin,
+) -> Response {
+  database.write(request, caller, (state, tx) => {
+    key = access.as_member(state, tx.user_id, group).find_run(state, run)
+    var checkpoint = state.stored_checkpoint(key, step)
+    checkpoint.is_pinned = pin.is_pinned
+    state.put_checkpoint(step, checkpoint)
+    http.json_of(200, view_of(step, checkpoint))
+  })
 }

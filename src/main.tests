@@ -43,6 +43,18 @@ fn upload(client: TestClient, run: Str, step: Int, seconds: Int, contents: [u8])
   client.call_with_bytes("PUT", "{run}/checkpoints/{step}?compute_seconds={seconds}", contents)
 }
 
+fn branch(client: TestClient, name: Str, parent: Str, step: Int) -> Reply {
+  origin = json.object().put("run", parent).put("step", step)
+  client.post(
+    "/groups/aero/runs",
+    json.object().put("name", name).object("origin", origin).finish(),
+  )
+}
+
+fn set_pin(client: TestClient, run: Str, step: Int, is_pinned: Bool) -> Reply {
+  client.patch("{run}/checkpoints/{step}", json.object().put("is_pinned", is_pinned).finish())
+}
+
 test "only an admin creates a group, and its name stays taken after a crash" with scenarios {
   with_server(() => {
     (admin, ann) = (log_in("root"), sign_up("ann"))
@@ -159,6 +171,34 @@ test "whatever fails, an acknowledged checkpoint is kept, and a retry stores it 
   })
 }
 
+test "a member pins and unpins a checkpoint" with scenarios {
+  with_server(() => {
+    (ann, eve) = set_up_wing()
+    expect set_pin(eve, wing, 5, true).status() == 404
+    expect upload(eve, wing, 5, 50, "a").json_at("is_pinned") == "false"
+    for is_pinned in [true, false] {
+      expect set_pin(eve, wing, 5, is_pinned).status() == 200
+      expect ann.get("{wing}/checkpoints").json_at("checkpoints.0.is_pinned") == "{is_pinned}"
+    }
+  })
+}
+
+test "a branch goes on from the step and the time of a stored checkpoint" with scenarios {
+  with_server(() => {
+    (_, eve) = set_up_wing()
+    expect upload(eve, wing, 5, 50, "a").status() == 201
+    expect branch(eve, "flap", "wing", 6).status() == 404
+    expect branch(eve, "flap", "flap", 5).status() == 404
+    expect branch(eve, "flap", "wing", 5).json_at("origin") == `{"run":"wing","step":5}`
+    expect eve.get("{wing}/checkpoints").json_at("checkpoints.0.is_branch_point") == "true"
+
+    flap = "/groups/aero/runs/flap"
+    expect upload(eve, flap, 5, 50, "b").text_at("error") == "out_of_order"
+    expect upload(eve, flap, 6, 49, "b").text_at("error") == "out_of_order"
+    expect upload(eve, flap, 6, 50, "b").status() == 201
+  })
+}
+
 // Creates one group. The next two tests find each route by themselves.
 fn set_up_customer(name: Str) -> Customer {
   (admin, lead) = (log_in("root"), sign_up(name))
@@ -173,6 +213,11 @@ fn set_up_customer(name: Str) -> Customer {
   for step in 1..=4 {
     expect upload(engineer, run, step, step, "{name}'s airflow").status() == 201
   }
+
+  expect set_pin(engineer, run, 1, true).status() == 200
+  origin = json.object().put("run", "{name}-wing").put("step", 2)
+  flap = json.object().put("name", "{name}-flap").object("origin", origin)
+  expect engineer.post("{group}/runs", flap.finish()).status() == 201
 
   Customer {
     people: [lead, engineer],

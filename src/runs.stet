@@ -4,7 +4,7 @@ import json { Json }
 import server/http { Created, Reply, Request, Response, SignedIn }
 import server/verbs { Verbs }
 import ./access
-import ./state { database, Name, Run }
+import ./state { database, Name, Origin, Run }
 
 const max_runs_per_group = 100_000
 
@@ -14,12 +14,14 @@ pub fn add_routes(edit router: http.Router<Text>) {
   router.read("GET /groups/:group/runs/:run", show)
 }
 
-data RunView { name: Text, stored_bytes: Int }
+data RunView { name: Text, origin: Origin?, stored_bytes: Int }
 RunView is Json { writes_null = true }
 
-fn view_of(name: Str, run: Run) -> RunView { RunView { name, stored_bytes: run.stored_bytes } }
+fn view_of(name: Str, run: Run) -> RunView {
+  RunView { name, origin: run.origin, stored_bytes: run.stored_bytes }
+}
 
-data NewRun is Json { name: Name }
+data NewRun is Json { name: Name, origin: Origin? }
 
 fn create(caller: SignedIn<Text>, request: Request, group: Name, new: NewRun) -> Response {
   database.write(request, caller, (state, tx) => {
@@ -30,7 +32,13 @@ fn create(caller: SignedIn<Text>, request: Request, group: Name, new: NewRun) ->
       fail error.conflict("A group can have {max_runs_per_group} runs.", code: "too_many_runs")
     }
 
-    run = Run {}
+    if new.origin is some(origin) {
+      var checkpoint = state.stored_checkpoint(membership.find_run(state, origin.run), origin.step)
+      checkpoint.is_branch_point = true
+      state.put_checkpoint(origin.step, checkpoint)
+    }
+
+    run = Run { origin: new.origin }
     state.runs.insert(key, run)
     Created(view_of(new.name, run)).respond()
   })

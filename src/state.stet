@@ -1,5 +1,6 @@
 // The stored data, and the rules that it follows. Rows are kept in memory, and each change is
 // synced to a log on disk before its response is sent.
+import error
 import json { Json }
 import server/attachments
 import server/saved_state { Tx }
@@ -21,11 +22,20 @@ pub type StepKey = (Text, Text, Step)
 
 pub fn step_key(run: RunKey, step: Step) -> StepKey { (run.0, run.1, step) }
 
-pub data Run { stored_bytes: ByteCount = 0 }
+// The checkpoint that a run branched from, which belongs to another run of the same group.
+pub data Origin is Json { run: Name, step: Step }
+
+pub data Run { origin: Origin? = none, stored_bytes: ByteCount = 0 }
 
 // `compute_seconds` is all the computing time that was spent to reach this step. `run` repeats
 // part of the row's key, because the rule that adds up each run's files sees only rows.
-pub data Checkpoint { run: RunKey, compute_seconds: Seconds, file: attachments.File? }
+pub data Checkpoint {
+  run: RunKey,
+  compute_seconds: Seconds,
+  file: attachments.File?,
+  is_pinned: Bool = false,
+  is_branch_point: Bool = false,
+} where file is not none or not (is_pinned or is_branch_point)
 
 pub fn Checkpoint.bytes(self) -> Size { @file?.blob.size else 0 }
 
@@ -51,6 +61,15 @@ pub fn State.has_lead(self, group: Str) -> Bool { @roles.all().under(group).valu
 
 pub fn State.run(self, key: RunKey) -> Run { @runs.get(key) else panic("runs are never removed") }
 
+// Returns a checkpoint that has its file, or else fails with what to tell the client.
+pub fn State.stored_checkpoint(self, key: RunKey, step: Step) -> Checkpoint {
+  @checkpoints.get(step_key(key, step)) else fail error.not_found("That step has no checkpoint.")
+}
+
+pub fn State.branch_point(self, group: Str, origin: Origin) -> Checkpoint {
+  @checkpoints.get((group, origin.run, origin.step)) else panic("checkpoints are never forgotten")
+}
+
 // Saves a checkpoint, and keeps its run's total right.
 pub fn State.put_checkpoint(edit self, step: Step, take checkpoint: Checkpoint) {
   key = checkpoint.run
@@ -61,8 +80,13 @@ pub fn State.put_checkpoint(edit self, step: Step, take checkpoint: Checkpoint) 
 }
 
 // Whether this computing time is between those of the step's neighbors. Uploads may finish in any
-// order, so there can be one on each side.
+// order, so there can be one on each side. A branch goes on from its origin's step and time.
 pub fn State.is_in_order(self, key: RunKey, step: Step, compute_seconds: Seconds) -> Bool {
+  if @run(key).origin is some(origin) {
+    starting_seconds = @branch_point(key.0, origin).compute_seconds
+    if step <= origin.step or compute_seconds < starting_seconds { return false }
+  }
+
   earlier = @checkpoints.all().under(key).before(step_key(key, step)).reversed().limit(1).values()
   later = @checkpoints.all().under(key).after(step_key(key, step)).limit(1).values()
   earlier.all(other => other.compute_seconds <= compute_seconds)
@@ -101,9 +125,28 @@ pub State is saved_state.Stored {
       )
     tx.guard_rule("only a group's members change its runs", by_member)
 
-    is_unaltered =
-      checkpoints.all_changes(before.checkpoints, (_, was, now) => was is none or was == now)
+    is_unaltered = checkpoints.all_changes(before.checkpoints, (_, was, now) => {
+      earlier = was else return true
+      now is some(later)
+        and later.compute_seconds == earlier.compute_seconds
+        and later.file == earlier.file
+    })
+
     tx.guard_rule("a checkpoint is never altered or forgotten", is_unaltered)
+
+    keeps_origin = runs.all_changes(before.runs, ((group, _), was, now) => {
+      run = now else return false
+      if was is some(earlier) { return run.origin == earlier.origin }
+      origin = run.origin else return true
+      before.checkpoints.has((group, origin.run, origin.step))
+        and after.branch_point(group, origin).is_branch_point
+    })
+
+    stays_marked = checkpoints.all_changes(before.checkpoints, (_, was, now) => {
+      was?.is_branch_point != true or now?.is_branch_point == true
+    })
+
+    tx.guard_rule("a branch's origin is marked for good", keeps_origin and stays_marked)
 
     in_order = checkpoints.all_changes(before.checkpoints, ((group, name, step), _, now) => {
       now is some(checkpoint) and after.is_in_order((group, name), step, checkpoint.compute_seconds)

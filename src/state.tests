@@ -9,14 +9,25 @@ fn checkpoint_at(compute_seconds: Seconds, contents: Str = "data") -> Checkpoint
   Checkpoint { run: wing, compute_seconds, file: fake_file(contents) }
 }
 
-// Ann leads the group aero, and Eve is an engineer in it. Its run has steps 10 to 50, which took
-// ten seconds each.
+fn branch_from(step: Step) -> Run { Run { origin: Origin { run: "wing", step } } }
+
+// Ann leads the group aero, and Eve is an engineer in it. Its run wing has steps 10 to 50, which
+// took ten seconds each. The run slat branches from step 30, and step 40 is pinned.
 fn sample_state() -> State {
   var state = State {}
   state.roles.put(("aero", "ann"), :lead)
   state.roles.put(("aero", "eve"), :engineer)
   state.runs.put(wing, Run {})
-  for step in 10..=50 by 10 { state.put_checkpoint(step, checkpoint_at(10 * step)) }
+  for step in 10..=50 by 10 {
+    plain = checkpoint_at(10 * step)
+    state.put_checkpoint(step, Checkpoint {
+      ..plain,
+      is_branch_point: step == 30,
+      is_pinned: step == 40,
+    })
+  }
+
+  state.runs.put(("aero", "slat"), branch_from(30))
   state
 }
 
@@ -68,4 +79,13 @@ test "a run's total is the size of its files" {
   expect broken_rule("eve", state => state.checkpoints.put(step_key(wing, 60), checkpoint_at(600)))
     == rule
   expect broken_rule("eve", state => state.runs.put(wing, Run {})) == rule
+}
+
+test "a branch's origin is marked for good" {
+  rule = "a branch's origin is marked for good"
+  expect broken_rule("eve", state => state.runs.put(("aero", "flap"), branch_from(30))) is none
+  expect broken_rule("eve", state => state.runs.put(("aero", "flap"), branch_from(20))) == rule
+  expect broken_rule("eve", state => state.runs.put(("aero", "slat"), Run {})) == rule
+  expect broken_rule("eve", state => state.runs.remove(("aero", "slat"))) == rule
+  expect broken_rule("eve", state => state.put_checkpoint(30, checkpoint_at(300))) == rule
 }
