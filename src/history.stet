@@ -1,4 +1,4 @@
-// The numbers that describe a run's checkpoints.
+// A run's history: its checkpoints in order of step, as plain numbers.
 
 // Every JSON reader keeps a number of this size exact.
 pub const max_number = 1_000_000_000_000_000
@@ -6,3 +6,27 @@ pub const max_number = 1_000_000_000_000_000
 pub type Step = Int where 0 <= it <= max_number
 pub type Seconds = Int where 0 <= it <= max_number
 pub type ByteCount = Int where 0 <= it <= max_number
+
+// A step that was uploaded. It stays in its run's history once its file is discarded, since later
+// thinnings have to keep it cheap to recover too.
+pub data Entry {
+  step: Step,
+  compute_seconds: Seconds,
+  bytes: ByteCount,
+  is_stored: Bool = true,
+  is_pinned: Bool = false,
+  is_branch_point: Bool = false,
+} where is_stored or not (is_pinned or is_branch_point)
+
+// Steps go up, computing time never goes back, and the first and last steps have their files.
+pub fn is_valid(history: [Entry]) -> Bool {
+  if history.first()?.is_stored == false or history.last()?.is_stored == false { return false }
+  for at in 1..history.size {
+    (earlier, later) = (history[at - 1], history[at])
+    if earlier.step >= later.step or earlier.compute_seconds > later.compute_seconds {
+      return false
+    }
+  }
+
+  true
+}
