@@ -6,9 +6,9 @@ import server/http { Created, Reply, Request, Response, SignedIn }
 import server/rules
 import server/verbs { Verbs }
 import ./access
-import ./history { Seconds, Step }
+import ./history { max_number, Seconds, Step }
 import ./runs { Paging }
-import ./state { Checkpoint, database, Name, RunKey, State, step_key }
+import ./state { Checkpoint, database, Name, Run, RunKey, State, step_key }
 
 const max_file_bytes = 1 << 40
 const max_checkpoints_per_run = 100_000
@@ -22,6 +22,7 @@ pub fn add_routes(edit router: http.Router<Text>) {
   })
 }
 
+// `bytes` and `sha256` are null once the file has been discarded.
 data CheckpointView {
   step: Int,
   compute_seconds: Int,
@@ -55,6 +56,7 @@ fn upload(
   step: Step,
   progress: Progress,
 ) {
+  declared_bytes = request.header("content-length")?.to_int()
   attachments.receive(
     request,
     rules.caller(caller),
@@ -67,10 +69,12 @@ fn upload(
     (state, tx) => {
       key = access.as_member(state, tx.user_id, group).find_run(state, run)
       check_upload(state, key, step, progress.compute_seconds)
+      if declared_bytes is some(bytes) { check_room(state.run(key), bytes) }
       group
     },
     (state, tx, file) => {
       key = access.as_member(state, tx.user_id, group).find_run(state, run)
+      check_room(state.run(key), file.blob.size)
       checkpoint = Checkpoint { run: key, compute_seconds: progress.compute_seconds, file }
       state.put_checkpoint(step, checkpoint)
       Created(view_of(step, checkpoint)).respond()
@@ -80,8 +84,17 @@ fn upload(
 
 // Fails unless the run can take a checkpoint with this step and computing time.
 fn check_upload(state: State, key: RunKey, step: Step, compute_seconds: Seconds) {
-  if state.checkpoints.has(step_key(key, step)) {
-    fail error.conflict("That step is already stored.", code: "already_stored")
+  if state.checkpoints.get(step_key(key, step)) is some(earlier) {
+    if earlier.file is not none {
+      fail error.conflict("That step is already stored.", code: "already_stored")
+    }
+
+    // A discarded step has been recomputed. It keeps its time, which its neighbors' count on from.
+    if compute_seconds == earlier.compute_seconds { return }
+    fail error.conflict(
+      "That step was first reached after {earlier.compute_seconds} seconds.",
+      code: "time_differs",
+    )
   }
 
   if state.checkpoints.count_under(key) >= max_checkpoints_per_run {
@@ -96,6 +109,13 @@ fn check_upload(state: State, key: RunKey, step: Step, compute_seconds: Seconds)
       "Computing time can't go back, and a branch's steps come after its origin.",
       code: "out_of_order",
     )
+  }
+}
+
+fn check_room(run: Run, bytes: Int) {
+  room = (run.budget_bytes else max_number) - run.stored_bytes
+  if bytes > room {
+    fail error.conflict("The run's budget has {room} bytes left.", code: "over_budget")
   }
 }
 

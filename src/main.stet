@@ -14,6 +14,7 @@ import ./accounts
 import ./checkpoints
 import ./groups
 import ./history
+import ./proposals
 import ./runs
 import ./state { admin_role, database }
 
@@ -22,6 +23,7 @@ fn add_routes(edit router: http.Router<Text>) {
   groups.add_routes(edit router)
   runs.add_routes(edit router)
   checkpoints.add_routes(edit router)
+  proposals.add_routes(edit router)
   router.health("/healthz", () => true)
 }
 

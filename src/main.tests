@@ -3,7 +3,10 @@ import json
 import tasks
 import server/access_test { Customer }
 import server/request_search
-import server/scenarios { Reply, TestClient, anonymous, as_user, kill, power_loss, start }
+import server/scenarios {
+  Reply, TestClient, anonymous, as_user, becomes_true, count_files_containing, kill, power_loss,
+  start,
+}
 
 fn with_server(scene: fn()) {
   scenarios.run(main, settings: ["ADMIN_NAME=root", "ADMIN_PASSWORD=root password"], scene)
@@ -53,6 +56,31 @@ fn branch(client: TestClient, name: Str, parent: Str, step: Int) -> Reply {
 
 fn set_pin(client: TestClient, run: Str, step: Int, is_pinned: Bool) -> Reply {
   client.patch("{run}/checkpoints/{step}", json.object().put("is_pinned", is_pinned).finish())
+}
+
+// Fills the run with steps 0, 100 and so on up to 600, of ten bytes each and a minute apart.
+fn fill_wing(client: TestClient) {
+  for i in 0..=6 {
+    expect upload(client, wing, 100 * i, 60 * i, "contents {i}").status() == 201
+  }
+}
+
+fn propose(client: TestClient, run: Str, budget_bytes: Int) -> Reply {
+  client.post("{run}/proposal", json.object().put("budget_bytes", budget_bytes).finish())
+}
+
+fn accept(client: TestClient, run: Str, proposal: Reply) -> Reply {
+  client.post("{run}/proposal/{proposal.text_at("id")}/accept", "")
+}
+
+// Returns the steps of `fill_wing` that can be downloaded, and checks what they hold.
+fn stored_steps(client: TestClient) -> List<Int> {
+  List.filled_by(7, i => 100 * i).filter(step => {
+    reply = client.get("{wing}/checkpoints/{step}")
+    if reply.status() == 410 { return false }
+    expect reply.body == "contents {step / 100}"
+    true
+  })
 }
 
 test "only an admin creates a group, and its name stays taken after a crash" with scenarios {
@@ -199,6 +227,119 @@ test "a branch goes on from the step and the time of a stored checkpoint" with s
   })
 }
 
+test "files are deleted only once a lead accepts the proposal" with scenarios {
+  with_server(() => {
+    (ann, eve) = set_up_wing()
+    fill_wing(eve)
+    expect propose(eve, wing, 35).status() == 403
+    proposal = propose(ann, wing, 35)
+    expect proposal.json_at("retain") == "[0,300,600]"
+    expect proposal.json_at("discard") == "[100,200,400,500]"
+    expect proposal.int_at("retained_bytes") == 30
+    expect proposal.int_at("worst_recompute_seconds") == 120
+    expect eve.get("{wing}/proposal").body == proposal.body
+    expect accept(eve, wing, proposal).status() == 403
+    expect stored_steps(eve).size == 7 and eve.get(wing).json_at("budget_bytes") == "null"
+
+    run = accept(ann, wing, proposal)
+    expect run.int_at("budget_bytes") == 35 and run.int_at("stored_bytes") == 30
+    expect stored_steps(eve) == [0, 300, 600]
+    expect becomes_true(1m, () => count_files_containing("contents ") == 3)
+    expect eve.get("{wing}/proposal").status() == 404
+    expect set_pin(eve, wing, 100, true).status() == 410
+    expect branch(eve, "flap", "wing", 100).status() == 410
+  })
+}
+
+test "a budget too small for the first, last, pinned and branching checkpoints is refused"
+    with scenarios {
+  with_server(() => {
+    (ann, eve) = set_up_wing()
+    fill_wing(eve)
+    expect set_pin(eve, wing, 100, true).status() == 200
+    expect branch(eve, "flap", "wing", 500).status() == 201
+    refusal = propose(ann, wing, 39)
+    expect refusal.text_at("error") == "budget_too_small" and refusal.contains("need 40 bytes")
+    expect accept(ann, wing, propose(ann, wing, 40)).status() == 200
+    expect stored_steps(eve) == [0, 100, 500, 600]
+  })
+}
+
+test "a proposal can't be accepted once it's replaced or its run has changed" with scenarios {
+  with_server(() => {
+    (ann, eve) = set_up_wing()
+    fill_wing(eve)
+    proposal = propose(ann, wing, 30)
+    changed = match each(0..4) {
+      0 => propose(ann, wing, 20)
+      1 => upload(eve, wing, 700, 420, "more")
+      2 => set_pin(eve, wing, 100, true)
+      else => branch(eve, "flap", "wing", 100)
+    }
+
+    expect changed.status() < 300
+    expect accept(ann, wing, proposal).text_at("error") == "not_open"
+    expect stored_steps(eve).size == 7
+  })
+}
+
+test "a pin or a branch that races with a thinning either keeps its file or is refused"
+    with scenarios {
+  with_server(() => {
+    (ann, eve) = set_up_wing()
+    fill_wing(eve)
+    proposal = propose(ann, wing, 30)
+    statuses = simulate(only: [], () => tasks.map_index(3, i => match i {
+      0 => accept(ann, wing, proposal).status()
+      1 => set_pin(eve, wing, 100, true).status()
+      else => branch(eve, "flap", "wing", 200).status()
+    }))
+
+    expect (statuses, stored_steps(eve).size) is ([200, 410, 410], 3) | ([409, 200, 201], 7)
+  })
+}
+
+test "uploads never take a run over its budget, even at the same time" with scenarios {
+  with_server(() => {
+    (ann, eve) = set_up_wing()
+    expect accept(ann, wing, propose(ann, wing, 10)).status() == 200
+    statuses =
+      simulate(only: [], () => tasks.map_index(3, i => upload(eve, wing, i, i, "12345").status()))
+    expect statuses.sorted() == [201, 201, 409]
+    expect upload(eve, wing, 3, 3, "a").text_at("error") == "over_budget"
+    expect accept(ann, wing, propose(ann, wing, 11)).status() == 200
+    expect upload(eve, wing, 3, 3, "a").status() == 201
+  })
+}
+
+test "a discarded step can be uploaded again, with the time that it had" with scenarios {
+  with_server(() => {
+    (ann, eve) = set_up_wing()
+    fill_wing(eve)
+    for budget in [20, 30] {
+      expect accept(ann, wing, propose(ann, wing, budget)).status() == 200
+    }
+
+    expect upload(eve, wing, 100, 61, "contents 1").text_at("error") == "time_differs"
+    expect upload(eve, wing, 100, 60, "contents 1").status() == 201
+    expect stored_steps(eve) == [0, 100, 600]
+  })
+}
+
+test "whatever fails, a thinning is done whole or not at all" with scenarios {
+  with_server(() => {
+    (ann, eve) = set_up_wing()
+    fill_wing(eve)
+    proposal = propose(ann, wing, 30)
+    reply = simulate(() => accept(ann, wing, proposal))
+    if reply.end is :status(200) or eve.get(wing).json_at("budget_bytes") != "null" {
+      expect stored_steps(eve) == [0, 300, 600]
+    } else {
+      expect stored_steps(eve).size == 7
+    }
+  })
+}
+
 // Creates one group. The next two tests find each route by themselves.
 fn set_up_customer(name: Str) -> Customer {
   (admin, lead) = (log_in("root"), sign_up(name))
@@ -218,12 +359,17 @@ fn set_up_customer(name: Str) -> Customer {
   origin = json.object().put("run", "{name}-wing").put("step", 2)
   flap = json.object().put("name", "{name}-flap").object("origin", origin)
   expect engineer.post("{group}/runs", flap.finish()).status() == 201
+  expect accept(lead, run, propose(lead, run, 1_000)).status() == 200
+  expect propose(lead, run, 3 * "{name}'s airflow".size).status() == 201
 
   Customer {
     people: [lead, engineer],
     staff: [admin],
     staff_only: ["POST /groups"],
-    refused: [(engineer, "PUT DELETE /groups/:group/members/*")],
+    refused: [
+      (engineer, "PUT DELETE /groups/:group/members/*"),
+      (engineer, "POST /groups/:group/runs/:run/proposal/*"),
+    ],
     leavers: [(spare, lead.new_request("DELETE", "{group}/members/{name}-spare", ""))],
   }
 }

@@ -14,11 +14,16 @@ pub fn add_routes(edit router: http.Router<Text>) {
   router.read("GET /groups/:group/runs/:run", show)
 }
 
-data RunView { name: Text, origin: Origin?, stored_bytes: Int }
-RunView is Json { writes_null = true }
+pub data RunView { name: Text, origin: Origin?, budget_bytes: Int?, stored_bytes: Int }
+pub RunView is Json { writes_null = true }
 
-fn view_of(name: Str, run: Run) -> RunView {
-  RunView { name, origin: run.origin, stored_bytes: run.stored_bytes }
+pub fn view_of(name: Str, run: Run) -> RunView {
+  RunView {
+    name,
+    origin: run.origin,
+    budget_bytes: run.budget_bytes,
+    stored_bytes: run.stored_bytes,
+  }
 }
 
 data NewRun is Json { name: Name, origin: Origin? }

@@ -5,7 +5,7 @@ import json { Json }
 import server/attachments
 import server/saved_state { Tx }
 import server/store
-import ./history { ByteCount, Seconds, Step }
+import ./history { ByteCount, Entry, max_number, Seconds, Step }
 
 const name_characters = ascii_set_where(c => c is 'a'..='z' | '0'..='9' | '-' | '_')
 
@@ -25,10 +25,16 @@ pub fn step_key(run: RunKey, step: Step) -> StepKey { (run.0, run.1, step) }
 // The checkpoint that a run branched from, which belongs to another run of the same group.
 pub data Origin is Json { run: Name, step: Step }
 
-pub data Run { origin: Origin? = none, stored_bytes: ByteCount = 0 }
+// A run has no budget until a lead gives it one.
+pub data Run {
+  origin: Origin? = none,
+  budget_bytes: ByteCount? = none,
+  stored_bytes: ByteCount = 0,
+} where stored_bytes <= (budget_bytes else max_number)
 
 // `compute_seconds` is all the computing time that was spent to reach this step. `run` repeats
-// part of the row's key, because the rule that adds up each run's files sees only rows.
+// part of the row's key, because the rule that adds up each run's files sees only rows. `file`
+// is none once it has been discarded.
 pub data Checkpoint {
   run: RunKey,
   compute_seconds: Seconds,
@@ -39,11 +45,33 @@ pub data Checkpoint {
 
 pub fn Checkpoint.bytes(self) -> Size { @file?.blob.size else 0 }
 
+pub fn Checkpoint.entry(self, step: Step) -> Entry {
+  Entry {
+    step,
+    compute_seconds: @compute_seconds,
+    bytes: @bytes(),
+    is_stored: @file is not none,
+    is_pinned: @is_pinned,
+    is_branch_point: @is_branch_point,
+  }
+}
+
+// A new budget that waits for a lead to accept it, with the steps whose files would stay and go.
+pub data Proposal is Json {
+  id: Text,
+  budget_bytes: ByteCount,
+  retained_bytes: ByteCount,
+  worst_recompute_seconds: Seconds,
+  retain: List<Step>,
+  discard: List<Step>,
+}
+
 // A group has no row of its own. It exists once it has a member.
 pub type State {
   pub roles: store.Table<(Text, Text), Role> = store.Table(),  // by group and member id
   pub runs: store.Table<RunKey, Run> = store.Table(),
   pub checkpoints: store.Table<StepKey, Checkpoint> = store.Table(),
+  pub proposals: store.Table<RunKey, Proposal> = store.Table(),
 }
 
 pub State is store.Tables
@@ -63,20 +91,35 @@ pub fn State.run(self, key: RunKey) -> Run { @runs.get(key) else panic("runs are
 
 // Returns a checkpoint that has its file, or else fails with what to tell the client.
 pub fn State.stored_checkpoint(self, key: RunKey, step: Step) -> Checkpoint {
-  @checkpoints.get(step_key(key, step)) else fail error.not_found("That step has no checkpoint.")
+  checkpoint =
+    @checkpoints.get(step_key(key, step)) else fail error.not_found("That step has no checkpoint.")
+  if checkpoint.file is none {
+    fail error.new(410, "That checkpoint was discarded.", code: "discarded")
+  }
+
+  checkpoint
+}
+
+pub fn State.history(self, key: RunKey) -> List<Entry> {
+  @checkpoints.all().under(key).map(row => row.value().entry(row.key().2))
 }
 
 pub fn State.branch_point(self, group: Str, origin: Origin) -> Checkpoint {
   @checkpoints.get((group, origin.run, origin.step)) else panic("checkpoints are never forgotten")
 }
 
-// Saves a checkpoint, and keeps its run's total right.
+// Saves a checkpoint, and keeps its run's total right. A proposal is only right for the
+// checkpoints that it was made from, so any change to one closes it.
 pub fn State.put_checkpoint(edit self, step: Step, take checkpoint: Checkpoint) {
   key = checkpoint.run
+  previous = @checkpoints.get(step_key(key, step))
+  if previous == checkpoint { return }
+
   var run = @run(key)
-  run.stored_bytes += checkpoint.bytes() - (@checkpoints.get(step_key(key, step))?.bytes() else 0)
+  run.stored_bytes += checkpoint.bytes() - (previous?.bytes() else 0)
   @runs.put(key, run)
   @checkpoints.put(step_key(key, step), checkpoint)
+  @proposals.remove(key)
 }
 
 // Whether this computing time is between those of the step's neighbors. Uploads may finish in any
@@ -93,6 +136,21 @@ pub fn State.is_in_order(self, key: RunKey, step: Step, compute_seconds: Seconds
     and later.all(other => compute_seconds <= other.compute_seconds)
 }
 
+fn State.is_between_others(self, key: RunKey, step: Step) -> Bool {
+  @checkpoints.all().under(key).before(step_key(key, step)).limit(1).count() > 0
+    and @checkpoints.all().under(key).after(step_key(key, step)).limit(1).count() > 0
+}
+
+// This reads the proposal in place and searches by halves, since it's asked about each of its
+// steps.
+fn State.proposes_to_discard(self, key: RunKey, step: Step) -> Bool {
+  is_listed = @proposals.read(key, proposal => {
+    proposal.discard.get(proposal.discard.partition_point(other => other < step)) == step
+  })
+
+  is_listed == true
+}
+
 pub State is saved_state.Stored {
   keeps_members = true
   keeps_files = true
@@ -100,7 +158,7 @@ pub State is saved_state.Stored {
   // This runs after every change, whichever route made it. If a rule is broken, nothing is saved.
   fn rules(before: State, after: State, edit tx: Tx) {
     // A new table won't compile until it's listed here.
-    State { roles, runs, checkpoints } = after
+    State { roles, runs, checkpoints, proposals } = after
 
     may_set_roles = roles.all_changes(before.roles, ((group, _), _, _) => {
       if before.has_group(group) {
@@ -129,7 +187,7 @@ pub State is saved_state.Stored {
       earlier = was else return true
       now is some(later)
         and later.compute_seconds == earlier.compute_seconds
-        and later.file == earlier.file
+        and (later.file == earlier.file or later.file is none or earlier.file is none)
     })
 
     tx.guard_rule("a checkpoint is never altered or forgotten", is_unaltered)
@@ -167,5 +225,40 @@ pub State is saved_state.Stored {
       ((group, name, _), _, now) => now?.run == (group, name),
     )
     tx.guard_rule("a run's total is the size of its files", adds_up and in_own_run)
+
+    by_lead = proposals.all_changes(before.proposals, ((group, _), _, now) => {
+      now is none or before.role(group, tx.user_id) == :lead
+    })
+
+    is_current = checkpoints.all_changes(
+      before.checkpoints,
+      ((group, name, _), _, _) => not proposals.has((group, name)),
+    )
+    tx.guard_rule(
+      "a proposal is a lead's, and closes when a checkpoint changes",
+      by_lead and is_current,
+    )
+
+    as_proposed = runs.all_changes(before.runs, (key, was, now) => {
+      was?.budget_bytes == now?.budget_bytes
+        or (before.role(key.0, tx.user_id) == :lead
+          and now?.budget_bytes == before.proposals.get(key)?.budget_bytes)
+    })
+
+    tx.guard_rule("only a lead sets a budget, and as proposed", as_proposed)
+
+    may_discard = checkpoints.all_changes(before.checkpoints, ((group, name, step), was, now) => {
+      if was?.file is none or now?.file is not none { return true }
+      before.role(group, tx.user_id) == :lead and before.proposes_to_discard((group, name), step)
+    })
+
+    tx.guard_rule("only a lead discards a file, and as proposed", may_discard)
+
+    // This doesn't rely on the proposal being right.
+    keeps_ends = checkpoints.all_changes(before.checkpoints, ((group, name, step), _, now) => {
+      now?.file is not none or after.is_between_others((group, name), step)
+    })
+
+    tx.guard_rule("a run's first and last checkpoints stay", keeps_ends)
   }
 }

@@ -11,14 +11,34 @@ fn checkpoint_at(compute_seconds: Seconds, contents: Str = "data") -> Checkpoint
 
 fn branch_from(step: Step) -> Run { Run { origin: Origin { run: "wing", step } } }
 
+fn proposal_to_discard(discard: [Step]) -> Proposal {
+  Proposal {
+    id: "p",
+    budget_bytes: 100,
+    retained_bytes: 0,
+    worst_recompute_seconds: 0,
+    retain: [],
+    discard,
+  }
+}
+
+fn discard(edit state: State, step: Step) {
+  state.put_checkpoint(step, Checkpoint { ..checkpoint_at(10 * step), file: none })
+}
+
+fn set_budget(edit state: State, budget_bytes: ByteCount) {
+  state.runs.put(wing, Run { ..state.run(wing), budget_bytes })
+}
+
 // Ann leads the group aero, and Eve is an engineer in it. Its run wing has steps 10 to 50, which
-// took ten seconds each. The run slat branches from step 30, and step 40 is pinned.
+// took ten seconds each. The run slat branches from step 30, and step 40 is pinned. A
+// faulty proposal would discard the first and last steps along with step 20, and leaves out 25.
 fn sample_state() -> State {
   var state = State {}
   state.roles.put(("aero", "ann"), :lead)
   state.roles.put(("aero", "eve"), :engineer)
   state.runs.put(wing, Run {})
-  for step in 10..=50 by 10 {
+  for step in [10, 20, 25, 30, 40, 50] {
     plain = checkpoint_at(10 * step)
     state.put_checkpoint(step, Checkpoint {
       ..plain,
@@ -28,6 +48,7 @@ fn sample_state() -> State {
   }
 
   state.runs.put(("aero", "slat"), branch_from(30))
+  state.proposals.put(wing, proposal_to_discard([10, 20, 50]))
   state
 }
 
@@ -69,9 +90,9 @@ test "a checkpoint is never altered or forgotten" {
 }
 
 test "computing time never goes back" {
-  seconds = each(199, 200, 300, 301)
-  broken = broken_rule("eve", state => state.put_checkpoint(25, checkpoint_at(seconds)))
-  expect broken == if 200 <= seconds <= 300 { none } else { "computing time never goes back" }
+  seconds = each(399, 400, 500, 501)
+  broken = broken_rule("eve", state => state.put_checkpoint(45, checkpoint_at(seconds)))
+  expect broken == if 400 <= seconds <= 500 { none } else { "computing time never goes back" }
 }
 
 test "a run's total is the size of its files" {
@@ -88,4 +109,34 @@ test "a branch's origin is marked for good" {
   expect broken_rule("eve", state => state.runs.put(("aero", "slat"), Run {})) == rule
   expect broken_rule("eve", state => state.runs.remove(("aero", "slat"))) == rule
   expect broken_rule("eve", state => state.put_checkpoint(30, checkpoint_at(300))) == rule
+}
+
+test "a proposal is a lead's, and closes when a checkpoint changes" {
+  rule = "a proposal is a lead's, and closes when a checkpoint changes"
+  expect broken_rule("ann", state => state.proposals.put(wing, proposal_to_discard([]))) is none
+  expect broken_rule("eve", state => state.proposals.put(wing, proposal_to_discard([]))) == rule
+  expect broken_rule(
+    "eve",
+    state => _ = state.checkpoints.update(step_key(wing, 20), row => row.is_pinned = true),
+  ) == rule
+}
+
+test "only a lead sets a budget, and as proposed" {
+  rule = "only a lead sets a budget, and as proposed"
+  expect broken_rule("ann", state => set_budget(edit state, 100)) is none
+  expect broken_rule("ann", state => set_budget(edit state, 101)) == rule
+  expect broken_rule("eve", state => set_budget(edit state, 100)) == rule
+}
+
+test "only a lead discards a file, and as proposed" {
+  rule = "only a lead discards a file, and as proposed"
+  expect broken_rule("ann", state => discard(edit state, 20)) is none
+  expect broken_rule("ann", state => discard(edit state, 25)) == rule
+  expect broken_rule("eve", state => discard(edit state, 20)) == rule
+}
+
+test "a run's first and last checkpoints stay" {
+  step = each(10, 50)
+  expect broken_rule("ann", state => discard(edit state, step))
+    == "a run's first and last checkpoints stay"
 }

@@ -1,0 +1,97 @@
+// The routes by which a lead sets a run's budget. The service proposes which files to retain, and
+// nothing changes until a lead accepts that.
+import error
+import json { Json }
+import server/http { Created, Reply, Request, Response, SignedIn }
+import server/verbs { Verbs }
+import ./access
+import ./history { ByteCount, Entry, Step }
+import ./runs
+import ./state { database, Name, Proposal, Run, RunKey, State }
+import ./thinning
+
+pub fn add_routes(edit router: http.Router<Text>) {
+  router.write("POST /groups/:group/runs/:run/proposal", propose)
+  router.read("GET /groups/:group/runs/:run/proposal", show)
+  router.write("POST /groups/:group/runs/:run/proposal/:id/accept", accept)
+}
+
+data NewBudget is Json { budget_bytes: ByteCount }
+
+fn propose(
+  caller: SignedIn<Text>,
+  request: Request,
+  group: Name,
+  run: Name,
+  new: NewBudget,
+) -> Response {
+  database.write(request, caller, (state, tx) => {
+    key = access.as_lead(state, tx.user_id, group).find_run(state, run)
+    proposal = proposal_for(state.history(key), new.budget_bytes, tx.new_id())
+    state.proposals.put(key, proposal)
+    Created(proposal).respond()
+  })
+}
+
+fn proposal_for(history: [Entry], budget_bytes: ByteCount, id: Str) -> Proposal {
+  plan = thinning.plan(history, budget_bytes) catch e {
+    fail error.new(
+      422,
+      "The first, last, pinned and branching checkpoints need {e.needed_bytes} bytes.",
+      code: "budget_too_small",
+    )
+  }
+
+  var retain = List<Step>(), discard = List<Step>()
+  for at, entry in history {
+    if plan.retains[at] {
+      retain.push(entry.step)
+    } else if entry.is_stored {
+      discard.push(entry.step)
+    }
+  }
+
+  Proposal {
+    id,
+    budget_bytes,
+    retained_bytes: thinning.total_bytes(history, plan.retains),
+    worst_recompute_seconds: plan.worst_seconds,
+    retain,
+    discard,
+  }
+}
+
+fn show(caller: SignedIn<Text>, request: Request, group: Name, run: Name) -> Proposal {
+  database.read(request, state => {
+    key = access.as_member(state, caller.id, group).find_run(state, run)
+    state.proposals.get(key) else fail error.not_found("The run has no open proposal.")
+  })
+}
+
+fn accept(caller: SignedIn<Text>, request: Request, group: Name, run: Name, id: Str) -> Response {
+  database.write(request, caller, (state, tx) => {
+    key = access.as_lead(state, tx.user_id, group).find_run(state, run)
+    proposal = state.proposals.get(key) else fail not_open()
+    if proposal.id != id { fail not_open() }
+    carry_out(edit state, key, proposal)
+    http.json_of(200, runs.view_of(run, state.run(key)))
+  })
+}
+
+fn not_open() -> error.Error {
+  error.conflict(
+    "That proposal isn't open. The run may have changed since it was made.",
+    code: "not_open",
+  )
+}
+
+fn carry_out(edit state: State, key: RunKey, proposal: Proposal) {
+  for step in proposal.discard {
+    var checkpoint = state.stored_checkpoint(key, step)
+    checkpoint.file = none  // The store deletes the file once this change is saved.
+    state.put_checkpoint(step, checkpoint)
+  }
+
+  state.runs.put(key, Run { ..state.run(key), budget_bytes: proposal.budget_bytes })
+  state.proposals.remove(key)
+}
