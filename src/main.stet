@@ -17,6 +17,7 @@ import ./history
 import ./proposals
 import ./runs
 import ./state { admin_role, database }
+import ./steps
 
 fn add_routes(edit router: http.Router<Text>) {
   accounts.add_routes(edit router)
@@ -24,6 +25,7 @@ fn add_routes(edit router: http.Router<Text>) {
   runs.add_routes(edit router)
   checkpoints.add_routes(edit router)
   proposals.add_routes(edit router)
+  steps.add_routes(edit router)
   router.health("/healthz", () => true)
 }
 

@@ -1,0 +1,61 @@
+// The route by which an engineer asks for any step of a run.
+import error
+import json { Json }
+import server/http { Request, SignedIn }
+import server/verbs { Verbs }
+import ./access
+import ./history { Entry, Step }
+import ./recovery
+import ./state { database, Name, RunKey, State }
+
+pub fn add_routes(edit router: http.Router<Text>) {
+  router.read("GET /groups/:group/runs/:run/steps/:step", show)
+}
+
+// `run` is an ancestor of the one that was asked about, if the checkpoint is from before a branch.
+data Source { run: Text, step: Int, bytes: Int, path: Text }
+
+data StepView { checkpoint: Source, recompute_steps: Int, recompute_seconds: Int?, is_exact: Bool }
+
+StepView is Json { writes_null = true }
+
+fn show(caller: SignedIn<Text>, request: Request, group: Name, run: Name, step: Step) -> StepView {
+  database.read(request, state => {
+    key = access.as_member(state, caller.id, group).find_run(state, run)
+    view_of(state, run_that_has(state, key, step), step)
+  })
+}
+
+// A branch shares its parent's steps up to its origin. A parent is always older, so this ends.
+fn run_that_has(state: State, key: RunKey, step: Step) -> RunKey {
+  var found = copy key
+  while state.run(found).origin is some(origin) and step < origin.step {
+    found = (key.0, origin.run)
+  }
+
+  found
+}
+
+fn view_of(state: State, key: RunKey, step: Step) -> StepView {
+  (group, name) = key
+  origin = state.run(key).origin
+  var history = state.history(key)
+  if origin is some(start) {
+    history.insert(0, state.branch_point(group, start).entry(start.step))
+  }
+
+  found = recovery.recover(history, step)
+    else fail error.not_found("The run has no checkpoint that early.")
+  entry = history[found.source]
+  owner = if origin is some(start) and found.source == 0 { start.run } else { name }
+  path = "/groups/{group}/runs/{owner}/checkpoints/{entry.step}"
+  StepView {
+    checkpoint: Source { run: owner, step: entry.step, bytes: entry.bytes, path },
+    recompute_steps: step - entry.step,
+    recompute_seconds: match found.cost {
+      :exact(seconds) | :estimated(seconds) => seconds
+      :unknown => none
+    },
+    is_exact: found.cost is :exact(_),
+  }
+}
