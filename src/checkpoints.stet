@@ -6,6 +6,7 @@ import server/http { Created, Reply, Request, Response, SignedIn }
 import server/rules
 import server/verbs { Verbs }
 import ./access
+import ./accounts
 import ./history { max_number, Seconds, Step }
 import ./runs { Paging }
 import ./state { Checkpoint, database, Name, Run, RunKey, State, step_key }
@@ -15,10 +16,12 @@ const max_checkpoints_per_run = 100_000
 
 pub fn add_routes(edit router: http.Router<Text>) {
   router.read("GET /groups/:group/runs/:run/checkpoints", list)
-  router.stream("GET /groups/:group/runs/:run/checkpoints/:step", download)
   router.write("PATCH /groups/:group/runs/:run/checkpoints/:step", set_pin)
-  router.with(http.Options { max_body: max_file_bytes, stream_body: true }, uploads => {
-    uploads.write_stream("PUT /groups/:group/runs/:run/checkpoints/:step", upload)
+  router.with(accounts.open_to_keys, jobs => {
+    jobs.stream("GET /groups/:group/runs/:run/checkpoints/:step", download)
+    jobs.with(http.Options { max_body: max_file_bytes, stream_body: true }, uploads => {
+      uploads.write_stream("PUT /groups/:group/runs/:run/checkpoints/:step", upload)
+    })
   })
 }
 

@@ -21,6 +21,14 @@ fn log_in(name: Str) -> TestClient {
     .with_login(anonymous().post("/login", "name={name}&password={name}+password", :form))
 }
 
+fn create_key(client: TestClient, name: Str) -> Reply {
+  client.post("/keys", "label={name}&password={name}+password", :form)
+}
+
+fn job_with(key: Reply) -> TestClient {
+  as_user("job").with_header("authorization", "Bearer {key.text_at("key")}")
+}
+
 fn create_group(client: TestClient, name: Str, lead: Str) -> Reply {
   client.post("/groups", json.object().put("name", name).put("lead", lead).finish())
 }
@@ -386,6 +394,32 @@ test "a branch resumes from its ancestors, but never from past where it left the
   })
 }
 
+test "a job's key uploads and resumes, but can't pin or thin" with scenarios {
+  with_server(() => {
+    (ann, _) = set_up_wing()
+    expect ann.post("/keys", `{"label":"solver","password":"a wrong one"}`).status() == 403
+    job = job_with(create_key(ann, "ann"))
+    fill_wing(job)
+    expect ask_for(job, "wing", 150) == ("wing", 100, 30)
+    expect stored_steps(job).size == 7
+    expect set_pin(job, wing, 100, false).status() == 401
+    expect propose(job, wing, 20).status() == 401
+    expect accept(job, wing, propose(ann, wing, 20)).status() == 401
+  })
+}
+
+test "a key stops working once it's revoked, or its maker leaves the group" with scenarios {
+  with_server(() => {
+    (ann, eve) = set_up_wing()
+    job = job_with(create_key(eve, "eve"))
+    expect upload(job, wing, 1, 1, "a").status() == 201
+    expect ann.delete("/groups/aero/members/eve").status() == 204
+    expect upload(job, wing, 2, 2, "a").status() == 404
+    expect eve.delete("/keys/{eve.get("/keys").text_at("keys.0.id")}").status() == 204
+    expect upload(job, wing, 2, 2, "a").status() == 401
+  })
+}
+
 // Creates one group. The next two tests find each route by themselves.
 fn set_up_customer(name: Str) -> Customer {
   (admin, lead) = (log_in("root"), sign_up(name))
@@ -401,15 +435,16 @@ fn set_up_customer(name: Str) -> Customer {
     expect upload(engineer, run, step, step, "{name}'s airflow").status() == 201
   }
 
-  expect set_pin(engineer, run, 1, true).status() == 200
+  for is_pinned in [true, false] { expect set_pin(engineer, run, 1, is_pinned).status() == 200 }
   origin = json.object().put("run", "{name}-wing").put("step", 2)
   flap = json.object().put("name", "{name}-flap").object("origin", origin)
   expect engineer.post("{group}/runs", flap.finish()).status() == 201
   expect accept(lead, run, propose(lead, run, 1_000)).status() == 200
   expect propose(lead, run, 3 * "{name}'s airflow".size).status() == 201
+  job = job_with(create_key(lead, name))
 
   Customer {
-    people: [lead, engineer],
+    people: [lead, engineer, job],
     staff: [admin],
     staff_only: ["POST /groups"],
     refused: [

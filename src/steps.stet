@@ -4,12 +4,16 @@ import json { Json }
 import server/http { Request, SignedIn }
 import server/verbs { Verbs }
 import ./access
+import ./accounts
 import ./history { Entry, Step }
 import ./recovery
 import ./state { database, Name, RunKey, State }
 
 pub fn add_routes(edit router: http.Router<Text>) {
-  router.read("GET /groups/:group/runs/:run/steps/:step", show)
+  router.with(
+    accounts.open_to_keys,
+    jobs => jobs.read("GET /groups/:group/runs/:run/steps/:step", show),
+  )
 }
 
 // `run` is an ancestor of the one that was asked about, if the checkpoint is from before a branch.
