@@ -11,9 +11,14 @@ import ./state { database, Name, Proposal, Run, RunKey, State }
 import ./thinning
 
 pub fn add_routes(edit router: http.Router<Text>) {
-  router.write("POST /groups/:group/runs/:run/proposal", propose)
   router.read("GET /groups/:group/runs/:run/proposal", show)
-  router.write("POST /groups/:group/runs/:run/proposal/:id/accept", accept)
+
+  // Each of these is one change, so that nothing can be pinned or uploaded partway through. For the
+  // longest run allowed, that holds up other writers for a few seconds.
+  router.with(http.Options { cpu: 20s }, slow => {
+    slow.write("POST /groups/:group/runs/:run/proposal", propose)
+    slow.write("POST /groups/:group/runs/:run/proposal/:id/accept", accept)
+  })
 }
 
 data NewBudget is Json { budget_bytes: ByteCount }
