@@ -19,9 +19,28 @@ pub data Entry {
 } where is_stored or not (is_pinned or is_branch_point)
 
 // Steps go up, computing time never goes back, and the first and last steps have their files.
+pub spec fn is_well_formed(history: [Entry]) -> Bool {
+  (history.size == 0 or (history[0].is_stored and history[history.size - 1].is_stored))
+    and every later in 0..history.size {
+      every earlier in 0..later {
+        history[earlier].step < history[later].step
+          and history[earlier].compute_seconds <= history[later].compute_seconds
+      }
+    }
+}
+
 pub fn is_valid(history: [Entry]) -> Bool {
+  claim result == is_well_formed(history)
+
   if history.first()?.is_stored == false or history.last()?.is_stored == false { return false }
   for at in 1..history.size {
+    invariant every j in 0..min(at, history.size) {
+      every i in 0..j {
+        history[i].step < history[j].step
+          and history[i].compute_seconds <= history[j].compute_seconds
+      }
+    }
+
     (earlier, later) = (history[at - 1], history[at])
     if earlier.step >= later.step or earlier.compute_seconds > later.compute_seconds {
       return false
