@@ -39,6 +39,27 @@ fn propose(
 }
 
 fn proposal_for(history: [Entry], budget_bytes: ByteCount, id: Str) -> Proposal {
+  // No step that always stays is up for deletion, and each stored file is on exactly one list.
+  claim if succeeds {
+    every at, entry in history {
+      if at == 0 or at == history.size - 1 or entry.is_pinned or entry.is_branch_point {
+        not result.discard.has(entry.step)
+      }
+    }
+  }
+
+  claim if succeeds {
+    every entry in history {
+      if entry.is_stored {
+        result.retain.has(entry.step) != result.discard.has(entry.step)
+      }
+    }
+  }
+
+  claim if succeeds {
+    result.retained_bytes <= result.budget_bytes and result.budget_bytes == budget_bytes
+  }
+
   plan = thinning.plan(history, budget_bytes) catch e {
     fail error.new(
       422,
@@ -49,6 +70,12 @@ fn proposal_for(history: [Entry], budget_bytes: ByteCount, id: Str) -> Proposal 
 
   var retain = List<Step>(), discard = List<Step>()
   for at, entry in history {
+    invariant every i in 0..history.size {
+      retain.has(history[i].step) == (i < at and plan.retains[i])
+        and discard.has(history[i].step)
+          == (i < at and not plan.retains[i] and history[i].is_stored)
+    }
+
     if plan.retains[at] {
       retain.push(entry.step)
     } else if entry.is_stored {

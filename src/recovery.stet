@@ -12,6 +12,30 @@ pub data Recovery { source: Size, cost: Cost }
 // Returns none if no checkpoint is that early.
 pub fn recover(history: [Entry], step: Step) -> Recovery? {
   require is_valid(history)
+  claim (result is none) == history.all(entry => entry.step > step)
+  claim if result is some(found) {
+    found.source < history.size
+      and history[found.source].is_stored
+      and history[found.source].step <= step
+      and every entry in history {
+        if entry.is_stored and entry.step <= step { entry.step <= history[found.source].step }
+      }
+  }
+
+  // For a step that was uploaded, the cost is what it took the first time.
+  claim if result is some(found) {
+    every entry in history {
+      if entry.step == step {
+        found.cost is :exact(seconds)
+          and seconds == entry.compute_seconds - history[found.source].compute_seconds
+      }
+    }
+  }
+
+  // A guess is never passed off as exact.
+  claim if result is some(found) and found.cost is :exact(_) {
+    history.any(entry => entry.step == step)
+  }
 
   latest = try history.find_last_where(entry => entry.step <= step)
   source = history.find_last_where(entry => entry.step <= step and entry.is_stored)
