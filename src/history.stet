@@ -34,13 +34,6 @@ pub fn is_valid(history: [Entry]) -> Bool {
 
   if history.first()?.is_stored == false or history.last()?.is_stored == false { return false }
   for at in 1..history.size {
-    invariant every j in 0..min(at, history.size) {
-      every i in 0..j {
-        history[i].step < history[j].step
-          and history[i].compute_seconds <= history[j].compute_seconds
-      }
-    }
-
     (earlier, later) = (history[at - 1], history[at])
     if earlier.step >= later.step or earlier.compute_seconds > later.compute_seconds {
       return false

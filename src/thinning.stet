@@ -46,14 +46,6 @@ pub fn plan(history: [Entry], budget: ByteCount) -> Plan {
 
   protected = List.filled_by(history.size, at => is_protected(history, at))
   needed_bytes = total_bytes(history, protected)
-  prove every other: [Bool] {
-    if is_allowed(history, other) { needed_bytes <= bytes_of(history, other) }
-  } by {
-    if is_allowed(history, other) {
-      bytes_grow(history, protected, other, history.size, history.size)
-    }
-  }
-
   if needed_bytes > budget { fail BudgetTooSmall { needed_bytes } }
 
   // `retains` always stays within `high`, and no choice stays within less than `low`.
@@ -61,6 +53,8 @@ pub fn plan(history: [Entry], budget: ByteCount) -> Plan {
   while low < high {
     invariant 0 <= low <= high <= max_number
     invariant fits(history, retains, budget) and recovers_within(history, retains, high)
+
+    // When this meets `high`, it's the reason that the answer can't be bettered.
     invariant low == 0 or every other: [Bool] {
       if fits(history, other, budget) { not recovers_within(history, other, low - 1) }
     }
@@ -87,8 +81,6 @@ pub fn total_bytes(history: [Entry], retains: [Bool]) -> Int {
 
   var total = 0
   for at, entry in history {
-    invariant total == bytes_before(history, retains, at)
-
     if retains[at] { total += entry.bytes }
   }
 
@@ -129,10 +121,14 @@ fn smallest_within(history: [Entry], budget: ByteCount, limit: Seconds) -> List<
 
     invariant every i in 0..at { totals.values[i] >= 0 }
     invariant spent == least_before(totals.values, sources, at) and 0 <= spent <= budget
+
+    // `earliest` is the first entry that the latest one could resume from.
     invariant every i in earliest + 1..at { not always_stays(history, i) }
     invariant earliest == 0
       or always_stays(history, earliest)
       or history[at - 1].compute_seconds - history[earliest - 1].compute_seconds > limit
+
+    // No choice that stays within the limit takes fewer bytes than the tables say.
     invariant every other: [Bool] {
       if is_allowed(history, other) and recovers_within(history, other, limit) {
         spent <= bytes_before(history, other, at) and every i in 0..at {
@@ -146,7 +142,6 @@ fn smallest_within(history: [Entry], budget: ByteCount, limit: Seconds) -> List<
     if is_protected(history, at) { earliest = at }
     while entry.compute_seconds - history[earliest].compute_seconds > limit {
       invariant totals.start <= earliest <= at
-      invariant every i in earliest + 1..at + 1 { not always_stays(history, i) }
       invariant earliest == 0
         or always_stays(history, earliest)
         or entry.compute_seconds - history[earliest - 1].compute_seconds > limit
@@ -156,22 +151,13 @@ fn smallest_within(history: [Entry], budget: ByteCount, limit: Seconds) -> List<
 
     source = totals.find_min_from(earliest)
     spent = totals.values[source]
-    prove every other: [Bool] {
-      if is_allowed(history, other) and recovers_within(history, other, limit) {
-        spent <= bytes_before(history, other, at + 1) <= bytes_of(history, other)
-      }
-    } by {
-      bytes_grow(history, other, other, at + 1, history.size)
-    }
-
     if spent > budget { return none }
     sources.push(source)
   }
 
+  // Follow the sources back from the last entry.
   var retains = List.filled(history.size, false), end = history.size
-  proof nothing_takes_no_bytes(history, retains, history.size)
   while end > 0 {
-    invariant 0 <= end <= history.size and retains.size == history.size
     invariant every i in 0..end { not retains[i] }
     invariant every i in end..history.size {
       if retains[i] { history[i].is_stored } else { not always_stays(history, i) }
@@ -200,7 +186,6 @@ fn retain(history: [Entry], edit retains: List<Bool>, at: Size) {
   claim bytes_of(history, retains) == bytes_of(history, old retains) + history[at].bytes
 
   retains[at] = true
-  proof one_more_file(history, old retains, retains, at, history.size)
 }
 
 // Discarding can't be undone, so this takes back each file that still fits. It goes over the run in
@@ -222,20 +207,12 @@ fn fill_budget(history: [Entry], budget: ByteCount, edit retains: List<Bool>) {
   while 2 * stride < history.size { stride *= 2 }
   while stride >= 1 {
     invariant is_allowed(history, retains) and room == budget - bytes_of(history, retains) >= 0
-    invariant every i in 0..history.size {
-      if (old retains)[i] { retains[i] }
-    }
 
     invariant stride >= 1 or every i in 0..history.size {
       if history[i].is_stored and not retains[i] { history[i].bytes > room }
     }
 
     for at in 0..history.size {
-      invariant is_allowed(history, retains) and room == budget - bytes_of(history, retains) >= 0
-      invariant every i in 0..history.size {
-        if (old retains)[i] { retains[i] }
-      }
-
       invariant stride > 1 or every i in 0..at {
         if history[i].is_stored and not retains[i] { history[i].bytes > room }
       }

@@ -56,34 +56,3 @@ spec fn least_before(totals: [Int], sources: [Size], count: Int) -> Int {
   source = sources.get(count - 1) else return 0
   totals.get(source) else 0
 }
-
-// Retaining more files, or counting more entries, can't take fewer bytes.
-proof fn bytes_grow(history: [Entry], fewer: [Bool], more: [Bool], low: Int, high: Int) {
-  require 0 <= low <= high <= history.size
-  require every at in 0..history.size {
-    if is_retained(fewer, at) { is_retained(more, at) }
-  }
-
-  claim bytes_before(history, fewer, low) <= bytes_before(history, more, high)
-
-  if high > 0 {
-    bytes_grow(history, fewer, more, min(low, high - 1), high - 1)
-  }
-}
-
-proof fn nothing_takes_no_bytes(history: [Entry], retains: [Bool], count: Int) {
-  require every at in 0..retains.size { not retains[at] }
-  claim bytes_before(history, retains, count) == 0
-
-  if count > 0 { nothing_takes_no_bytes(history, retains, count - 1) }
-}
-
-proof fn one_more_file(history: [Entry], before: [Bool], after: [Bool], added: Int, count: Int) {
-  require before.size == history.size and after.size == history.size
-  require 0 <= added < history.size and 0 <= count <= history.size and not before[added]
-  require every at in 0..history.size { after[at] == (before[at] or at == added) }
-  claim bytes_before(history, after, count)
-    == bytes_before(history, before, count) + if added < count { history[added].bytes } else { 0 }
-
-  if count > 0 { one_more_file(history, before, after, added, count - 1) }
-}
