@@ -77,6 +77,9 @@ fn upload(
     },
     (state, tx, file) => {
       key = access.as_member(state, tx.user_id, group).find_run(state, run)
+
+      // A job that failed to write its file mustn't leave a last checkpoint that can't be resumed.
+      error.check(file.blob.size > 0, "A checkpoint can't be empty.", code: "empty")
       check_room(state.run(key), file.blob.size)
       checkpoint = Checkpoint { run: key, compute_seconds: progress.compute_seconds, file }
       state.put_checkpoint(step, checkpoint)

@@ -182,6 +182,14 @@ test "steps may arrive in any order, but their computing time can't go back" wit
   })
 }
 
+test "an empty checkpoint is refused" with scenarios {
+  with_server(() => {
+    (_, eve) = set_up_wing()
+    expect upload(eve, wing, 1, 1, "").text_at("error") == "empty"
+    expect eve.get("{wing}/checkpoints").int_at("checkpoints.size") == 0
+  })
+}
+
 test "of two uploads that contradict each other, only one is stored" with scenarios {
   with_server(() => {
     (_, eve) = set_up_wing()
@@ -304,6 +312,21 @@ test "a pin or a branch that races with a thinning either keeps its file or is r
     }))
 
     expect (statuses, stored_steps(eve).size) is ([200, 410, 410], 3) | ([409, 200, 201], 7)
+  })
+}
+
+test "a download that races with a thinning gets the whole file, or is told that it's gone"
+    with scenarios {
+  with_server(() => {
+    (ann, eve) = set_up_wing()
+    fill_wing(eve)
+    proposal = propose(ann, wing, 30)
+    replies = simulate(only: [], () => tasks.map_index(2, i => {
+      if i == 0 { accept(ann, wing, proposal) } else { eve.get("{wing}/checkpoints/100") }
+    }))
+
+    expect replies[0].status() == 200
+    expect replies[1].status() == 410 or replies[1].body == "contents 1"
   })
 }
 

@@ -9,6 +9,7 @@ import http.client
 import json
 import os
 import random
+import socket
 import subprocess
 import sys
 import time
@@ -66,6 +67,16 @@ def upload_large_file():
     saved = call("PUT", f"{RUNS}/large/checkpoints/0?compute_seconds=0", chunks(), 201)
     assert (saved["bytes"], saved["sha256"]) == (FILE_MIB << 20, digest.hexdigest())
     return digest.hexdigest()
+
+
+def upload_half_a_file():
+    connection = connect()
+    path = f"{RUNS}/large/checkpoints/1?compute_seconds=1"
+    connection.request("PUT", path, b"half", {**headers, "content-length": "8"})
+    connection.sock.shutdown(socket.SHUT_WR)
+    while connection.sock.recv(4096):
+        pass
+    call("GET", f"{RUNS}/large/checkpoints/1", status=404)
 
 
 def download_large_file():
@@ -126,6 +137,7 @@ try:
     headers["authorization"] = "Bearer " + call("POST", "/login", LOGIN)["token"]
     call("POST", "/groups", {"name": "aero", "lead": "root"}, 201)
     digest = timed("upload a large file", upload_large_file)
+    upload_half_a_file()
 
     # The widest range of times makes for the longest search.
     rng = random.Random(2)
