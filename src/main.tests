@@ -190,6 +190,18 @@ test "an empty checkpoint is refused" with scenarios {
   })
 }
 
+test "a group can't store more than its quota" with scenarios {
+  scenarios.run(
+    main,
+    settings: ["ADMIN_NAME=root", "ADMIN_PASSWORD=root password", "GROUP_QUOTA_BYTES=5"],
+    () => {
+      (_, eve) = set_up_wing()
+      expect upload(eve, wing, 1, 1, "12345").status() == 201
+      expect upload(eve, wing, 2, 2, "6").text_at("error") == "over_quota"
+    },
+  )
+}
+
 test "of two uploads that contradict each other, only one is stored" with scenarios {
   with_server(() => {
     (_, eve) = set_up_wing()
