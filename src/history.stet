@@ -18,6 +18,12 @@ pub data Entry {
   is_branch_point: Bool = false,
 } where is_stored or not (is_pinned or is_branch_point)
 
+pub spec fn is_ascending(steps: [Step]) -> Bool {
+  every later in 0..steps.size {
+    every earlier in 0..later { steps[earlier] < steps[later] }
+  }
+}
+
 // Steps go up, computing time never goes back, and the first and last steps have their files.
 pub spec fn is_well_formed(history: [Entry]) -> Bool {
   (history.size == 0 or (history[0].is_stored and history[history.size - 1].is_stored))

@@ -2,12 +2,12 @@
 // a list that says for each entry of the history whether it's retained.
 part of thinning
 
-spec fn always_stays(history: [Entry], at: Int) -> Bool {
+pub spec fn always_stays(history: [Entry], at: Int) -> Bool {
   history.get(at) is some(entry)
     and (at == 0 or at + 1 == history.size or entry.is_pinned or entry.is_branch_point)
 }
 
-spec fn is_retained(retains: [Bool], at: Int) -> Bool { retains.get(at) == true }
+pub spec fn is_retained(retains: [Bool], at: Int) -> Bool { retains.get(at) == true }
 
 // It has every checkpoint that always stays, and none whose file is already gone.
 spec fn is_allowed(history: [Entry], retains: [Bool]) -> Bool {
@@ -17,7 +17,7 @@ spec fn is_allowed(history: [Entry], retains: [Bool]) -> Bool {
 }
 
 // The size of the retained files among the first `count` entries.
-spec fn bytes_before(history: [Entry], retains: [Bool], count: Int) -> Int {
+pub spec fn bytes_before(history: [Entry], retains: [Bool], count: Int) -> Int {
   claim result >= 0
 
   if count <= 0 or count > history.size { return 0 }
@@ -25,16 +25,16 @@ spec fn bytes_before(history: [Entry], retains: [Bool], count: Int) -> Int {
     + if is_retained(retains, count - 1) { history[count - 1].bytes } else { 0 }
 }
 
-spec fn bytes_of(history: [Entry], retains: [Bool]) -> Int {
+pub spec fn bytes_of(history: [Entry], retains: [Bool]) -> Int {
   bytes_before(history, retains, history.size)
 }
 
-spec fn fits(history: [Entry], retains: [Bool], budget: Int) -> Bool {
+pub spec fn fits(history: [Entry], retains: [Bool], budget: Int) -> Bool {
   is_allowed(history, retains) and bytes_of(history, retains) <= budget
 }
 
 // Every step, retained or not, is at most `limit` seconds of computing past a retained one.
-spec fn recovers_within(history: [Entry], retains: [Bool], limit: Int) -> Bool {
+pub spec fn recovers_within(history: [Entry], retains: [Bool], limit: Int) -> Bool {
   every at in 0..history.size {
     any source in 0..=at {
       is_retained(retains, source)
