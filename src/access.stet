@@ -1,36 +1,159 @@
 // Who may do what. Every member of a group works with all of its runs, and its leads also manage
 // its members and budgets.
-import error
-import ./state { RunKey, State }
+//
+// State's tables are private, and this file has the only ways to reach them from a route. Apart
+// from founding a group, each takes a `Membership` or a `FoundRun` and stays within its group. So a
+// route that leaves out the check doesn't compile.
+part of state
+
+// ## Getting in
 
 // Shows that the caller is in this group. It can't be saved, so each read or change makes its own.
 pub check Membership { pub readonly group: Text }
 
-// Someone else's group gets 404, as if it didn't exist.
-pub fn as_member(state: State, user_id: Str, group: Str) -> Membership {
-  claim succeeds == (state.role(group, user_id) is not none)
-  claim if succeeds { result.group == group }
+// Shows that the caller is in this run's group.
+pub check FoundRun { pub readonly key: RunKey }
 
-  if state.role(group, user_id) is none { fail error.not_found("You aren't in such a group.") }
+// Someone else's group gets 404, as if it didn't exist. This is private so that a route can't
+// choose whose id to pass.
+fn State.admit(self, user_id: Str, group: Str) -> Membership {
+  if @role(group, user_id) is none { fail error.not_found("You aren't in such a group.") }
   Membership { group }
 }
 
-pub fn as_lead(state: State, user_id: Str, group: Str) -> Membership {
-  claim succeeds == (state.role(group, user_id) == :lead)
+pub fn State.as_reader(self, caller: SignedIn<Text>, group: Str) -> Membership {
+  claim succeeds == (@role(group, caller.id) is not none)
   claim if succeeds { result.group == group }
 
-  membership = as_member(state, user_id, group)
-  if state.role(group, user_id) != :lead {
+  @admit(caller.id, group)
+}
+
+pub fn State.as_member(self, tx: Tx, group: Str) -> Membership {
+  claim succeeds == (@role(group, tx.user_id) is not none)
+  claim if succeeds { result.group == group }
+
+  @admit(tx.user_id, group)
+}
+
+pub fn State.as_lead(self, tx: Tx, group: Str) -> Membership {
+  claim succeeds == (@role(group, tx.user_id) == :lead)
+  claim if succeeds { result.group == group }
+
+  membership = @admit(tx.user_id, group)
+  if @role(group, tx.user_id) != :lead {
     fail error.forbidden("Only a lead of the group may do that.", code: "not_a_lead")
   }
 
   membership
 }
 
-pub fn Membership.find_run(self, state: State, name: Str) -> RunKey {
-  claim if succeeds { result.0 == @group }
+pub fn Membership.find_run(self, state: State, name: Str) -> FoundRun {
+  claim if succeeds { result.key.0 == @group and result.key.1 == name }
 
-  key: RunKey = (@group, name)
-  if not state.runs.has(key) { fail error.not_found("The group has no such run.") }
-  key
+  if not @has_run(state, name) { fail error.not_found("The group has no such run.") }
+  FoundRun { key: (@group, name) }
+}
+
+// Only an admin learns which names are taken.
+pub fn State.check_name_is_free(self, _admin: Staff<Text>, group: Str) {
+  if @has_group(group) { fail error.conflict("That name is taken.", code: "taken") }
+}
+
+pub fn State.found_group(edit self, _admin: Staff<Text>, group: Str, lead_id: Str) {
+  @roles.insert((group, lead_id), :lead)
+}
+
+// ## A group's members
+
+pub fn Membership.role_of(self, state: State, user_id: Str) -> Role? { state.role(@group, user_id) }
+
+pub fn Membership.has_lead(self, state: State) -> Bool { state.has_lead(@group) }
+
+// Returns each member's id and role.
+pub fn Membership.roles(self, state: State) -> List<(Text, Role)> {
+  state.roles.all().under(@group).to_list().map((((_, id), role)) => (id, role))
+}
+
+pub fn Membership.set_role(self, edit state: State, user_id: Str, role: Role) {
+  state.roles.put((@group, user_id), role)
+}
+
+pub fn Membership.remove_member(self, edit state: State, user_id: Str) {
+  state.roles.remove((@group, user_id))
+}
+
+// ## A group's runs
+
+pub fn Membership.has_run(self, state: State, name: Str) -> Bool { state.runs.has((@group, name)) }
+
+pub fn Membership.run_count(self, state: State) -> Int { state.runs.count_under(@group) }
+
+pub fn Membership.runs(self, state: State, from: Str, limit: Int) -> store.Page<(Text, Run)> {
+  state.runs.all().under(@group).page(from, limit, ((_, name), run) => (name, run))
+}
+
+pub fn Membership.add_run(self, edit state: State, name: Str, run: Run) {
+  state.runs.insert((@group, name), run)
+}
+
+// ## One run
+
+pub fn FoundRun.row(self, state: State) -> Run { state.run(@key) }
+
+// The run that this one branched from, which is in the same group.
+pub fn FoundRun.parent(self, origin: Origin) -> FoundRun { FoundRun { key: (@key.0, origin.run) } }
+
+pub fn FoundRun.branch_point(self, state: State, origin: Origin) -> Checkpoint {
+  state.branch_point(@key.0, origin)
+}
+
+pub fn FoundRun.checkpoint(self, state: State, step: Step) -> Checkpoint? {
+  state.checkpoints.get(step_key(@key, step))
+}
+
+// Returns a checkpoint that has its file, or else fails with what to tell the client.
+pub fn FoundRun.stored_checkpoint(self, state: State, step: Step) -> Checkpoint {
+  checkpoint = @checkpoint(state, step) else fail error.not_found("That step has no checkpoint.")
+  if checkpoint.file is none {
+    fail error.new(410, "That checkpoint was discarded.", code: "discarded")
+  }
+
+  checkpoint
+}
+
+pub fn FoundRun.checkpoint_count(self, state: State) -> Int { state.checkpoints.count_under(@key) }
+
+pub fn FoundRun.checkpoints(
+  self,
+  state: State,
+  from: Str,
+  limit: Int,
+) -> store.Page<(Step, Checkpoint)> {
+  state.checkpoints.all().under(@key).page(from, limit, ((_, _, step), row) => (step, row))
+}
+
+pub fn FoundRun.history(self, state: State) -> List<Entry> {
+  state.checkpoints.all().under(@key).map(row => row.value().entry(row.key().2))
+}
+
+pub fn FoundRun.is_in_order(self, state: State, step: Step, compute_seconds: Seconds) -> Bool {
+  state.is_in_order(@key, step, compute_seconds)
+}
+
+pub fn FoundRun.proposal(self, state: State) -> Proposal? { state.proposals.get(@key) }
+
+pub fn FoundRun.put_checkpoint(self, edit state: State, step: Step, take checkpoint: Checkpoint) {
+  require checkpoint.run == @key
+
+  state.put_checkpoint(step, checkpoint)
+}
+
+pub fn FoundRun.put_proposal(self, edit state: State, take proposal: Proposal) {
+  state.proposals.put(@key, proposal)
+}
+
+// This is how a proposal is accepted, so it closes it.
+pub fn FoundRun.set_budget(self, edit state: State, budget_bytes: ByteCount) {
+  state.runs.put(@key, Run { ..state.run(@key), budget_bytes })
+  state.proposals.remove(@key)
 }

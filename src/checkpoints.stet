@@ -5,11 +5,10 @@ import server/attachments
 import server/http { Created, Reply, Request, Response, SignedIn }
 import server/rules
 import server/verbs { Verbs }
-import ./access
 import ./accounts
 import ./history { max_number, Seconds, Step }
 import ./runs { Paging }
-import ./state { Checkpoint, database, Name, Run, RunKey, State, step_key }
+import ./state { Checkpoint, database, FoundRun, Name, Run, State }
 
 const max_file_bytes = 1 << 40
 const max_checkpoints_per_run = 100_000
@@ -70,27 +69,27 @@ fn upload(
     // This runs before the body is read, to save sending a huge file in vain, and again in the
     // change that saves it.
     (state, tx) => {
-      key = access.as_member(state, tx.user_id, group).find_run(state, run)
-      check_upload(state, key, step, progress.compute_seconds)
-      if declared_bytes is some(bytes) { check_room(state.run(key), bytes) }
+      found = state.as_member(tx, group).find_run(state, run)
+      check_upload(state, found, step, progress.compute_seconds)
+      if declared_bytes is some(bytes) { check_room(found.row(state), bytes) }
       group
     },
     (state, tx, file) => {
-      key = access.as_member(state, tx.user_id, group).find_run(state, run)
+      found = state.as_member(tx, group).find_run(state, run)
 
       // A job that failed to write its file mustn't leave a last checkpoint that can't be resumed.
       error.check(file.blob.size > 0, "A checkpoint can't be empty.", code: "empty")
-      check_room(state.run(key), file.blob.size)
-      checkpoint = Checkpoint { run: key, compute_seconds: progress.compute_seconds, file }
-      state.put_checkpoint(step, checkpoint)
+      check_room(found.row(state), file.blob.size)
+      checkpoint = Checkpoint { run: found.key, compute_seconds: progress.compute_seconds, file }
+      found.put_checkpoint(edit state, step, checkpoint)
       Created(view_of(step, checkpoint)).respond()
     },
   )
 }
 
 // Fails unless the run can take a checkpoint with this step and computing time.
-fn check_upload(state: State, key: RunKey, step: Step, compute_seconds: Seconds) {
-  if state.checkpoints.get(step_key(key, step)) is some(earlier) {
+fn check_upload(state: State, run: FoundRun, step: Step, compute_seconds: Seconds) {
+  if run.checkpoint(state, step) is some(earlier) {
     if earlier.file is not none {
       fail error.conflict("That step is already stored.", code: "already_stored")
     }
@@ -103,14 +102,14 @@ fn check_upload(state: State, key: RunKey, step: Step, compute_seconds: Seconds)
     )
   }
 
-  if state.checkpoints.count_under(key) >= max_checkpoints_per_run {
+  if run.checkpoint_count(state) >= max_checkpoints_per_run {
     fail error.conflict(
       "A run can have {max_checkpoints_per_run} checkpoints.",
       code: "too_many_checkpoints",
     )
   }
 
-  if not state.is_in_order(key, step, compute_seconds) {
+  if not run.is_in_order(state, step, compute_seconds) {
     fail error.conflict(
       "Computing time can't go back, and a branch's steps come after its origin.",
       code: "out_of_order",
@@ -136,11 +135,10 @@ fn list(
   paging: Paging,
 ) -> CheckpointList {
   database.read(request, state => {
-    key = access.as_member(state, caller.id, group).find_run(state, run)
-    rows = state.checkpoints.all().under(key)
-    page =
-      rows.page(paging.from, paging.limit, ((_, _, step), checkpoint) => view_of(step, checkpoint))
-    CheckpointList { checkpoints: page.items, next: page.next }
+    found = state.as_reader(caller, group).find_run(state, run)
+    page = found.checkpoints(state, paging.from, paging.limit)
+    checkpoints = page.items.map(((step, checkpoint)) => view_of(step, checkpoint))
+    CheckpointList { checkpoints, next: page.next }
   })
 }
 
@@ -153,8 +151,8 @@ fn download(
   step: Step,
 ) {
   file = database.read(request, state => {
-    key = access.as_member(state, caller.id, group).find_run(state, run)
-    error.found(state.stored_checkpoint(key, step).file)
+    found = state.as_reader(caller, group).find_run(state, run)
+    error.found(found.stored_checkpoint(state, step).file)
   })
 
   name = "{run}-{step}.checkpoint"
@@ -179,10 +177,10 @@ fn set_pin(
   pin: Pin,
 ) -> Response {
   database.write(request, caller, (state, tx) => {
-    key = access.as_member(state, tx.user_id, group).find_run(state, run)
-    var checkpoint = state.stored_checkpoint(key, step)
+    found = state.as_member(tx, group).find_run(state, run)
+    var checkpoint = found.stored_checkpoint(state, step)
     checkpoint.is_pinned = pin.is_pinned
-    state.put_checkpoint(step, checkpoint)
+    found.put_checkpoint(edit state, step, checkpoint)
     http.json_of(200, view_of(step, checkpoint))
   })
 }

@@ -4,8 +4,7 @@ import json { Json }
 import server/http { Created, Reply, Request, Response, SignedIn, Staff }
 import server/saved_state { Tx }
 import server/verbs { Verbs }
-import ./access
-import ./state { database, Name, Role, State }
+import ./state { database, Membership, Name, Role, State }
 
 pub fn add_routes(edit router: http.Router<Text>) {
   router.write("POST /groups", create)
@@ -19,8 +18,8 @@ data NewGroup is Json { name: Name, lead: Text }
 // Only an admin may do this, since a group can store a great deal and anyone can sign up.
 fn create(admin: Staff<Text>, request: Request, new: NewGroup) -> Response {
   database.write(request, admin, (state, tx) => {
-    if state.has_group(new.name) { fail error.conflict("That name is taken.", code: "taken") }
-    state.roles.insert((new.name, member_id(tx, new.lead)), :lead)
+    state.check_name_is_free(admin, new.name)
+    state.found_group(admin, new.name, member_id(tx, new.lead))
     Created(new).respond()
   })
 }
@@ -34,13 +33,10 @@ data MemberView is Json { name: Text, role: Role }
 data MemberList is Json { members: List<MemberView> }
 
 fn list_members(caller: SignedIn<Text>, request: Request, group: Name) -> MemberList {
-  roles = database.read(request, state => {
-    membership = access.as_member(state, caller.id, group)
-    state.roles.all().under(membership.group).to_list()
-  })
+  roles = database.read(request, state => state.as_reader(caller, group).roles(state))
 
   accounts = database.members()
-  members = roles.map((((_, id), role)) => {
+  members = roles.map(((id, role)) => {
     account = accounts.get(id) else panic("accounts are never removed")
     MemberView { name: account.name, role }
   })
@@ -58,30 +54,28 @@ fn set_role(
   new: NewRole,
 ) -> Response {
   database.write(request, caller, (state, tx) => {
-    membership = access.as_lead(state, tx.user_id, group)
-    state.roles.put((membership.group, member_id(tx, name)), new.role)
-    check_has_lead(state, membership.group)
+    membership = state.as_lead(tx, group)
+    membership.set_role(edit state, member_id(tx, name), new.role)
+    check_has_lead(state, membership)
     http.empty(204)
   })
 }
 
 fn remove_member(caller: SignedIn<Text>, request: Request, group: Name, name: Str) -> Response {
   database.write(request, caller, (state, tx) => {
-    membership = access.as_lead(state, tx.user_id, group)
+    membership = state.as_lead(tx, group)
     id = member_id(tx, name)
-    if state.role(membership.group, id) is none {
-      fail error.not_found("They aren't in the group.")
-    }
+    if membership.role_of(state, id) is none { fail error.not_found("They aren't in the group.") }
 
-    state.roles.remove((membership.group, id))
-    check_has_lead(state, membership.group)
+    membership.remove_member(edit state, id)
+    check_has_lead(state, membership)
     tx.withhold_stored_responses(id)
     http.empty(204)
   })
 }
 
-fn check_has_lead(state: State, group: Str) {
-  if not state.has_lead(group) {
+fn check_has_lead(state: State, membership: Membership) {
+  if not membership.has_lead(state) {
     fail error.conflict("A group needs a lead.", code: "last_lead")
   }
 }

@@ -4,10 +4,9 @@ import error
 import json { Json }
 import server/http { Created, Reply, Request, Response, SignedIn }
 import server/verbs { Verbs }
-import ./access
 import ./history { ByteCount, Entry, is_ascending, Step }
 import ./runs
-import ./state { database, Name, Proposal, Run, RunKey, State }
+import ./state { database, FoundRun, Name, Proposal, State }
 import ./thinning { fits, recovers_within }
 
 pub fn add_routes(edit router: http.Router<Text>) {
@@ -31,9 +30,9 @@ fn propose(
   new: NewBudget,
 ) -> Response {
   database.write(request, caller, (state, tx) => {
-    key = access.as_lead(state, tx.user_id, group).find_run(state, run)
-    proposal = proposal_for(state.history(key), new.budget_bytes, tx.new_id())
-    state.proposals.put(key, proposal)
+    found = state.as_lead(tx, group).find_run(state, run)
+    proposal = proposal_for(found.history(state), new.budget_bytes, tx.new_id())
+    found.put_proposal(edit state, proposal)
     Created(proposal).respond()
   })
 }
@@ -156,18 +155,18 @@ fn proposal_for(history: [Entry], budget_bytes: ByteCount, id: Str) -> Proposal 
 
 fn show(caller: SignedIn<Text>, request: Request, group: Name, run: Name) -> Proposal {
   database.read(request, state => {
-    key = access.as_member(state, caller.id, group).find_run(state, run)
-    state.proposals.get(key) else fail error.not_found("The run has no open proposal.")
+    found = state.as_reader(caller, group).find_run(state, run)
+    found.proposal(state) else fail error.not_found("The run has no open proposal.")
   })
 }
 
 fn accept(caller: SignedIn<Text>, request: Request, group: Name, run: Name, id: Str) -> Response {
   database.write(request, caller, (state, tx) => {
-    key = access.as_lead(state, tx.user_id, group).find_run(state, run)
-    proposal = state.proposals.get(key) else fail not_open()
+    found = state.as_lead(tx, group).find_run(state, run)
+    proposal = found.proposal(state) else fail not_open()
     if proposal.id != id { fail not_open() }
-    carry_out(edit state, key, proposal)
-    http.json_of(200, runs.view_of(run, state.run(key)))
+    carry_out(edit state, found, proposal)
+    http.json_of(200, runs.view_of(run, found.row(state)))
   })
 }
 
@@ -178,13 +177,12 @@ fn not_open() -> error.Error {
   )
 }
 
-fn carry_out(edit state: State, key: RunKey, proposal: Proposal) {
+fn carry_out(edit state: State, run: FoundRun, proposal: Proposal) {
   for step in proposal.discard {
-    var checkpoint = state.stored_checkpoint(key, step)
+    var checkpoint = run.stored_checkpoint(state, step)
     checkpoint.file = none  // The store deletes the file once this change is saved.
-    state.put_checkpoint(step, checkpoint)
+    run.put_checkpoint(edit state, step, checkpoint)
   }
 
-  state.runs.put(key, Run { ..state.run(key), budget_bytes: proposal.budget_bytes })
-  state.proposals.remove(key)
+  run.set_budget(edit state, proposal.budget_bytes)
 }

@@ -3,7 +3,6 @@ import error
 import json { Json }
 import server/http { Created, Reply, Request, Response, SignedIn }
 import server/verbs { Verbs }
-import ./access
 import ./state { database, Name, Origin, Run }
 
 const max_runs_per_group = 100_000
@@ -30,21 +29,24 @@ data NewRun is Json { name: Name, origin: Origin? }
 
 fn create(caller: SignedIn<Text>, request: Request, group: Name, new: NewRun) -> Response {
   database.write(request, caller, (state, tx) => {
-    membership = access.as_member(state, tx.user_id, group)
-    key = (membership.group, new.name)
-    if state.runs.has(key) { fail error.conflict("That name is taken.", code: "taken") }
-    if state.runs.count_under(membership.group) >= max_runs_per_group {
+    membership = state.as_member(tx, group)
+    if membership.has_run(state, new.name) {
+      fail error.conflict("That name is taken.", code: "taken")
+    }
+
+    if membership.run_count(state) >= max_runs_per_group {
       fail error.conflict("A group can have {max_runs_per_group} runs.", code: "too_many_runs")
     }
 
     if new.origin is some(origin) {
-      var checkpoint = state.stored_checkpoint(membership.find_run(state, origin.run), origin.step)
+      parent = membership.find_run(state, origin.run)
+      var checkpoint = parent.stored_checkpoint(state, origin.step)
       checkpoint.is_branch_point = true
-      state.put_checkpoint(origin.step, checkpoint)
+      parent.put_checkpoint(edit state, origin.step, checkpoint)
     }
 
     run = Run { origin: new.origin }
-    state.runs.insert(key, run)
+    membership.add_run(edit state, new.name, run)
     Created(view_of(new.name, run)).respond()
   })
 }
@@ -57,16 +59,14 @@ RunList is Json { writes_null = true }
 
 fn list(caller: SignedIn<Text>, request: Request, group: Name, paging: Paging) -> RunList {
   database.read(request, state => {
-    membership = access.as_member(state, caller.id, group)
-    rows = state.runs.all().under(membership.group)
-    page = rows.page(paging.from, paging.limit, ((_, name), run) => view_of(name, run))
-    RunList { runs: page.items, next: page.next }
+    page = state.as_reader(caller, group).runs(state, paging.from, paging.limit)
+    RunList { runs: page.items.map(((name, run)) => view_of(name, run)), next: page.next }
   })
 }
 
 fn show(caller: SignedIn<Text>, request: Request, group: Name, run: Name) -> RunView {
   database.read(request, state => {
-    key = access.as_member(state, caller.id, group).find_run(state, run)
-    view_of(run, state.run(key))
+    found = state.as_reader(caller, group).find_run(state, run)
+    view_of(run, found.row(state))
   })
 }

@@ -1,8 +1,11 @@
 // The stored data, and the rules that it follows. Rows are kept in memory, and each change is
 // synced to a log on disk before its response is sent.
+part access
+
 import error
 import json { Json }
 import server/attachments
+import server/http { SignedIn, Staff }
 import server/saved_state { Tx }
 import server/store
 import ./history { ByteCount, Entry, max_number, Seconds, Step }
@@ -66,12 +69,13 @@ pub data Proposal is Json {
   discard: List<Step>,
 }
 
-// A group has no row of its own. It exists once it has a member.
+// A group has no row of its own. It exists once it has a member. Routes reach these tables only
+// through access.stet.
 pub type State {
-  pub roles: store.Table<(Text, Text), Role> = store.Table(),  // by group and member id
-  pub runs: store.Table<RunKey, Run> = store.Table(),
-  pub checkpoints: store.Table<StepKey, Checkpoint> = store.Table(),
-  pub proposals: store.Table<RunKey, Proposal> = store.Table(),
+  roles: store.Table<(Text, Text), Role> = store.Table(),  // by group and member id
+  runs: store.Table<RunKey, Run> = store.Table(),
+  checkpoints: store.Table<StepKey, Checkpoint> = store.Table(),
+  proposals: store.Table<RunKey, Proposal> = store.Table(),
 }
 
 pub State is store.Tables
@@ -81,36 +85,21 @@ pub const database = saved_state.Database<State>.new()
 // The account role of an admin, who may create groups.
 pub const admin_role = 1
 
-pub fn State.has_group(self, group: Str) -> Bool { @roles.count_under(group) > 0 }
+fn State.has_group(self, group: Str) -> Bool { @roles.count_under(group) > 0 }
 
-pub fn State.role(self, group: Str, user_id: Str) -> Role? { @roles.get((group, user_id)) }
+fn State.role(self, group: Str, user_id: Str) -> Role? { @roles.get((group, user_id)) }
 
-pub fn State.has_lead(self, group: Str) -> Bool { @roles.all().under(group).values().has(:lead) }
+fn State.has_lead(self, group: Str) -> Bool { @roles.all().under(group).values().has(:lead) }
 
-pub fn State.run(self, key: RunKey) -> Run { @runs.get(key) else panic("runs are never removed") }
+fn State.run(self, key: RunKey) -> Run { @runs.get(key) else panic("runs are never removed") }
 
-// Returns a checkpoint that has its file, or else fails with what to tell the client.
-pub fn State.stored_checkpoint(self, key: RunKey, step: Step) -> Checkpoint {
-  checkpoint =
-    @checkpoints.get(step_key(key, step)) else fail error.not_found("That step has no checkpoint.")
-  if checkpoint.file is none {
-    fail error.new(410, "That checkpoint was discarded.", code: "discarded")
-  }
-
-  checkpoint
-}
-
-pub fn State.history(self, key: RunKey) -> List<Entry> {
-  @checkpoints.all().under(key).map(row => row.value().entry(row.key().2))
-}
-
-pub fn State.branch_point(self, group: Str, origin: Origin) -> Checkpoint {
+fn State.branch_point(self, group: Str, origin: Origin) -> Checkpoint {
   @checkpoints.get((group, origin.run, origin.step)) else panic("checkpoints are never forgotten")
 }
 
 // Saves a checkpoint, and keeps its run's total right. A proposal is only right for the
 // checkpoints that it was made from, so any change to one closes it.
-pub fn State.put_checkpoint(edit self, step: Step, take checkpoint: Checkpoint) {
+fn State.put_checkpoint(edit self, step: Step, take checkpoint: Checkpoint) {
   key = checkpoint.run
   previous = @checkpoints.get(step_key(key, step))
   if previous == checkpoint { return }
@@ -124,7 +113,7 @@ pub fn State.put_checkpoint(edit self, step: Step, take checkpoint: Checkpoint) 
 
 // Whether this computing time is between those of the step's neighbors. Uploads may finish in any
 // order, so there can be one on each side. A branch goes on from its origin's step and time.
-pub fn State.is_in_order(self, key: RunKey, step: Step, compute_seconds: Seconds) -> Bool {
+fn State.is_in_order(self, key: RunKey, step: Step, compute_seconds: Seconds) -> Bool {
   if @run(key).origin is some(origin) {
     starting_seconds = @branch_point(key.0, origin).compute_seconds
     if step <= origin.step or compute_seconds < starting_seconds { return false }

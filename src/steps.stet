@@ -3,11 +3,10 @@ import error
 import json { Json }
 import server/http { Request, SignedIn }
 import server/verbs { Verbs }
-import ./access
 import ./accounts
 import ./history { Entry, Step }
 import ./recovery
-import ./state { database, Name, RunKey, State }
+import ./state { database, FoundRun, Name, State }
 
 pub fn add_routes(edit router: http.Router<Text>) {
   router.with(
@@ -25,27 +24,27 @@ StepView is Json { writes_null = true }
 
 fn show(caller: SignedIn<Text>, request: Request, group: Name, run: Name, step: Step) -> StepView {
   database.read(request, state => {
-    key = access.as_member(state, caller.id, group).find_run(state, run)
-    view_of(state, run_that_has(state, key, step), step)
+    found = state.as_reader(caller, group).find_run(state, run)
+    view_of(state, run_that_has(state, found, step), step)
   })
 }
 
 // A branch shares its parent's steps up to its origin. A parent is always older, so this ends.
-fn run_that_has(state: State, key: RunKey, step: Step) -> RunKey {
-  var found = copy key
-  while state.run(found).origin is some(origin) and step < origin.step {
-    found = (key.0, origin.run)
+fn run_that_has(state: State, run: FoundRun, step: Step) -> FoundRun {
+  var found = copy run
+  while found.row(state).origin is some(origin) and step < origin.step {
+    found = found.parent(origin)
   }
 
   found
 }
 
-fn view_of(state: State, key: RunKey, step: Step) -> StepView {
-  (group, name) = key
-  origin = state.run(key).origin
-  var history = state.history(key)
+fn view_of(state: State, run: FoundRun, step: Step) -> StepView {
+  (group, name) = run.key
+  origin = run.row(state).origin
+  var history = run.history(state)
   if origin is some(start) {
-    history.insert(0, state.branch_point(group, start).entry(start.step))
+    history.insert(0, run.branch_point(state, start).entry(start.step))
   }
 
   found = recovery.recover(history, step)
