@@ -7,6 +7,7 @@ import server/scenarios {
   Reply, TestClient, anonymous, as_user, becomes_true, count_files_containing, kill, power_loss,
   start,
 }
+import server/two_worlds
 
 fn with_server(scene: fn()) {
   scenarios.run(main, settings: ["ADMIN_NAME=root", "ADMIN_PASSWORD=root password"], scene)
@@ -497,6 +498,34 @@ test "each route keeps groups apart" with scenarios {
   access_test.run(with_server, set_up_customer, [
     :shared_input("PUT /groups/:group/members/:name", "name"),
   ])
+}
+
+// The scene is run with and without aero's run, and everything that an outsider is sent has to be
+// the same. Bo leads another group, which has a run of the same name.
+test "nobody outside a group can tell that it has a run" with scenarios {
+  set_time_limit(5m)
+
+  two_worlds.run(with_server, worlds => {
+    (admin, ann, bo) = (log_in("root"), sign_up("ann"), sign_up("bo"))
+    expect create_group(admin, "aero", "ann").status() == 201
+    expect create_group(admin, "hydro", "bo").status() == 201
+    own_wing = "/groups/hydro/runs/wing"
+    expect bo.post("/groups/hydro/runs", `{"name":"wing"}`).status() == 201
+
+    // A new server's first upload takes longer, which would shift the date on later replies.
+    expect upload(bo, own_wing, 0, 0, "a").status() == 201
+    _ = worlds.secretly(owner: ann, outsiders: [bo, admin], () => {
+      expect ann.post("/groups/aero/runs", `{"name":"wing"}`).status() == 201
+      expect upload(ann, wing, 1, 1, "a").status() == 201
+      propose(ann, wing, 1)
+    })
+
+    expect upload(bo, own_wing, 1, 1, "a").status() == 201
+    expect propose(bo, own_wing, 2).status() == 201
+    expect bo.delete("/groups/aero/members/ann").status() == 404
+    expect create_key(bo, "bo").status() == 201
+    expect bo.delete("/keys/{bo.get("/keys").text_at("keys.0.id")}").status() == 204
+  })
 }
 
 // This sends thousands of generated requests, and fails if one breaks a rule in state.stet, causes
