@@ -71,6 +71,8 @@ pub fn Membership.has_lead(self, state: State) -> Bool { state.has_lead(@group) 
 
 // Returns each member's id and role.
 pub fn Membership.roles(self, state: State) -> List<(Text, Role)> {
+  claim every (id, role) in result { state.roles.row((@group, id)) == role }
+
   state.roles.all().under(@group).to_list().map((((_, id), role)) => (id, role))
 }
 
@@ -86,9 +88,15 @@ pub fn Membership.remove_member(self, edit state: State, user_id: Str) {
 
 pub fn Membership.has_run(self, state: State, name: Str) -> Bool { state.runs.has((@group, name)) }
 
-pub fn Membership.run_count(self, state: State) -> Int { state.runs.count_under(@group) }
+pub fn Membership.run_count(self, state: State) -> Int {
+  claim result == state.runs.count_in(:under(@group))
+
+  state.runs.count_under(@group)
+}
 
 pub fn Membership.runs(self, state: State, from: Str, limit: Int) -> store.Page<(Text, Run)> {
+  claim every (name, run) in result.items { state.runs.row((@group, name)) == run }
+
   state.runs.all().under(@group).page(from, limit, ((_, name), run) => (name, run))
 }
 
@@ -101,7 +109,11 @@ pub fn Membership.add_run(self, edit state: State, name: Str, run: Run) {
 pub fn FoundRun.row(self, state: State) -> Run { state.run(@key) }
 
 // The run that this one branched from, which is in the same group.
-pub fn FoundRun.parent(self, origin: Origin) -> FoundRun { FoundRun { key: (@key.0, origin.run) } }
+pub fn FoundRun.parent(self, origin: Origin) -> FoundRun {
+  claim result.key.0 == @key.0 and result.key.1 == origin.run
+
+  FoundRun { key: (@key.0, origin.run) }
+}
 
 pub fn FoundRun.branch_point(self, state: State, origin: Origin) -> Checkpoint {
   state.branch_point(@key.0, origin)
@@ -121,7 +133,11 @@ pub fn FoundRun.stored_checkpoint(self, state: State, step: Step) -> Checkpoint 
   checkpoint
 }
 
-pub fn FoundRun.checkpoint_count(self, state: State) -> Int { state.checkpoints.count_under(@key) }
+pub fn FoundRun.checkpoint_count(self, state: State) -> Int {
+  claim result == state.checkpoints.count_in(:under(@key))
+
+  state.checkpoints.count_under(@key)
+}
 
 pub fn FoundRun.checkpoints(
   self,
@@ -129,11 +145,33 @@ pub fn FoundRun.checkpoints(
   from: Str,
   limit: Int,
 ) -> store.Page<(Step, Checkpoint)> {
+  claim every (step, row) in result.items { state.checkpoints.row(step_key(@key, step)) == row }
+
   state.checkpoints.all().under(@key).page(from, limit, ((_, _, step), row) => (step, row))
 }
 
 pub fn FoundRun.history(self, state: State) -> List<Entry> {
-  state.checkpoints.all().under(@key).map(row => row.value().entry(row.key().2))
+  claim state.has_history(@key, result)
+
+  var history = List<Entry>()
+  for row in state.checkpoints.all().under(@key) {
+    invariant has_ascending_steps(history)
+    invariant every entry in history {
+      state.checkpoint_at(@key, entry.step) is some(stored) and stored.is_described_by(entry)
+    }
+
+    invariant every step: Step {
+      if _rest.rows_left().get((@key.0, @key.1, step)) is not none {
+        every entry in history { entry.step < step }
+      } else {
+        state.checkpoint_at(@key, step) is none or any entry in history { entry.step == step }
+      }
+    }
+
+    history.push(row.value().entry(row.key().2))
+  }
+
+  history
 }
 
 pub fn FoundRun.is_in_order(self, state: State, step: Step, compute_seconds: Seconds) -> Bool {

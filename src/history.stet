@@ -24,6 +24,12 @@ pub spec fn is_ascending(steps: [Step]) -> Bool {
   }
 }
 
+pub spec fn has_ascending_steps(history: [Entry]) -> Bool {
+  every later in 0..history.size {
+    every earlier in 0..later { history[earlier].step < history[later].step }
+  }
+}
+
 // Steps go up, computing time never goes back, and the first and last steps have their files.
 pub spec fn is_well_formed(history: [Entry]) -> Bool {
   (history.size == 0 or (history[0].is_stored and history[history.size - 1].is_stored))

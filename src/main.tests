@@ -522,7 +522,8 @@ test "nobody outside a group can tell that it has a run" with scenarios {
 
     expect upload(bo, own_wing, 1, 1, "a").status() == 201
     expect propose(bo, own_wing, 2).status() == 201
-    expect bo.delete("/groups/aero/members/ann").status() == 404
+    expect bo.put("/groups/hydro/members/ann", `{"role":"engineer"}`).status() == 204
+    expect bo.delete("/groups/hydro/members/ann").status() == 204
     expect create_key(bo, "bo").status() == 201
     expect bo.delete("/keys/{bo.get("/keys").text_at("keys.0.id")}").status() == 204
   })

@@ -1,6 +1,6 @@
 // The stored data, and the rules that it follows. Rows are kept in memory, and each change is
 // synced to a log on disk before its response is sent.
-part access
+part access, privacy
 
 import error
 import json { Json }
@@ -8,7 +8,7 @@ import server/attachments
 import server/http { SignedIn, Staff }
 import server/saved_state { Tx }
 import server/store
-import ./history { ByteCount, Entry, max_number, Seconds, Step }
+import ./history { ByteCount, Entry, has_ascending_steps, max_number, Seconds, Step }
 
 const name_characters = ascii_set_where(c => c is 'a'..='z' | '0'..='9' | '-' | '_')
 
@@ -89,9 +89,45 @@ fn State.has_group(self, group: Str) -> Bool { @roles.count_under(group) > 0 }
 
 fn State.role(self, group: Str, user_id: Str) -> Role? { @roles.get((group, user_id)) }
 
-fn State.has_lead(self, group: Str) -> Bool { @roles.all().under(group).values().has(:lead) }
+fn State.has_lead(self, group: Str) -> Bool {
+  claim result == any id: Text { @roles.row((group, id)) == :lead }
+
+  for row in @roles.all().under(group) {
+    if row.value() == :lead {
+      prove @roles.row((group, row.key().1)) == :lead
+      return true
+    }
+  }
+
+  false
+}
 
 fn State.run(self, key: RunKey) -> Run { @runs.get(key) else panic("runs are never removed") }
+
+pub spec fn State.checkpoint_at(self, key: RunKey, step: Step) -> Checkpoint? {
+  @checkpoints.row((key.0, key.1, step))
+}
+
+// The history has an entry for each of the run's checkpoints and no others, in order of step.
+pub spec fn State.has_history(self, key: RunKey, history: [Entry]) -> Bool {
+  has_ascending_steps(history)
+    and (every entry in history {
+      @checkpoint_at(key, entry.step) is some(row) and row.is_described_by(entry)
+    })
+    and every step: Step {
+      if @checkpoint_at(key, step) is not none {
+        any entry in history { entry.step == step }
+      }
+    }
+}
+
+pub spec fn Checkpoint.is_described_by(self, entry: Entry) -> Bool {
+  entry.compute_seconds == @compute_seconds
+    and entry.is_stored == (@file is not none)
+    and entry.bytes == (@file?.blob.size else 0)
+    and entry.is_pinned == @is_pinned
+    and entry.is_branch_point == @is_branch_point
+}
 
 fn State.branch_point(self, group: Str, origin: Origin) -> Checkpoint {
   @checkpoints.get((group, origin.run, origin.step)) else panic("checkpoints are never forgotten")
