@@ -176,6 +176,10 @@ fn State.proposes_to_discard(self, key: RunKey, step: Step) -> Bool {
   is_listed == true
 }
 
+fn State.proposed_budget(self, key: RunKey) -> ByteCount? {
+  @proposals.read(key, proposal => proposal.budget_bytes)
+}
+
 pub State is saved_state.Stored {
   keeps_members = true
   keeps_files = true
@@ -205,6 +209,10 @@ pub State is saved_state.Stored {
       and checkpoints.all_changes(
         before.checkpoints,
         ((group, _, _), _, _) => before.role(group, tx.user_id) is not none,
+      )
+      and proposals.all_changes(
+        before.proposals,
+        ((group, _), _, _) => before.role(group, tx.user_id) is not none,
       )
     tx.guard_rule("only a group's members change its runs", by_member)
 
@@ -267,19 +275,29 @@ pub State is saved_state.Stored {
     as_proposed = runs.all_changes(before.runs, (key, was, now) => {
       was?.budget_bytes == now?.budget_bytes
         or (before.role(key.0, tx.user_id) == :lead
-          and now?.budget_bytes == before.proposals.get(key)?.budget_bytes)
+          and now?.budget_bytes == before.proposed_budget(key))
     })
 
     tx.guard_rule("only a lead sets a budget, and as proposed", as_proposed)
 
     may_discard = checkpoints.all_changes(before.checkpoints, ((group, name, step), was, now) => {
       if was?.file is none or now?.file is not none { return true }
-      before.role(group, tx.user_id) == :lead and before.proposes_to_discard((group, name), step)
+      before.role(group, tx.user_id) == :lead
+        and before.proposes_to_discard((group, name), step)
+        and runs.get((group, name))?.budget_bytes == before.proposed_budget((group, name))
     })
 
     tx.guard_rule("only a lead discards a file, and as proposed", may_discard)
 
-    // This doesn't rely on the proposal being right.
+    // These two don't rely on the proposal being right. Checkpoint's `where` isn't enough for the
+    // first, since one change could both unpin a checkpoint and discard it.
+    keeps_marked = checkpoints.all_changes(before.checkpoints, (_, was, now) => {
+      earlier = was else return true
+      now?.file is not none or not (earlier.is_pinned or earlier.is_branch_point)
+    })
+
+    tx.guard_rule("pinned and branching checkpoints stay", keeps_marked)
+
     keeps_ends = checkpoints.all_changes(before.checkpoints, ((group, name, step), _, now) => {
       now?.file is not none or after.is_between_others((group, name), step)
     })

@@ -22,17 +22,19 @@ fn proposal_to_discard(discard: [Step]) -> Proposal {
   }
 }
 
-fn discard(edit state: State, step: Step) {
-  state.put_checkpoint(step, Checkpoint { ..checkpoint_at(10 * step), file: none })
-}
-
 fn set_budget(edit state: State, budget_bytes: ByteCount) {
   state.runs.put(wing, Run { ..state.run(wing), budget_bytes })
 }
 
+// Discards this step, and sets the budget that was proposed, as accepting does.
+fn discard(edit state: State, step: Step) {
+  state.put_checkpoint(step, Checkpoint { ..checkpoint_at(10 * step), file: none })
+  set_budget(edit state, 100)
+}
+
 // Ann leads the group aero, and Eve is an engineer in it. Its run wing has steps 10 to 50, which
 // took ten seconds each. The run slat branches from step 30, and step 40 is pinned. A
-// faulty proposal would discard the first and last steps along with step 20, and leaves out 25.
+// faulty proposal would discard the first, last and pinned steps along with step 20, but not 25.
 fn sample_state() -> State {
   var state = State {}
   state.roles.put(("aero", "ann"), :lead)
@@ -48,13 +50,16 @@ fn sample_state() -> State {
   }
 
   state.runs.put(("aero", "slat"), branch_from(30))
-  state.proposals.put(wing, proposal_to_discard([10, 20, 50]))
+  state.proposals.put(wing, proposal_to_discard([10, 20, 40, 50]))
   state
 }
 
 // Returns the name of the rule that `user_id` would break by making this edit to the sample.
 fn broken_rule(user_id: Str, make_edit: fn(edit State)) -> Text? {
-  before = sample_state()
+  broken_rule_from(sample_state(), user_id, make_edit)
+}
+
+fn broken_rule_from(before: State, user_id: Str, make_edit: fn(edit State)) -> Text? {
   role = if user_id == "root" { admin_role } else { 0 }
   var after = copy before, tx = saved_state.fake_tx(user_id, Moment.epoch(), role)
   make_edit(edit after)
@@ -80,6 +85,7 @@ test "only a group's members change its runs" {
   rule = "only a group's members change its runs"
   expect broken_rule("eve", state => state.runs.put(("aero", "tail"), Run {})) is none
   expect broken_rule("bo", state => state.runs.put(("aero", "tail"), Run {})) == rule
+  expect broken_rule("bo", state => state.proposals.remove(wing)) == rule
 }
 
 test "a checkpoint is never altered or forgotten" {
@@ -132,7 +138,23 @@ test "only a lead discards a file, and as proposed" {
   rule = "only a lead discards a file, and as proposed"
   expect broken_rule("ann", state => discard(edit state, 20)) is none
   expect broken_rule("ann", state => discard(edit state, 25)) == rule
-  expect broken_rule("eve", state => discard(edit state, 20)) == rule
+
+  // Here the budget isn't set, so the proposal hasn't been accepted.
+  gone = Checkpoint { ..checkpoint_at(200), file: none }
+  expect broken_rule("ann", state => state.put_checkpoint(20, gone)) == rule
+}
+
+test "an engineer can't discard a file, even if the run already has the proposed budget" {
+  var before = sample_state()
+  set_budget(edit before, 100)
+  expect broken_rule_from(before, "ann", state => discard(edit state, 20)) is none
+  expect broken_rule_from(before, "eve", state => discard(edit state, 20))
+    == "only a lead discards a file, and as proposed"
+}
+
+test "a change can't both unpin a checkpoint and discard it" {
+  expect broken_rule("ann", state => discard(edit state, 40))
+    == "pinned and branching checkpoints stay"
 }
 
 test "a run's first and last checkpoints stay" {
