@@ -190,8 +190,27 @@ pub fn FoundRun.put_proposal(self, edit state: State, take proposal: Proposal) {
   state.proposals.put(@key, proposal)
 }
 
-// This is how a proposal is accepted, so it closes it.
-pub fn FoundRun.set_budget(self, edit state: State, budget_bytes: ByteCount) {
-  state.runs.put(@key, Run { ..state.run(@key), budget_bytes })
+// Discards the proposal's files, sets its budget and closes it.
+pub fn FoundRun.carry_out(self, edit state: State, proposal: Proposal) {
+  for done, step in proposal.discard {
+    invariant state.differs_only_in_run(old state, @key)
+    invariant every other: Step {
+      was = (old state).checkpoint_at(@key, other)
+      now = state.checkpoint_at(@key, other)
+      if proposal.discard[..done].has(other) {
+        was is some(row)
+          and row.run == @key
+          and identical(now, some(Checkpoint { ..row, file: none }))
+      } else {
+        identical(now, was)
+      }
+    }
+
+    var checkpoint = @stored_checkpoint(state, step)
+    checkpoint.file = none  // The store deletes the file once this change is saved.
+    @put_checkpoint(edit state, step, checkpoint)
+  }
+
+  state.runs.put(@key, Run { ..state.run(@key), budget_bytes: proposal.budget_bytes })
   state.proposals.remove(@key)
 }

@@ -77,6 +77,9 @@ fn upload(
     (state, tx, file) => {
       found = state.as_member(tx, group).find_run(state, run)
 
+      // This has just passed above, but the proofs of the store's rules see only this function.
+      check_upload(state, found, step, progress.compute_seconds)
+
       // A job that failed to write its file mustn't leave a last checkpoint that can't be resumed.
       error.check(file.blob.size > 0, "A checkpoint can't be empty.", code: "empty")
       check_room(found.row(state), file.blob.size)

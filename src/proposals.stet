@@ -6,7 +6,7 @@ import server/http { Created, Reply, Request, Response, SignedIn }
 import server/verbs { Verbs }
 import ./history { ByteCount, Entry, is_ascending, Step }
 import ./runs
-import ./state { database, FoundRun, Name, Proposal, State }
+import ./state { database, Name, Proposal }
 import ./thinning { fits, recovers_within }
 
 pub fn add_routes(edit router: http.Router<Text>) {
@@ -165,7 +165,7 @@ fn accept(caller: SignedIn<Text>, request: Request, group: Name, run: Name, id: 
     found = state.as_lead(tx, group).find_run(state, run)
     proposal = found.proposal(state) else fail not_open()
     if proposal.id != id { fail not_open() }
-    carry_out(edit state, found, proposal)
+    found.carry_out(edit state, proposal)
     http.json_of(200, runs.view_of(run, found.row(state)))
   })
 }
@@ -175,14 +175,4 @@ fn not_open() -> error.Error {
     "That proposal isn't open. The run may have changed since it was made.",
     code: "not_open",
   )
-}
-
-fn carry_out(edit state: State, run: FoundRun, proposal: Proposal) {
-  for step in proposal.discard {
-    var checkpoint = run.stored_checkpoint(state, step)
-    checkpoint.file = none  // The store deletes the file once this change is saved.
-    run.put_checkpoint(edit state, step, checkpoint)
-  }
-
-  run.set_budget(edit state, proposal.budget_bytes)
 }

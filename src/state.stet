@@ -180,11 +180,25 @@ fn State.proposed_budget(self, key: RunKey) -> ByteCount? {
   @proposals.read(key, proposal => proposal.budget_bytes)
 }
 
+// Nothing has changed but this run's checkpoints, its total and its proposal.
+spec fn State.differs_only_in_run(self, before: State, key: RunKey) -> Bool {
+  identical(@roles, before.roles)
+    and @runs.differs_only_at(before.runs, key)
+    and (@runs.row(key) is none) == (before.runs.row(key) is none)
+    and @runs.row(key)?.origin == before.runs.row(key)?.origin
+    and @runs.row(key)?.budget_bytes == before.runs.row(key)?.budget_bytes
+    and @proposals.differs_only_at(before.proposals, key)
+    and every other: StepKey {
+      (other.0, other.1) == key or identical(@checkpoints.row(other), before.checkpoints.row(other))
+    }
+}
+
 pub State is saved_state.Stored {
   keeps_members = true
   keeps_files = true
 
   // This runs after every change, whichever route made it. If a rule is broken, nothing is saved.
+  // Those with a `proved require` are also proved never to be broken, by any route.
   fn rules(before: State, after: State, edit tx: Tx) {
     // A new table won't compile until it's listed here.
     State { roles, runs, checkpoints, proposals } = after
@@ -197,10 +211,13 @@ pub State is saved_state.Stored {
       }
     })
 
-    tx.guard_rule("an admin creates a group, and then only its leads set roles", may_set_roles)
+    kept_roles =
+      tx.keeps_rule("an admin creates a group, and then only its leads set roles", may_set_roles)
+    proved require kept_roles
 
     has_lead = roles.all_changes(before.roles, ((group, _), _, _) => after.has_lead(group))
-    tx.guard_rule("a group always has a lead", has_lead)
+    kept_lead = tx.keeps_rule("a group always has a lead", has_lead)
+    proved require kept_lead
 
     by_member = runs.all_changes(
       before.runs,
@@ -214,7 +231,8 @@ pub State is saved_state.Stored {
         before.proposals,
         ((group, _), _, _) => before.role(group, tx.user_id) is not none,
       )
-    tx.guard_rule("only a group's members change its runs", by_member)
+    kept_by_member = tx.keeps_rule("only a group's members change its runs", by_member)
+    proved require kept_by_member
 
     is_unaltered = checkpoints.all_changes(before.checkpoints, (_, was, now) => {
       earlier = was else return true
@@ -223,7 +241,8 @@ pub State is saved_state.Stored {
         and (later.file == earlier.file or later.file is none or earlier.file is none)
     })
 
-    tx.guard_rule("a checkpoint is never altered or forgotten", is_unaltered)
+    kept_unaltered = tx.keeps_rule("a checkpoint is never altered or forgotten", is_unaltered)
+    proved require kept_unaltered
 
     keeps_origin = runs.all_changes(before.runs, ((group, _), was, now) => {
       run = now else return false
@@ -237,7 +256,9 @@ pub State is saved_state.Stored {
       was?.is_branch_point != true or now?.is_branch_point == true
     })
 
-    tx.guard_rule("a branch's origin is marked for good", keeps_origin and stays_marked)
+    kept_origin =
+      tx.keeps_rule("a branch's origin is marked for good", keeps_origin and stays_marked)
+    proved require kept_origin
 
     in_order = checkpoints.all_changes(before.checkpoints, ((group, name, step), _, now) => {
       now is some(checkpoint) and after.is_in_order((group, name), step, checkpoint.compute_seconds)
@@ -257,7 +278,8 @@ pub State is saved_state.Stored {
       before.checkpoints,
       ((group, name, _), _, now) => now?.run == (group, name),
     )
-    tx.guard_rule("a run's total is the size of its files", adds_up and in_own_run)
+    kept_total = tx.keeps_rule("a run's total is the size of its files", adds_up and in_own_run)
+    proved require kept_total
 
     by_lead = proposals.all_changes(before.proposals, ((group, _), _, now) => {
       now is none or before.role(group, tx.user_id) == :lead
@@ -267,10 +289,11 @@ pub State is saved_state.Stored {
       before.checkpoints,
       ((group, name, _), _, _) => not proposals.has((group, name)),
     )
-    tx.guard_rule(
+    kept_proposal = tx.keeps_rule(
       "a proposal is a lead's, and closes when a checkpoint changes",
       by_lead and is_current,
     )
+    proved require kept_proposal
 
     as_proposed = runs.all_changes(before.runs, (key, was, now) => {
       was?.budget_bytes == now?.budget_bytes
@@ -278,7 +301,8 @@ pub State is saved_state.Stored {
           and now?.budget_bytes == before.proposed_budget(key))
     })
 
-    tx.guard_rule("only a lead sets a budget, and as proposed", as_proposed)
+    kept_budget = tx.keeps_rule("only a lead sets a budget, and as proposed", as_proposed)
+    proved require kept_budget
 
     may_discard = checkpoints.all_changes(before.checkpoints, ((group, name, step), was, now) => {
       if was?.file is none or now?.file is not none { return true }
