@@ -101,7 +101,23 @@ pub fn Membership.runs(self, state: State, from: Str, limit: Int) -> store.Page<
 }
 
 pub fn Membership.add_run(self, edit state: State, name: Str, run: Run) {
-  state.runs.insert((@group, name), run)
+  proved require run.stored_bytes == 0
+  proved require if run.origin is some(origin) {
+    state.checkpoint_at((@group, origin.run), origin.step)?.is_branch_point == true
+  }
+
+  claim if (old state).is_valid() { state.is_valid() }
+
+  spec before = state
+  key: RunKey = (@group, name)
+  state.runs.insert(key, run)
+  prove if before.is_valid() { state.is_valid() } by {
+    prove before.has_its_ends(key)
+      and before.has_its_origin(key)
+      and before.has_right_total(key)
+      and before.has_right_proposal(key)
+    only_this_run_matters(before, state, key)
+  }
 }
 
 // ## One run
@@ -180,37 +196,93 @@ pub fn FoundRun.is_in_order(self, state: State, step: Step, compute_seconds: Sec
 
 pub fn FoundRun.proposal(self, state: State) -> Proposal? { state.proposals.get(@key) }
 
+// Adds a file, or changes a stored checkpoint's marks.
 pub fn FoundRun.put_checkpoint(self, edit state: State, step: Step, take checkpoint: Checkpoint) {
   require checkpoint.run == @key
+  proved require state.may_put(@key, step, checkpoint)
+  claim if (old state).is_valid() { state.is_valid() }
 
+  spec before = state
   state.put_checkpoint(step, checkpoint)
+  prove if before.is_valid() { state.is_valid() } by {
+    prove before.has_its_ends(@key)
+      and before.has_its_origin(@key)
+      and before.has_right_total(@key)
+      and before.has_right_proposal(@key)
+    prove every other: Step {
+      if before.is_inside(@key, other) { state.is_inside(@key, other) }
+    }
+
+    only_this_run_matters(before, state, @key)
+  }
 }
 
 pub fn FoundRun.put_proposal(self, edit state: State, take proposal: Proposal) {
+  proved require any history: [Entry] {
+    state.has_history(@key, history) and is_right(proposal, history)
+  }
+
+  claim if (old state).is_valid() { state.is_valid() }
+
+  spec before = state
   state.proposals.put(@key, proposal)
+  prove if before.is_valid() { state.is_valid() } by {
+    prove before.has_its_ends(@key) and before.has_its_origin(@key) and before.has_right_total(@key)
+    prove every history: [Entry] {
+      if before.has_history(@key, history) { state.has_history(@key, history) }
+    }
+
+    only_this_run_matters(before, state, @key)
+  }
 }
 
 // Discards the proposal's files, sets its budget and closes it.
 pub fn FoundRun.carry_out(self, edit state: State, proposal: Proposal) {
+  proved require state.proposals.row(@key) == proposal
+
+  // It's never refused, and the run is left with just the bytes that the lead was shown.
+  claim if (old state).is_valid() {
+    succeeds
+      and state.is_valid()
+      and state.runs.row(@key) is some(run)
+      and run.stored_bytes == proposal.retained_bytes
+      and run.budget_bytes == proposal.budget_bytes
+  }
+
+  // Just the listed files go.
+  claim if succeeds { state.has_discarded(old state, @key, proposal.discard) }
+
+  spec before = state
+  prove if before.is_valid() { before.may_discard(@key, proposal.discard) } by {
+    open_proposal_is_safe(before, @key, proposal)
+  }
+
   for done, step in proposal.discard {
+    invariant if before.is_valid() { state.has_right_total(@key) }
     invariant state.differs_only_in_run(old state, @key)
-    invariant every other: Step {
-      was = (old state).checkpoint_at(@key, other)
-      now = state.checkpoint_at(@key, other)
-      if proposal.discard[..done].has(other) {
-        was is some(row)
-          and row.run == @key
-          and identical(now, some(Checkpoint { ..row, file: none }))
-      } else {
-        identical(now, was)
-      }
-    }
+    invariant state.has_discarded(old state, @key, proposal.discard[..done])
 
     var checkpoint = @stored_checkpoint(state, step)
+    if checkpoint.run != @key { panic("a checkpoint is stored under its own run") }
     checkpoint.file = none  // The store deletes the file once this change is saved.
-    @put_checkpoint(edit state, step, checkpoint)
+    state.put_checkpoint(step, checkpoint)
+  }
+
+  // So Run's `where` never has to step in.
+  prove if before.is_valid() {
+    (state.runs.row(@key)?.stored_bytes else 0) == proposal.retained_bytes <= proposal.budget_bytes
+  } by {
+    retained_bytes_are_left(before, state, @key, proposal)
   }
 
   state.runs.put(@key, Run { ..state.run(@key), budget_bytes: proposal.budget_bytes })
   state.proposals.remove(@key)
+  prove if before.is_valid() { state.is_valid() } by {
+    prove before.has_its_ends(@key) and before.has_its_origin(@key)
+    prove every other: Step {
+      if before.is_inside(@key, other) { state.is_inside(@key, other) }
+    }
+
+    only_this_run_matters(before, state, @key)
+  }
 }

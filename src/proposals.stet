@@ -5,9 +5,10 @@ import json { Json }
 import server/http { Created, Reply, Request, Response, SignedIn }
 import server/verbs { Verbs }
 import ./history { ByteCount, Entry, is_ascending, Step }
+import ./proposal_rules { choice_of, is_right }
 import ./runs
 import ./state { database, Name, Proposal }
-import ./thinning { fits, recovers_within }
+import ./thinning { fits }
 
 pub fn add_routes(edit router: http.Router<Text>) {
   router.read("GET /groups/:group/runs/:run/proposal", show)
@@ -37,75 +38,14 @@ fn propose(
   })
 }
 
-// The choice of files that a proposal's `retain` stands for, in the terms of thinning_rules.stet.
-spec fn choice_of(history: [Entry], retain: [Step]) -> [Bool] {
-  history.map(entry => retain.has(entry.step))
-}
-
 fn proposal_for(history: [Entry], budget_bytes: ByteCount, id: Str) -> Proposal {
-  // No step that always stays is up for deletion, and each stored file is on exactly one list.
   claim if succeeds {
-    every at, entry in history {
-      if at == 0 or at == history.size - 1 or entry.is_pinned or entry.is_branch_point {
-        not result.discard.has(entry.step)
-      }
-    }
+    is_right(result, history) and result.budget_bytes == budget_bytes
   }
 
-  claim if succeeds {
-    every entry in history {
-      if entry.is_stored {
-        result.retain.has(entry.step) != result.discard.has(entry.step)
-      }
-    }
-  }
-
-  claim if succeeds {
-    result.retained_bytes <= result.budget_bytes and result.budget_bytes == budget_bytes
-  }
-
-  // The lists have nothing else on them, and are in order.
-  claim if succeeds {
-    every step in result.retain + result.discard {
-      any entry in history { entry.step == step and entry.is_stored }
-    }
-  }
-
-  claim if succeeds { is_ascending(result.retain) and is_ascending(result.discard) }
-
-  // The sizes that a lead is shown are those of the files on the lists.
-  claim if succeeds {
-    result.retained_bytes
-      == history.sum(entry => if result.retain.has(entry.step) { entry.bytes } else { 0 })
-  }
-
-  // A budget is refused if no allowed choice fits it, and only then.
+  // A budget is refused only if no allowed choice fits it.
   claim if fails {
     every other: [Bool] { not fits(history, other, budget_bytes) }
-  }
-
-  claim if succeeds {
-    fits(history, choice_of(history, result.retain), budget_bytes)
-  }
-
-  // No step costs more than the figure that's shown, and no choice, even this one, does better.
-  claim if succeeds {
-    recovers_within(history, choice_of(history, result.retain), result.worst_recompute_seconds)
-  }
-
-  claim if succeeds and result.worst_recompute_seconds > 0 {
-    every other: [Bool] {
-      if fits(history, other, budget_bytes) {
-        not recovers_within(history, other, result.worst_recompute_seconds - 1)
-      }
-    }
-  }
-
-  // No file is discarded that there was room for.
-  claim if succeeds {
-    every entry in history {
-      if result.discard.has(entry.step) { result.retained_bytes + entry.bytes > budget_bytes }
-    }
   }
 
   plan = thinning.plan(history, budget_bytes) catch e {

@@ -1,6 +1,6 @@
 // The stored data, and the rules that it follows. Rows are kept in memory, and each change is
 // synced to a log on disk before its response is sent.
-part access, privacy
+part access, privacy, validity
 
 import error
 import json { Json }
@@ -8,7 +8,8 @@ import server/attachments
 import server/http { SignedIn, Staff }
 import server/saved_state { Tx }
 import server/store
-import ./history { ByteCount, Entry, has_ascending_steps, max_number, Seconds, Step }
+import ./history { ByteCount, Entry, has_ascending_steps, is_ascending, max_number, Seconds, Step }
+import ./proposal_rules { is_right }
 
 const name_characters = ascii_set_where(c => c is 'a'..='z' | '0'..='9' | '-' | '_')
 
@@ -136,7 +137,10 @@ fn State.branch_point(self, group: Str, origin: Origin) -> Checkpoint {
 // Saves a checkpoint, and keeps its run's total right. A proposal is only right for the
 // checkpoints that it was made from, so any change to one closes it.
 fn State.put_checkpoint(edit self, step: Step, take checkpoint: Checkpoint) {
+  claim if (old self).has_right_total(checkpoint.run) { @has_right_total(checkpoint.run) }
+
   key = checkpoint.run
+  spec rows = @checkpoints
   previous = @checkpoints.get(step_key(key, step))
   if previous == checkpoint { return }
 
@@ -145,6 +149,7 @@ fn State.put_checkpoint(edit self, step: Step, take checkpoint: Checkpoint) {
   @runs.put(key, run)
   @checkpoints.put(step_key(key, step), checkpoint)
   @proposals.remove(key)
+  proof total_follows(rows, @checkpoints, key, step, max_number + 1)
 }
 
 // Whether this computing time is between those of the step's neighbors. Uploads may finish in any
@@ -169,6 +174,10 @@ fn State.is_between_others(self, key: RunKey, step: Step) -> Bool {
 // This reads the proposal in place and searches by halves, since it's asked about each of its
 // steps.
 fn State.proposes_to_discard(self, key: RunKey, step: Step) -> Bool {
+  claim if @proposals.row(key) is some(proposal) and is_ascending(proposal.discard) {
+    result == proposal.discard.has(step)
+  }
+
   is_listed = @proposals.read(key, proposal => {
     proposal.discard.get(proposal.discard.partition_point(other => other < step)) == step
   })
@@ -178,19 +187,6 @@ fn State.proposes_to_discard(self, key: RunKey, step: Step) -> Bool {
 
 fn State.proposed_budget(self, key: RunKey) -> ByteCount? {
   @proposals.read(key, proposal => proposal.budget_bytes)
-}
-
-// Nothing has changed but this run's checkpoints, its total and its proposal.
-spec fn State.differs_only_in_run(self, before: State, key: RunKey) -> Bool {
-  identical(@roles, before.roles)
-    and @runs.differs_only_at(before.runs, key)
-    and (@runs.row(key) is none) == (before.runs.row(key) is none)
-    and @runs.row(key)?.origin == before.runs.row(key)?.origin
-    and @runs.row(key)?.budget_bytes == before.runs.row(key)?.budget_bytes
-    and @proposals.differs_only_at(before.proposals, key)
-    and every other: StepKey {
-      (other.0, other.1) == key or identical(@checkpoints.row(other), before.checkpoints.row(other))
-    }
 }
 
 pub State is saved_state.Stored {
@@ -327,5 +323,13 @@ pub State is saved_state.Stored {
     })
 
     tx.guard_rule("a run's first and last checkpoints stay", keeps_ends)
+
+    // Those three rest on the proposal, which an earlier change saved. `is_valid` says that it's
+    // still right, and that a run has its first and last checkpoints.
+    if not tx.skips_proof {
+      proved require if before.is_valid() { after.is_valid() }
+      proved require if before.is_valid() { may_discard }
+      proved require if before.is_valid() { keeps_marked }
+    }
   }
 }
