@@ -55,10 +55,7 @@ fn view_of(state: State, run: FoundRun, step: Step) -> StepView {
   StepView {
     checkpoint: Source { run: owner, step: entry.step, bytes: entry.bytes, path },
     recompute_steps: step - entry.step,
-    recompute_seconds: match found.cost {
-      :exact(seconds) | :estimated(seconds) => seconds
-      :unknown => none
-    },
+    recompute_seconds: found.cost.seconds(),
     is_exact: found.cost is :exact(_),
   }
 }
