@@ -20,7 +20,7 @@ pub fn Cost.seconds(self) -> Seconds? {
 pub spec data Point { step: Int, seconds: Int }
 
 // The estimate is the line's height at `step`, rounded up. It's none only if that's too large.
-pub spec fn is_on_line(estimate: Seconds?, step: Int, left: Point, right: Point) -> Bool {
+pub spec fn is_on_line(estimate: Int?, step: Int, left: Point, right: Point) -> Bool {
   width = right.step - left.step
   scaled_height = left.seconds * width + (right.seconds - left.seconds) * (step - left.step)
   seconds = estimate else return scaled_height > max_number * width

@@ -105,6 +105,8 @@ fn State.has_lead(self, group: Str) -> Bool {
 
 fn State.run(self, key: RunKey) -> Run { @runs.get(key) else panic("runs are never removed") }
 
+pub spec fn State.origin_of(self, key: RunKey) -> Origin? { @runs.row(key)?.origin }
+
 pub spec fn State.checkpoint_at(self, key: RunKey, step: Step) -> Checkpoint? {
   @checkpoints.row((key.0, key.1, step))
 }

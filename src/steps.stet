@@ -1,12 +1,14 @@
 // The route by which an engineer asks for any step of a run.
+part step_rules
+
 import error
 import json { Json }
 import server/http { Request, SignedIn }
 import server/verbs { Verbs }
 import ./accounts
-import ./history { Entry, Step }
-import ./recovery
-import ./state { database, FoundRun, Name, State }
+import ./history { Entry, has_ascending_steps, Step }
+import ./recovery { is_on_line, Point }
+import ./state { Checkpoint, database, FoundRun, Name, Origin, origin_comes_first, RunKey, State }
 
 pub fn add_routes(edit router: http.Router<Text>) {
   router.with(
@@ -25,37 +27,113 @@ StepView is Json { writes_null = true }
 fn show(caller: SignedIn<Text>, request: Request, group: Name, run: Name, step: Step) -> StepView {
   database.read(request, state => {
     found = state.as_reader(caller, group).find_run(state, run)
-    view_of(state, run_that_has(state, found, step), step)
+    answer(state, found, step)
   })
+}
+
+fn answer(state: State, run: FoundRun, step: Step) -> StepView {
+  claim if state.is_valid() {
+    if succeeds {
+      is_answer(state, run.key, step, result)
+    } else {
+      is_too_early(state, run.key, step)
+    }
+  }
+
+  view_of(state, run_that_has(state, run, step), step)
 }
 
 // A branch shares its parent's steps up to its origin. A parent is always older, so this ends.
 fn run_that_has(state: State, run: FoundRun, step: Step) -> FoundRun {
+  claim if state.is_valid() {
+    start_of(state, result.key) <= step and can_answer_for(state, result.key, run.key, step)
+  }
+
   var found = copy run
   while found.row(state).origin is some(origin) and step < origin.step {
+    invariant if state.is_valid() { can_answer_for(state, found.key, run.key, step) }
+
+    prove if state.is_valid() {
+      can_answer_for(state, (found.key.0, origin.run), run.key, step)
+    } by {
+      parent_can_answer(state, found.key, origin, run.key, step)
+    }
+
     found = found.parent(origin)
   }
 
   found
 }
 
-fn view_of(state: State, run: FoundRun, step: Step) -> StepView {
-  (group, name) = run.key
-  origin = run.row(state).origin
+// The run's own checkpoints, after the one that it branched from.
+fn history_from_origin(state: State, run: FoundRun) -> List<Entry> {
+  claim if state.is_valid() { is_past_from_origin(state, run.key, result) }
+
   var history = run.history(state)
-  if origin is some(start) {
+  spec own = history
+  if run.row(state).origin is some(start) {
     history.insert(0, run.branch_point(state, start).entry(start.step))
+    prove every at in 0..own.size { history[at + 1] == own[at] }
   }
 
+  prove if state.is_valid() { is_past_from_origin(state, run.key, history) } by {
+    origin_comes_first(state, run.key)
+    owners_from_origin(state, run.key)
+  }
+
+  history
+}
+
+fn view_of(state: State, run: FoundRun, step: Step) -> StepView {
+  claim if state.is_valid() and start_of(state, run.key) <= step {
+    if succeeds {
+      is_answer(state, run.key, step, result)
+    } else {
+      is_too_early(state, run.key, step)
+    }
+  }
+
+  (group, name) = run.key
+  history = history_from_origin(state, run)
   found = recovery.recover(history, step)
     else fail error.not_found("The run has no checkpoint that early.")
   entry = history[found.source]
-  owner = if origin is some(start) and found.source == 0 { start.run } else { name }
+  owner = if run.row(state).origin is some(start) and found.source == 0 { start.run } else { name }
   path = "/groups/{group}/runs/{owner}/checkpoints/{entry.step}"
-  StepView {
+  view = StepView {
     checkpoint: Source { run: owner, step: entry.step, bytes: entry.bytes, path },
     recompute_steps: step - entry.step,
     recompute_seconds: found.cost.seconds(),
     is_exact: found.cost is :exact(_),
   }
+
+  spec applies = state.is_valid() and start_of(state, run.key) <= step
+  prove if applies { names_the_nearest(state, run.key, step, entry.step, view) } by {
+    owners_from_origin(state, run.key)
+  }
+
+  prove if applies {
+    has_the_cost(state, run.key, step, entry.compute_seconds, view)
+  }
+
+  prove if applies {
+    is_estimate(state, run.key, step, entry.compute_seconds, view)
+  } by {
+    prove every left: Step {
+      every right: Step {
+        if is_line_for(state, run.key, step, left, right) {
+          is_on_line(
+            view.recompute_seconds,
+            step,
+            point_at(state, run.key, left, entry.compute_seconds),
+            point_at(state, run.key, right, entry.compute_seconds),
+          )
+        }
+      }
+    } by {
+      line_is_in_history(state, run.key, history, step, left, right)
+    }
+  }
+
+  view
 }

@@ -119,6 +119,21 @@ spec fn State.differs_only_in_run(self, before: State, key: RunKey) -> Bool {
 
 // ## Lemmas
 
+pub proof fn origin_comes_first(state: State, key: RunKey) {
+  require state.is_valid()
+  claim if state.origin_of(key) is some(origin) {
+    state.checkpoint_at((key.0, origin.run), origin.step)?.file is not none
+      and origin.step > (state.origin_of((key.0, origin.run))?.step else -1)
+      and every step: Step {
+        if state.checkpoint_at(key, step) is not none { step > origin.step }
+      }
+  }
+
+  prove state.has_its_origin(key)
+
+  if state.origin_of(key) is some(origin) { prove state.has_its_origin((key.0, origin.run)) }
+}
+
 proof fn open_proposal_is_safe(state: State, key: RunKey, proposal: Proposal) {
   require state.is_valid() and state.proposals.row(key) == proposal
   claim state.may_discard(key, proposal.discard)
