@@ -236,21 +236,26 @@ pub fn FoundRun.put_proposal(self, edit state: State, take proposal: Proposal) {
   }
 }
 
-// Discards the proposal's files, sets its budget and closes it.
-pub fn FoundRun.carry_out(self, edit state: State, proposal: Proposal) {
-  proved require state.proposals.row(@key) == proposal
+// Discards the open proposal's files, sets its budget and closes it.
+pub fn FoundRun.accept(self, edit state: State, id: Str) {
+  spec open = (old state).proposals.row(@key)
 
-  // It's never refused, and the run is left with just the bytes that the lead was shown.
-  claim if (old state).is_valid() {
+  // Just the listed files go, and the list is the one that the lead named.
+  claim if succeeds {
+    open is some(named) and named.id == id and state.has_discarded(old state, @key, named.discard)
+  }
+
+  // An open proposal is never refused, and leaves just the bytes that the lead was shown.
+  claim if (old state).is_valid() and open is some(named) and named.id == id {
     succeeds
       and state.is_valid()
       and state.runs.row(@key) is some(run)
-      and run.stored_bytes == proposal.retained_bytes
-      and run.budget_bytes == proposal.budget_bytes
+      and run.stored_bytes == named.retained_bytes
+      and run.budget_bytes == named.budget_bytes
   }
 
-  // Just the listed files go.
-  claim if succeeds { state.has_discarded(old state, @key, proposal.discard) }
+  proposal = @proposal(state) else fail not_open()
+  if proposal.id != id { fail not_open() }
 
   spec before = state
   prove if before.is_valid() { before.may_discard(@key, proposal.discard) } by {
@@ -285,4 +290,11 @@ pub fn FoundRun.carry_out(self, edit state: State, proposal: Proposal) {
 
     only_this_run_matters(before, state, @key)
   }
+}
+
+fn not_open() -> error.Error {
+  error.conflict(
+    "That proposal isn't open. The run may have changed since it was made.",
+    code: "not_open",
+  )
 }

@@ -121,6 +121,8 @@ fn check_upload(state: State, run: FoundRun, step: Step, compute_seconds: Second
 }
 
 fn check_room(run: Run, bytes: Int) {
+  claim succeeds == (run.stored_bytes + bytes <= (run.budget_bytes else max_number))
+
   room = (run.budget_bytes else max_number) - run.stored_bytes
   if bytes > room {
     fail error.conflict("The run's budget has {room} bytes left.", code: "over_budget")

@@ -103,16 +103,7 @@ fn show(caller: SignedIn<Text>, request: Request, group: Name, run: Name) -> Pro
 fn accept(caller: SignedIn<Text>, request: Request, group: Name, run: Name, id: Str) -> Response {
   database.write(request, caller, (state, tx) => {
     found = state.as_lead(tx, group).find_run(state, run)
-    proposal = found.proposal(state) else fail not_open()
-    if proposal.id != id { fail not_open() }
-    found.carry_out(edit state, proposal)
+    found.accept(edit state, id)
     http.json_of(200, runs.view_of(run, found.row(state)))
   })
-}
-
-fn not_open() -> error.Error {
-  error.conflict(
-    "That proposal isn't open. The run may have changed since it was made.",
-    code: "not_open",
-  )
 }
