@@ -456,7 +456,236 @@ test "a key stops working once it's revoked, or its maker leaves the group" with
   })
 }
 
-// Creates one group. The next two tests find each route by themselves.
+// ## The server against a plain model
+//
+// This covers what the proofs leave out: what each route does with its inputs and puts in its
+// reply, and that valid requests are accepted.
+
+type Group = aero | hydro
+type RunName = wing | flap | slat
+type Few = Int where 0 <= it <= 7
+
+// The run that an action is for. Both groups use the same names.
+data Target { group: Group, name: RunName }
+
+type Action =
+  | upload(Few, Few, Few)  // the step, how early it's reached, and the size less one
+  | pin(Few, Bool)
+  | branch(RunName, Few)
+  | thin(Few)
+
+type Actions = List<(Target, Action)> where it.size <= 24
+
+// `bytes` is none once the file is discarded.
+data ModelStep { seconds: Int, bytes: Int?, is_pinned: Bool = false, is_branch_point: Bool = false }
+
+data ModelRun {
+  steps: Map<Int, ModelStep> = Map(),
+  origin: (RunName, Int)? = none,
+  budget: Int? = none,
+}
+
+type Model = Map<Target, ModelRun>
+
+fn Target.path(self) -> Text { "/groups/{@group.name}/runs/{@name.name}" }
+
+// The run or ancestor that computed this step.
+fn model_owner(model: Model, target: Target, step: Int) -> Target {
+  (parent, start) = model[target].origin else return target
+  if step > start { target } else { model_owner(model, Target { ..target, name: parent }, step) }
+}
+
+fn model_past(model: Model, target: Target, step: Int) -> ModelStep? {
+  model[model_owner(model, target, step)].steps.get(step)
+}
+
+// The status that a pin or a branch is refused with, if any.
+fn model_refusal(model: Model, target: Target, step: Int) -> Int? {
+  found = model.get(target)?.steps.get(step) else return 404
+  if found.bytes is none { 410 } else { none }
+}
+
+fn model_upload(edit model: Model, target: Target, step: Int, added: ModelStep) -> Int {
+  run = model.get(target) else return 404
+  if run.origin is some((_, start)) {
+    if step <= start or added.seconds < (model_past(model, target, start)?.seconds else 0) {
+      return 409
+    }
+  }
+
+  for other, earlier in run.steps {
+    if other == step and (earlier.bytes is not none or earlier.seconds != added.seconds) {
+      return 409
+    }
+
+    if other < step and earlier.seconds > added.seconds { return 409 }
+    if other > step and earlier.seconds < added.seconds { return 409 }
+  }
+
+  total = run.steps.values().sum(each => each.bytes else 0) + (added.bytes else 0)
+  if run.budget is some(budget) and total > budget { return 409 }
+  model[target].steps[step] = added
+  201
+}
+
+// Returns the bytes and the longest recomputation if just these steps are retained, or none if they
+// leave out one that always stays.
+fn model_outcome(run: ModelRun, retain: [Int]) -> (Int, Int)? {
+  steps = run.steps.keys().sorted()
+  var bytes = 0, longest = 0, resumes_at = 0
+  for step in steps {
+    saved = run.steps[step]
+    if retain.has(step) {
+      bytes += try saved.bytes
+      resumes_at = saved.seconds
+    } else if step == steps.first()
+        or step == steps.last()
+        or saved.is_pinned
+        or saved.is_branch_point {
+      return none
+    }
+
+    longest = max(longest, saved.seconds - resumes_at)
+  }
+
+  (bytes, longest)
+}
+
+fn thin_both(lead: TestClient, edit model: Model, target: Target, budget: Int) {
+  reply = propose(lead, target.path(), budget)
+  run = model.get(target) else {
+    expect reply.status() == 404
+    return
+  }
+
+  stored = run.steps.keys().filter(step => run.steps[step].bytes is not none).sorted()
+  outcomes = List
+    .filled_by(256, bits => stored.filter(step => ((bits >> step) & 1) == 1))
+    .filter_map(retain => model_outcome(run, retain))
+  best = outcomes.filter(outcome => outcome.0 <= budget).map(outcome => outcome.1).min() else {
+    expect reply.status() == 422
+    return
+  }
+
+  retain = json.decode<List<Int>>(reply.json_at("retain"))
+  discard = stored.filter(step => not retain.has(step))
+  expect reply.json_at("discard") == json.encode(discard)
+  expect model_outcome(run, retain) == (reply.int_at("retained_bytes"), best)
+  expect reply.int_at("worst_recompute_seconds") == best
+    and reply.int_at("retained_bytes") <= budget
+  expect accept(lead, target.path(), reply).status() == 200
+  for step in discard { model[target].steps[step].bytes = none }
+  model[target].budget = budget
+}
+
+fn contents_of(target: Target, step: Int, bytes: Int) -> Text {
+  "{step}{target.name.name}{target.group.name}".first_bytes(bytes)
+}
+
+fn act_on_both(lead: TestClient, edit model: Model, target: Target, action: Action) {
+  match action {
+    :upload(step, early, size) => {
+      added = ModelStep { seconds: 4 * step + 7 - early, bytes: size + 1 }
+      reply = upload(lead, target.path(), step, added.seconds, contents_of(target, step, size + 1))
+      expect reply.status() == model_upload(edit model, target, step, added)
+    }
+    :pin(step, is_pinned) => {
+      refusal = model_refusal(model, target, step)
+      expect set_pin(lead, target.path(), step, is_pinned).status() == (refusal else 200)
+      if refusal is none { model[target].steps[step].is_pinned = is_pinned }
+    }
+    :branch(name, step) => {
+      child = Target { ..target, name }
+      refusal = if model.has(child) { some(409) } else { model_refusal(model, target, step) }
+      origin = json.object().put("run", target.name.name).put("step", step)
+      body = json.object().put("name", name.name).object("origin", origin).finish()
+      expect lead.post("/groups/{target.group.name}/runs", body).status() == (refusal else 201)
+      if refusal is not none { return }
+      model[target].steps[step].is_branch_point = true
+      model[child] = ModelRun { origin: (target.name, step) }
+    }
+    :thin(size) => thin_both(lead, edit model, target, 5 * size)
+  }
+}
+
+// Asks for every step of the run, and follows each answer to its file.
+fn compare_run(lead: TestClient, model: Model, target: Target) {
+  total = model[target].steps.values().sum(each => each.bytes else 0)
+  expect lead.get(target.path()).int_at("stored_bytes") == total
+
+  var nearest: (Int, Int, Int)? = none
+  for step in 0..8 {
+    past = model_past(model, target, step)
+    if past is some(saved) and saved.bytes is some(bytes) { nearest = (step, saved.seconds, bytes) }
+    reply = lead.get("{target.path()}/steps/{step}")
+    (from, seconds, bytes) = nearest else {
+      expect reply.status() == 404
+      continue
+    }
+
+    owner = model_owner(model, target, from)
+    expect reply.text_at("checkpoint.run") == owner.name.name
+      and reply.int_at("checkpoint.step") == from
+    expect lead.get(reply.text_at("checkpoint.path")).body == contents_of(owner, from, bytes)
+    expect reply.json_at("is_exact") == "{past is not none}"
+    if past is some(saved) {
+      expect reply.int_at("recompute_seconds") == saved.seconds - seconds
+    }
+  }
+}
+
+fn compare_with_model(actions: [(Target, Action)]) {
+  (admin, leads) = (log_in("root"), [sign_up("aero"), sign_up("hydro")])
+  var model = Model()
+  for group in Group.all {
+    (lead, first) = (leads[Int(group)], Target { group, name: :wing })
+    expect create_group(admin, group.name, group.name).status() == 201
+    expect lead.post("/groups/{group.name}/runs", `{"name":"wing"}`).status() == 201
+    model[first] = ModelRun {}
+
+    // Generated actions would seldom build this much to work on.
+    for step in 1..=5 {
+      act_on_both(lead, edit model, first, :upload(step, 3 + Int(group), step % 3))
+    }
+
+    act_on_both(lead, edit model, first, :branch(:flap, 3))
+  }
+
+  for (target, action) in actions {
+    act_on_both(leads[Int(target.group)], edit model, target, action)
+  }
+
+  power_loss()
+  start([])
+  for target, _ in model { compare_run(leads[Int(target.group)], model, target) }
+}
+
+test "the server agrees with a plain model" (actions: Actions) with scenarios {
+  set_time_limit(120s)
+
+  with_server(() => compare_with_model(actions))
+}
+
+test "a branch of a branch resumes from the right run once all three are thinned" with scenarios {
+  [root, child, grandchild] =
+    RunName.all.map(name => Target { group: :aero, name }) else panic("there are three")
+  with_server(() => compare_with_model([
+    (child, :upload(4, 0, 0)),
+    (child, :upload(5, 0, 7)),
+    (child, :upload(6, 0, 0)),
+    (child, :branch(:slat, 6)),
+    (grandchild, :upload(7, 0, 1)),
+    (root, :thin(1)),
+    (root, :thin(2)),
+    (child, :thin(1)),
+    (grandchild, :thin(1)),
+    (root, :upload(2, 3, 0)),
+  ]))
+}
+
+// ## Every route
+
+// Creates one group. The tests below find each route by themselves.
 fn set_up_customer(name: Str) -> Customer {
   (admin, lead) = (log_in("root"), sign_up(name))
   expect create_group(admin, name, name).status() == 201
