@@ -108,16 +108,8 @@ pub fn Membership.add_run(self, edit state: State, name: Str, run: Run) {
 
   claim if (old state).is_valid() { state.is_valid() }
 
-  spec before = state
   key: RunKey = (@group, name)
   state.runs.insert(key, run)
-  prove if before.is_valid() { state.is_valid() } by {
-    prove before.has_its_ends(key)
-      and before.has_its_origin(key)
-      and before.has_right_total(key)
-      and before.has_right_proposal(key)
-    only_this_run_matters(before, state, key)
-  }
 }
 
 // ## One run
@@ -224,16 +216,7 @@ pub fn FoundRun.put_proposal(self, edit state: State, take proposal: Proposal) {
 
   claim if (old state).is_valid() { state.is_valid() }
 
-  spec before = state
   state.proposals.put(@key, proposal)
-  prove if before.is_valid() { state.is_valid() } by {
-    prove before.has_its_ends(@key) and before.has_its_origin(@key) and before.has_right_total(@key)
-    prove every history: [Entry] {
-      if before.has_history(@key, history) { state.has_history(@key, history) }
-    }
-
-    only_this_run_matters(before, state, @key)
-  }
 }
 
 // Discards the open proposal's files, sets its budget and closes it.
@@ -283,7 +266,6 @@ pub fn FoundRun.accept(self, edit state: State, id: Str) {
   state.runs.put(@key, Run { ..state.run(@key), budget_bytes: proposal.budget_bytes })
   state.proposals.remove(@key)
   prove if before.is_valid() { state.is_valid() } by {
-    prove before.has_its_ends(@key) and before.has_its_origin(@key)
     prove every other: Step {
       if before.is_inside(@key, other) { state.is_inside(@key, other) }
     }

@@ -77,7 +77,6 @@ fn proposal_for(history: [Entry], budget_bytes: ByteCount, id: Str) -> Proposal 
     }
   }
 
-  prove choice_of(history, retain) == plan.retains
   prove every count in 0..=history.size {
     thinning.bytes_before(history, plan.retains, count)
       == history[..count].sum(entry => if retain.has(entry.step) { entry.bytes } else { 0 })

@@ -144,29 +144,6 @@ spec fn is_past_from_origin(state: State, key: RunKey, history: [Entry]) -> Bool
     }
 }
 
-proof fn owners_from_origin(state: State, key: RunKey) {
-  require state.is_valid()
-  claim every step: Step {
-    if step > start_of(state, key) { owner_of(state, key, step) == key }
-  }
-
-  claim if state.origin_of(key) is some(origin) {
-    owner_of(state, key, origin.step) == (key.0, origin.run)
-  }
-
-  origin_comes_first(state, key)
-}
-
-proof fn parent_can_answer(state: State, found: RunKey, origin: Origin, key: RunKey, step: Step) {
-  require state.is_valid() and can_answer_for(state, found, key, step)
-  require state.origin_of(found) == origin and step < origin.step
-  claim can_answer_for(state, (found.0, origin.run), key, step)
-
-  origin_comes_first(state, found)
-  prove shares_past(state, (found.0, origin.run), found, origin.step)
-  prove shares_past(state, (found.0, origin.run), key, origin.step)
-}
-
 proof fn line_is_in_history(
   state: State,
   key: RunKey,
@@ -181,13 +158,5 @@ proof fn line_is_in_history(
     history[at - 1].step == left
       and history[at].step == right
       and (step < right or at == history.size - 1)
-  }
-
-  prove left >= start_of(state, key)
-
-  if history.find_where(entry => entry.step == left) is some(at) {
-    prove at + 1 < history.size
-    prove history[at + 1].step == right
-    prove if right < step { history[history.size - 1].step == right }
   }
 }

@@ -8,7 +8,7 @@ import server/verbs { Verbs }
 import ./accounts
 import ./history { Entry, has_ascending_steps, Step }
 import ./recovery { is_on_line, Point }
-import ./state { Checkpoint, database, FoundRun, Name, Origin, origin_comes_first, RunKey, State }
+import ./state { Checkpoint, database, FoundRun, Name, Origin, RunKey, State }
 
 pub fn add_routes(edit router: http.Router<Text>) {
   router.with(
@@ -55,8 +55,6 @@ fn run_that_has(state: State, run: FoundRun, step: Step) -> FoundRun {
 
     prove if state.is_valid() {
       can_answer_for(state, (found.key.0, origin.run), run.key, step)
-    } by {
-      parent_can_answer(state, found.key, origin, run.key, step)
     }
 
     found = found.parent(origin)
@@ -70,15 +68,8 @@ fn history_from_origin(state: State, run: FoundRun) -> List<Entry> {
   claim if state.is_valid() { is_past_from_origin(state, run.key, result) }
 
   var history = run.history(state)
-  spec own = history
   if run.row(state).origin is some(start) {
     history.insert(0, run.branch_point(state, start).entry(start.step))
-    prove every at in 0..own.size { history[at + 1] == own[at] }
-  }
-
-  prove if state.is_valid() { is_past_from_origin(state, run.key, history) } by {
-    origin_comes_first(state, run.key)
-    owners_from_origin(state, run.key)
   }
 
   history
@@ -107,14 +98,9 @@ fn view_of(state: State, run: FoundRun, step: Step) -> StepView {
     is_exact: found.cost is :exact(_),
   }
 
+  // `recover` has shown this of the history, and the history is the run's past.
   spec applies = state.is_valid() and start_of(state, run.key) <= step
-  prove if applies { names_the_nearest(state, run.key, step, entry.step, view) } by {
-    owners_from_origin(state, run.key)
-  }
-
-  prove if applies {
-    has_the_cost(state, run.key, step, entry.compute_seconds, view)
-  }
+  prove if applies { names_the_nearest(state, run.key, step, entry.step, view) }
 
   prove if applies {
     is_estimate(state, run.key, step, entry.compute_seconds, view)

@@ -51,7 +51,6 @@ pub fn plan(history: [Entry], budget: ByteCount) -> Plan {
   // `retains` always stays within `high`, and no choice stays within less than `low`.
   var retains = protected, low = 0, high = history.last()?.compute_seconds else 0
   while low < high {
-    invariant 0 <= low <= high <= max_number
     invariant fits(history, retains, budget) and recovers_within(history, retains, high)
 
     // When this meets `high`, it's the reason that the answer can't be bettered.

@@ -119,32 +119,15 @@ spec fn State.differs_only_in_run(self, before: State, key: RunKey) -> Bool {
 
 // ## Lemmas
 
-pub proof fn origin_comes_first(state: State, key: RunKey) {
-  require state.is_valid()
-  claim if state.origin_of(key) is some(origin) {
-    state.checkpoint_at((key.0, origin.run), origin.step)?.file is not none
-      and origin.step > (state.origin_of((key.0, origin.run))?.step else -1)
-      and every step: Step {
-        if state.checkpoint_at(key, step) is not none { step > origin.step }
-      }
-  }
-
-  prove state.has_its_origin(key)
-
-  if state.origin_of(key) is some(origin) { prove state.has_its_origin((key.0, origin.run)) }
-}
-
 proof fn open_proposal_is_safe(state: State, key: RunKey, proposal: Proposal) {
   require state.is_valid() and state.proposals.row(key) == proposal
   claim state.may_discard(key, proposal.discard)
 
-  prove state.has_right_proposal(key)
   prove every history: [Entry] {
     if state.has_history(key, history) and is_right(proposal, history) {
       state.may_discard(key, proposal.discard)
     }
   } by {
-    unfold is_right(proposal, history) 1
     prove every at, entry in history {
       if proposal.discard.has(entry.step) {
         0 < at < history.size - 1
@@ -162,7 +145,6 @@ proof fn retained_bytes_are_left(before: State, after: State, key: RunKey, propo
     == proposal.retained_bytes
     <= proposal.budget_bytes
 
-  prove before.has_right_proposal(key)
   prove every history: [Entry] {
     if before.has_history(key, history) and is_right(proposal, history) {
       bytes_before(after.checkpoints, key, max_number + 1)
@@ -170,7 +152,6 @@ proof fn retained_bytes_are_left(before: State, after: State, key: RunKey, propo
         <= proposal.budget_bytes
     }
   } by {
-    unfold is_right(proposal, history) 1
     total_is_sum(
       after.checkpoints,
       key,
@@ -213,14 +194,6 @@ proof fn only_this_run_matters(before: State, after: State, key: RunKey) {
       and before.has_its_origin(other)
       and before.has_right_total(other)
       and before.has_right_proposal(other)
-    prove every step: Step {
-      identical(after.checkpoint_at(other, step), before.checkpoint_at(other, step))
-    }
-
-    total_follows(before.checkpoints, after.checkpoints, other, 0, max_number + 1)
-    prove every history: [Entry] {
-      if before.has_history(other, history) { after.has_history(other, history) }
-    }
   }
 }
 
