@@ -585,7 +585,7 @@ fn contents_of(target: Target, step: Int, bytes: Int) -> Text {
 fn act_on_both(lead: TestClient, edit model: Model, target: Target, action: Action) {
   match action {
     :upload(step, early, size) => {
-      added = ModelStep { seconds: 4 * step + 7 - early, bytes: size + 1 }
+      added = ModelStep { seconds: 2 * step + 7 - early, bytes: size + 1 }
       reply = upload(lead, target.path(), step, added.seconds, contents_of(target, step, size + 1))
       expect reply.status() == model_upload(edit model, target, step, added)
     }
@@ -608,10 +608,19 @@ fn act_on_both(lead: TestClient, edit model: Model, target: Target, action: Acti
   }
 }
 
-// Asks for every step of the run, and follows each answer to its file.
+// Lists the run's checkpoints, asks for every step, and follows each answer to its file.
 fn compare_run(lead: TestClient, model: Model, target: Target) {
   total = model[target].steps.values().sum(each => each.bytes else 0)
   expect lead.get(target.path()).int_at("stored_bytes") == total
+
+  listed = lead.get("{target.path()}/checkpoints")
+  expect listed.int_at("checkpoints.size") == model[target].steps.size
+  for at, step in model[target].steps.keys().sorted() {
+    saved = model[target].steps[step]
+    expect listed.int_at("checkpoints.{at}.step") == step
+    expect listed.json_at("checkpoints.{at}.is_pinned") == "{saved.is_pinned}"
+    expect listed.json_at("checkpoints.{at}.is_branch_point") == "{saved.is_branch_point}"
+  }
 
   var nearest: (Int, Int, Int)? = none
   for step in 0..8 {
@@ -649,6 +658,7 @@ fn compare_with_model(actions: [(Target, Action)]) {
     }
 
     act_on_both(lead, edit model, first, :branch(:flap, 3))
+    act_on_both(lead, edit model, first, :pin(4, group == :hydro))
   }
 
   for (target, action) in actions {
