@@ -88,7 +88,12 @@ pub const admin_role = 1
 
 fn State.has_group(self, group: Str) -> Bool { @roles.count_under(group) > 0 }
 
-fn State.role(self, group: Str, user_id: Str) -> Role? { @roles.get((group, user_id)) }
+fn State.role(self, group: Str, user_id: Str) -> Role? {
+  // The rules, the checks and their claims all call this, so they'd share a mistake in it.
+  claim result == @roles.row((group, user_id))
+
+  @roles.get((group, user_id))
+}
 
 fn State.has_lead(self, group: Str) -> Bool {
   claim result == any id: Text { @roles.row((group, id)) == :lead }
