@@ -41,7 +41,8 @@
 - The cost of a step that was never uploaded is read off a line through the uploaded steps on either
   side, or else the last two, and rounded up. It's null if the run has only one to go by, counting
   its origin, or if it would be over 10^15 seconds.
-- A group always has a lead. An admin sees nothing of a group that they aren't in.
+- A group always has a lead. An admin sees nothing of a group that they aren't in, except that its
+  name is taken.
 - A key acts as the member who made it, so it loses a group when they do.
 - Names of groups and runs have 1 to 100 lower-case letters, digits, hyphens or underscores. Steps,
   seconds and budgets are whole numbers from 0 to 10^15.

@@ -68,29 +68,58 @@ Lists of runs and checkpoints take `?limit=` (up to 1,000) and `?from=`, which i
 
 ## How sure it is
 
-**Proved,** for any budget and any list of a run's checkpoints (that it's in order is checked on
-every call):
-- The chosen files fit the budget, and include the first, last, pinned and branching checkpoints.
-  None of those is ever on a proposal's `discard` list.
-- A budget is refused only if no such choice fits it.
-- No other such choice has a shorter longest recomputation, and the figure worked out is exact.
-- No file is left out of the choice that would still have fitted.
-- A step resumes from the nearest stored checkpoint in the list that's at or before it. If the step
-  was once uploaded, its cost is what it took the first time, and no other cost is called exact.
+The numbers are those of the rules in NOTES.md. The proofs take the store's library at its word, and
+say nothing of a request that panics, which saves nothing.
 
-Reading that list from the store, following a branch to its ancestors and copying the answers into
-a proposal or a reply are otherwise only tested. The checks for a group's member and lead are proved
-to admit just those people, but that every route uses the right one is only tested.
-
-**Checked on every write,** which saves nothing if it breaks one of these:
-- A run's files add up to no more than its budget.
-- First, last, pinned and branching checkpoints have their files.
+**Proved for every route,** including any that's added later, on a server that started out empty
+(src/validity.stet, and `State.rules` in src/state.stet):
+- A run's first, last, pinned and branching checkpoints are never discarded (1).
+- A run's total is the size of its files, and no route takes it over the run's budget (2).
+- An open proposal is right, as the next list says, for the run's checkpoints as they are now (3).
 - Only a lead discards a file or sets a budget, and only as the open proposal says. A proposal closes
-  when one of its run's checkpoints changes.
-- Only a group's members change its runs, and computing time never goes back.
+  when one of its run's checkpoints changes (4).
+- Only a group's members change its runs, checkpoints or proposals. Only its leads set its roles
+  once an admin has created it, and it always has a lead (7).
+- A checkpoint keeps its computing time, and a stored file is never swapped for another.
 
-**Only tested:** estimates for steps that were never uploaded, that files come back intact after
-crashes and disk faults, races between callers, keys, and that groups can't see each other's data.
+**Proved of the proposal that a lead sees** (src/proposal_rules.stet):
+- Each stored file is in just one of `retain` and `discard`, and the first, last, pinned and
+  branching checkpoints are retained.
+- `retained_bytes` is the size of the retained files. They fit the budget, and no discarded file
+  would have fitted too.
+- `worst_recompute_seconds` is exact, and no other choice within the budget has a shorter one.
+- The search refuses a budget only if no choice fits it. The size in that refusal is only tested.
+- Accepting an open proposal by its id discards just its files, and leaves the run with its budget
+  and its `retained_bytes`. No other id is accepted.
+
+**Proved of the answer for a step,** from the stored rows (5, src/step_rules.stet):
+- It names the nearest stored checkpoint at or before the step, among the run's own and its
+  ancestors' up to where it left them. The run, size and path are that checkpoint's. It finds none
+  only if there's none that early.
+- A step that was once uploaded costs what it took the first time, and no other cost is called exact.
+- An estimate is read off the line that NOTES.md describes, and rounded up. If there is such a line,
+  it's null only if it's too large.
+
+**Proved of what a group keeps private** (7, src/access.stet and src/privacy.stet). The tables are
+private, so a route can't read a run without first passing the check for its group.
+- That check admits just the group's members, or just its leads. Anyone outside gets the same
+  refusal, whatever is stored and whether or not the group exists.
+- What it then lets a route look up doesn't depend on other groups, and the lists and counts have
+  only this group's rows.
+- This stops at sign-in, which is trusted to name the caller, and it says nothing of timing. That a
+  page's cursor and the check of an upload's computing time ignore other groups is only tested. A new
+  function in src/access.stet needs a claim of its own.
+
+**Checked as it runs, and not proved:** that computing time never goes back. Each write is refused
+if it would, and a proposal or an answer for a step first checks that the run is in order. Every
+write is also checked against `State.rules`, even where that's proved.
+
+**Only tested:**
+- That each route passes on the run, step, budget or pin that it was sent, that valid uploads, pins
+  and branches are accepted, and that lists leave nothing out. Generated requests are compared with
+  a plain model.
+- That files come back intact after crashes and disk faults (6), races between callers, and keys.
+- That whole replies to an outsider, headers included, are the same whether or not a group has a run.
 
 slow/longest_run.sh tries a 6 GB file and a run of 100,000 checkpoints. On a 4-core machine, that
 run's proposal took 0.2 s, and discarding most of it held up other writes for 6 s. The server used
