@@ -5,45 +5,19 @@ PROGRAM is the server's path, and PORT is a free port. The optional arguments ar
 large file in MiB and the number of checkpoints in the long run.
 """
 import hashlib
-import http.client
-import json
 import os
 import random
 import socket
-import subprocess
 import sys
 import time
 from concurrent.futures import ThreadPoolExecutor
+
+from built_server import LOGIN, call, connect, headers, start
 
 FILE_MIB, COUNT = map(int, sys.argv[1:] or [300, 2000])
 MAX_COUNT = 100_000
 MAX_NUMBER = 10**15
 RUNS = "/groups/aero/runs"
-LOGIN = {"name": "root", "password": "a long password"}
-headers = {"content-type": "application/json"}
-
-
-def start():
-    settings = {**os.environ, "ADMIN_NAME": LOGIN["name"], "ADMIN_PASSWORD": LOGIN["password"]}
-    with open("server.log", "a") as log:
-        server = subprocess.Popen(
-            [os.environ["PROGRAM"]], env=settings, stdout=subprocess.PIPE, stderr=log
-        )
-    assert server.stdout.readline(), "the server didn't start"
-    return server
-
-
-def connect():
-    return http.client.HTTPConnection("127.0.0.1", int(os.environ["PORT"]), timeout=300)
-
-
-def call(method, path, body=None, status=200, connection=None):
-    connection = connection or connect()
-    connection.request(method, path, json.dumps(body) if isinstance(body, dict) else body, headers)
-    response = connection.getresponse()
-    text = response.read()
-    assert response.status == status, (method, path, response.status, text[:300])
-    return json.loads(text)
 
 
 def timed(label, work):
