@@ -28,4 +28,4 @@ def call(method, path, body=None, status=200, connection=None):
     response = connection.getresponse()
     text = response.read()
     assert response.status == status, (method, path, response.status, text[:300])
-    return json.loads(text)
+    return json.loads(text) if text else None
