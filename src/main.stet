@@ -19,6 +19,9 @@ import ./runs
 import ./state { admin_role, database }
 import ./steps
 
+// A download can last for days, so whichever route sends a file has to keep checking its reader.
+claim before attachments.send(_) inside http.Stream.abort_unless { true }
+
 fn add_routes(edit router: http.Router<Text>) {
   accounts.add_routes(edit router)
   groups.add_routes(edit router)
