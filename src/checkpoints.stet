@@ -161,14 +161,25 @@ fn download(
   })
 
   name = "{run}-{step}.checkpoint"
-  attachments.send(
-    request,
-    database.upload_folder(),
-    file,
-    "application/octet-stream",
-    name,
-    edit out,
+  out.abort_unless(
+    1s,
+    () => is_still_member(caller, group),
+    stream => {
+      attachments.send(
+        request,
+        database.upload_folder(),
+        file,
+        "application/octet-stream",
+        name,
+        edit stream,
+      )
+    },
   )
+}
+
+fn is_still_member(caller: SignedIn<Text>, group: Name) -> Bool {
+  _ = database.state().as_reader(caller, group) catch _ { return false }
+  true
 }
 
 data Pin is Json { is_pinned: Bool }
