@@ -17,7 +17,11 @@ from built_server import LOGIN, call, connect, headers, start
 FILE_MIB, COUNT = map(int, sys.argv[1:] or [300, 2000])
 MAX_COUNT = 100_000
 MAX_NUMBER = 10**15
-RUNS = "/groups/aero/runs"
+
+# The names and the step are in every row's key, so the longest ones make the most work.
+GROUP, LONG = "g" * 100, "r" * 100
+STEPS = range(MAX_NUMBER - COUNT, MAX_NUMBER)
+RUNS = f"/groups/{GROUP}/runs"
 
 
 def timed(label, work):
@@ -65,36 +69,36 @@ def download_large_file():
 def upload_long_run(times, sizes, jobs=16):
     def job(first):
         connection = connect()
-        for step in range(first, COUNT, jobs):
-            path = f"{RUNS}/long/checkpoints/{step}?compute_seconds={times[step]}"
+        for step in STEPS[first::jobs]:
+            path = f"{RUNS}/{LONG}/checkpoints/{step}?compute_seconds={times[step]}"
             call("PUT", path, b"x" * sizes[step], 201, connection)
 
-    call("POST", RUNS, {"name": "long"}, 201)
+    call("POST", RUNS, {"name": LONG}, 201)
     with ThreadPoolExecutor(jobs) as pool:
         list(pool.map(job, range(jobs)))
     if COUNT == MAX_COUNT:
-        path = f"{RUNS}/long/checkpoints/{COUNT}?compute_seconds={MAX_NUMBER}"
+        path = f"{RUNS}/{LONG}/checkpoints/{MAX_NUMBER}?compute_seconds={MAX_NUMBER}"
         assert call("PUT", path, b"x", 409)["error"] == "too_many_checkpoints"
 
 
 def thin_long_run(times, sizes):
-    budget = sum(sizes) // 100
-    path = f"{RUNS}/long/proposal"
+    budget = 20_000  # which discards nearly all of them
+    path = f"{RUNS}/{LONG}/proposal"
     proposal = timed("propose", lambda: call("POST", path, {"budget_bytes": budget}, 201))
     retained = set(proposal["retain"])
-    assert sorted(proposal["retain"] + proposal["discard"]) == list(range(COUNT))
-    assert {0, COUNT - 1} <= retained
+    assert sorted(proposal["retain"] + proposal["discard"]) == list(STEPS)
+    assert {STEPS[0], STEPS[-1]} <= retained
     assert sum(sizes[step] for step in retained) == proposal["retained_bytes"] <= budget
 
     run = timed("accept", lambda: call("POST", f"{path}/{proposal['id']}/accept"))
     assert run["stored_bytes"] == proposal["retained_bytes"]
 
-    costs, source = [], 0
-    for step in range(COUNT):
+    costs, source = [], STEPS[0]
+    for step in STEPS:
         source = step if step in retained else source
         costs.append(times[step] - times[source])
-    worst_step = costs.index(max(costs))
-    answer = timed("ask for a step", lambda: call("GET", f"{RUNS}/long/steps/{worst_step}"))
+    worst_step = STEPS[costs.index(max(costs))]
+    answer = timed("ask for a step", lambda: call("GET", f"{RUNS}/{LONG}/steps/{worst_step}"))
     assert answer["recompute_seconds"] == max(costs) == proposal["worst_recompute_seconds"]
     return len(retained)
 
@@ -109,14 +113,14 @@ def wait_for_files(count):
 server = start()
 try:
     headers["authorization"] = "Bearer " + call("POST", "/login", LOGIN)["token"]
-    call("POST", "/groups", {"name": "aero", "lead": "root"}, 201)
+    call("POST", "/groups", {"name": GROUP, "lead": "root"}, 201)
     digest = timed("upload a large file", upload_large_file)
     upload_half_a_file()
 
     # The widest range of times makes for the longest search.
     rng = random.Random(2)
-    times = sorted(rng.randrange(MAX_NUMBER) for _ in range(COUNT))
-    sizes = [rng.randrange(1, 1000) for _ in range(COUNT)]
+    times = dict(zip(STEPS, sorted(rng.randrange(MAX_NUMBER) for _ in STEPS)))
+    sizes = {step: rng.randrange(1, 1000) for step in STEPS}
     timed("upload a long run", lambda: upload_long_run(times, sizes))
     retained_count = thin_long_run(times, sizes)
 
