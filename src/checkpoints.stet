@@ -11,7 +11,7 @@ import ./runs { Paging }
 import ./state { Checkpoint, database, FoundRun, Name, Run, State }
 
 const max_file_bytes = 1 << 40
-const max_checkpoints_per_run = 100_000
+pub const max_checkpoints_per_run = 100_000
 
 pub fn add_routes(edit router: http.Router<Text>) {
   router.read("GET /groups/:group/runs/:run/checkpoints", list)

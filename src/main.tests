@@ -384,6 +384,36 @@ test "whatever fails, a thinning is done whole or not at all" with scenarios {
   })
 }
 
+const scaled_count = 100
+
+// A thinning is one change, however long the run. This scales the store's limit on a change down to
+// a run of `scaled_count`, and then halves it to leave a margin.
+fn serve_scaled_down() -> u8 {
+  share = store_limits.max_change_bytes * scaled_count / checkpoints.max_checkpoints_per_run
+  serve(saved_state.Options { ..store_limits, max_change_bytes: share / 2 }) catch _ { return 1 }
+  0
+}
+
+test "the store has room for the largest thinning" with scenarios {
+  scenarios.run(
+    serve_scaled_down,
+    settings: ["ADMIN_NAME=root", "ADMIN_PASSWORD=root password"],
+    () => {
+      (lead, name) = (log_in("root"), "a".repeat(100))
+      expect create_group(lead, name, "root").status() == 201
+      expect lead.post("/groups/{name}/runs", json.object().put("name", name).finish()).status()
+        == 201
+      run = "/groups/{name}/runs/{name}"
+      for i in 0..scaled_count + 2 {
+        large = history.max_number - i
+        expect upload(lead, run, large, large, "a").status() == 201
+      }
+
+      expect accept(lead, run, propose(lead, run, 2)).status() == 200
+    },
+  )
+}
+
 // Returns the run and the step of the checkpoint to resume from, and the seconds to catch up.
 fn ask_for(client: TestClient, run: Str, step: Int) -> (Text, Int, Int) {
   reply = client.get("/groups/aero/runs/{run}/steps/{step}")
