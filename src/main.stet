@@ -36,7 +36,10 @@ fn sign_in(request: http.SignInRequest) -> auth.SignIn<Text> {
   members.identify_caller(request, database.members())
 }
 
-const store_limits = saved_state.Options {}
+// A thinning is one change, which writes up to about 700 bytes for each file that it discards.
+const store_limits = saved_state.Options {
+  max_change_bytes: 2_000 * checkpoints.max_checkpoints_per_run,
+}
 
 fn main() { serve(store_limits) }
 

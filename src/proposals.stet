@@ -14,8 +14,9 @@ pub fn add_routes(edit router: http.Router<Text>) {
   router.read("GET /groups/:group/runs/:run/proposal", show)
 
   // Each of these is one change, so that nothing can be pinned or uploaded partway through. For the
-  // longest run allowed, that holds up other writers for a few seconds.
-  router.with(http.Options { cpu: 20s }, slow => {
+  // longest run allowed, that holds up other writers for about ten seconds. A thinning that's
+  // stopped frees nothing, so these limits leave room for a much slower machine.
+  router.with(http.Options { cpu: 60s, memory: 1 << 30 }, slow => {
     slow.write("POST /groups/:group/runs/:run/proposal", propose)
     slow.write("POST /groups/:group/runs/:run/proposal/:id/accept", accept)
   })

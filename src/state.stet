@@ -263,8 +263,12 @@ pub State is saved_state.Stored {
       tx.keeps_rule("a branch's origin is marked for good", keeps_origin and stays_marked)
     proved require kept_origin
 
-    in_order = checkpoints.all_changes(before.checkpoints, ((group, name, step), _, now) => {
-      now is some(checkpoint) and after.is_in_order((group, name), step, checkpoint.compute_seconds)
+    // Walking a table is slow once a change has edited many of its rows, as a thinning does. So
+    // this skips the times that were already there.
+    in_order = checkpoints.all_changes(before.checkpoints, ((group, name, step), was, now) => {
+      checkpoint = now else return false
+      was?.compute_seconds == checkpoint.compute_seconds
+        or after.is_in_order((group, name), step, checkpoint.compute_seconds)
     })
 
     tx.guard_rule("computing time never goes back", in_order)
@@ -325,8 +329,9 @@ pub State is saved_state.Stored {
 
     tx.guard_rule("pinned and branching checkpoints stay", keeps_marked)
 
+    // Checkpoints are never forgotten, so this can walk the table as it was, which is faster.
     keeps_ends = checkpoints.all_changes(before.checkpoints, ((group, name, step), _, now) => {
-      now?.file is not none or after.is_between_others((group, name), step)
+      now?.file is not none or before.is_between_others((group, name), step)
     })
 
     tx.guard_rule("a run's first and last checkpoints stay", keeps_ends)
