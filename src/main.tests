@@ -123,6 +123,19 @@ test "a lead adds and removes members, but can't leave the group without a lead"
   })
 }
 
+fn join_as(name: Str) -> Reply {
+  anonymous()
+    .post("/join", json.object().put("name", name).put("password", "a long password").finish())
+}
+
+test "an email address doesn't get an account that no group can add" with scenarios {
+  with_server(() => {
+    (ann, _) = set_up_aero()
+    if join_as("bo@example.com").status() == 400 { return }
+    expect ann.put("/groups/aero/members/bo@example.com", `{"role":"engineer"}`).status() == 204
+  })
+}
+
 test "when two leads remove each other at once, one stays" with scenarios {
   with_server(() => {
     (ann, eve) = set_up_aero()
