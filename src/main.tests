@@ -136,6 +136,28 @@ test "an email address doesn't get an account that no group can add" with scenar
   })
 }
 
+test "any name that gets an account can be added to a group and removed" with scenarios {
+  set_time_limit(120s)
+
+  marks = ` !"#$%&'()*+,-./:;<=>?@[\]^_{|}~Aé名`.char_list()
+  with_server(() => {
+    (ann, _) = set_up_aero()
+    for mark in marks {
+      for name in ["{mark}", "{mark}bo", "bo{mark}", "bo{mark}example.com"] {
+        joined = join_as(name)
+        if joined.status() == 400 and mark is not 'A' | 'é' | '名' { continue }
+
+        (user, member) =
+          (as_user(name).with_login(joined), "/groups/aero/members/{name.percent_encode()}")
+        expect ann.put(member, `{"role":"engineer"}`).status() == 204
+        expect user.get("/groups/aero/runs").status() == 200
+        expect ann.delete(member).status() == 204
+        expect user.get("/groups/aero/runs").status() == 404
+      }
+    }
+  })
+}
+
 test "when two leads remove each other at once, one stays" with scenarios {
   with_server(() => {
     (ann, eve) = set_up_aero()
