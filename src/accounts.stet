@@ -1,4 +1,5 @@
 // Signing up, logging in and out, and the keys that compute jobs use.
+import error
 import json { Json }
 import server/account
 import server/api_keys
@@ -26,7 +27,11 @@ pub fn add_routes(edit router: http.Router<Text>) {
 
 // server/members limits the rate of these two itself.
 fn join(_: Anyone<NoLimit>, request: Request) -> Response {
-  members.sign_up_by_name(request, database)
+  members.sign_up_and_log_in(request, members.login_in(request, "name"), database, (_, member) => {
+    // No lead could add them, since an address isn't looked up until it's confirmed by mail.
+    error.check(not member.unconfirmed, "A name can't be an email address.", code: "email_name")
+    member.to_member().to_response()
+  })
 }
 
 fn log_in(_: Anyone<NoLimit>, request: Request) -> Response {

@@ -128,11 +128,11 @@ fn join_as(name: Str) -> Reply {
     .post("/join", json.object().put("name", name).put("password", "a long password").finish())
 }
 
-test "an email address doesn't get an account that no group can add" with scenarios {
+test "an email address is refused as a name, and gets no account" with scenarios {
   with_server(() => {
-    (ann, _) = set_up_aero()
-    if join_as("bo@example.com").status() == 400 { return }
-    expect ann.put("/groups/aero/members/bo@example.com", `{"role":"engineer"}`).status() == 204
+    expect join_as("bo@example.com").text_at("error") == "email_name"
+    login = `{"name":"bo@example.com","password":"a long password"}`
+    expect anonymous().post("/login", login).status() == 401
   })
 }
 
