@@ -758,6 +758,20 @@ test "a branch of a branch resumes from the right run once all three are thinned
   ]))
 }
 
+// No claim says that a pin lasts until someone takes it off.
+test "a pin outlasts a branch, an upload, another pin and a thinning" with scenarios {
+  run = Target { group: :aero, name: :wing }
+  with_server(() => compare_with_model([
+    (run, :upload(6, 0, 0)),
+    (run, :pin(2, true)),
+    (run, :pin(6, true)),
+    (run, :branch(:slat, 2)),
+    (run, :upload(7, 0, 0)),
+    (run, :pin(4, false)),
+    (run, :thin(2)),
+  ]))
+}
+
 // ## Every route
 
 // Creates one group. The tests below find each route by themselves.
