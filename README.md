@@ -10,7 +10,10 @@ discarded step is as short as it can be. Nothing is deleted until a lead accepts
     ADMIN_NAME=root ADMIN_PASSWORD='a long password' tmp/main
 
 `HOST` and `PORT` (127.0.0.1 and 8080) say where it listens, and `DATA` (data) where it saves.
-`GROUP_QUOTA_BYTES` limits what each group may store. This walks through it, from another shell:
+`GROUP_QUOTA_BYTES` limits what each group may store. Each checkpoint also takes up to about 1 KB of
+memory, so give the server room for all of them (`STET_MEMORY`).
+
+This walks through it, from another shell:
 
 ```sh
 api=http://127.0.0.1:8080
@@ -65,6 +68,8 @@ key instead, which works only on the routes marked "or key".
 
 Lists of runs and checkpoints take `?limit=` (up to 1,000) and `?from=`, which is the last page's
 `next`. An error is `{error, message}`. Send an `idempotency-key` header to retry a write safely.
+A repeat gets the first reply, or else 409 `already_done`. To resume a download, send `Range` along
+with its `etag` in `If-Range`.
 
 ## How sure it is
 
@@ -87,7 +92,8 @@ say nothing of a request that panics, which saves nothing.
   branching checkpoints are retained.
 - `retained_bytes` is the size of the retained files. They fit the budget, and no discarded file
   would have fitted too.
-- `worst_recompute_seconds` is exact, and no other choice within the budget has a shorter one.
+- `worst_recompute_seconds` is exact, and no other choice within the budget has a shorter one. It
+  counts only steps that were once uploaded, so a step between two of them can cost more.
 - The search refuses a budget only if no choice fits it. The size in that refusal is only tested.
 - Accepting an open proposal by its id discards just its files, and leaves the run with its budget
   and its `retained_bytes`. No other id is accepted.
@@ -106,6 +112,8 @@ private, so a route can't read a run without first passing the check for its gro
   refusal, whatever is stored and whether or not the group exists.
 - What it then lets a route look up doesn't depend on other groups, and the lists and counts have
   only this group's rows.
+- Any route that sends a file by `attachments.send` repeats a check while it does. That the check
+  stops someone who has left the group, and nobody else, is only tested.
 - This stops at sign-in, which is trusted to name the caller, and it says nothing of timing. That a
   page's cursor and the check of an upload's computing time ignore other groups is only tested. A new
   function in src/access.stet needs a claim of its own.
@@ -118,9 +126,12 @@ write is also checked against `State.rules`, even where that's proved.
 - That each route passes on the run, step, budget or pin that it was sent, that valid uploads, pins
   and branches are accepted, and that lists leave nothing out. Generated requests are compared with
   a plain model.
+- That a pin stays on until a member takes it off.
+- That the largest run fits the server's limits on one thinning.
 - That files come back intact after crashes and disk faults (6), races between callers, and keys.
 - That whole replies to an outsider, headers included, are the same whether or not a group has a run.
 
-slow/longest_run.sh tries a 6 GB file and a run of 100,000 checkpoints. On a 4-core machine, that
-run's proposal took 0.2 s, and discarding most of it held up other writes for 6 s. The server used
-150 MB of memory. Larger files haven't been tried.
+slow/longest_run.sh tries a 6 GB file, and a run of 100,000 checkpoints with the longest names. On a
+4-core machine, that run's proposal took 0.3 s, and discarding nearly all of it held up other writes
+for up to 10 s. The group's uploads then waited as long again while the files were deleted. The
+server used 400 MB of memory at most. The largest file that has been tried by hand is 40 GiB.
