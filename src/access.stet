@@ -188,6 +188,12 @@ pub fn FoundRun.is_in_order(self, state: State, step: Step, compute_seconds: Sec
 
 pub fn FoundRun.proposal(self, state: State) -> Proposal? { state.proposals.get(@key) }
 
+pub fn FoundRun.set_max_recompute(self, edit state: State, seconds: Seconds?) {
+  claim if (old state).is_valid() { state.is_valid() }
+
+  state.runs.put(@key, Run { ..state.run(@key), max_recompute_seconds: seconds })
+}
+
 // Adds a file, or changes a stored checkpoint's marks.
 pub fn FoundRun.put_checkpoint(self, edit state: State, step: Step, take checkpoint: Checkpoint) {
   require checkpoint.run == @key

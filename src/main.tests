@@ -521,6 +521,87 @@ test "a key stops working once it's revoked, or its maker leaves the group" with
   })
 }
 
+// ## A run that thins itself
+
+fn set_limit(client: TestClient, run: Str, seconds: Int) -> Reply {
+  client.put("{run}/auto-thin", json.object().put("max_recompute_seconds", seconds).finish())
+}
+
+fn ten_bytes(step: Int) -> Text { "airflow {step.zero_pad(2)}" }
+
+fn upload_step(client: TestClient, step: Int, seconds: Int) -> Reply {
+  upload(client, wing, step, seconds, ten_bytes(step))
+}
+
+// Like `set_up_wing`, but the run has four files, which fill its budget.
+fn set_up_full_wing() -> (TestClient, TestClient) {
+  (ann, eve) = set_up_wing()
+  for (step, seconds) in [(0, 0), (10, 100), (20, 130), (30, 300)] {
+    expect upload_step(eve, step, seconds).status() == 201
+  }
+
+  expect accept(ann, wing, propose(ann, wing, 40)).status() == 200
+  (ann, eve)
+}
+
+test "only a lead turns auto-thin on or off, and never with a key" with scenarios {
+  with_server(() => {
+    (ann, eve) = set_up_full_wing()
+    expect set_limit(ann, wing, 100).int_at("max_recompute_seconds") == 100
+    for (client, status) in [
+      (eve, 403),
+      (sign_up("bo"), 404),
+      (job_with(create_key(ann, "ann")), 401),
+    ] {
+      expect set_limit(client, wing, 5).status() == status
+      expect client.delete("{wing}/auto-thin").status() == status
+    }
+
+    expect eve.get("/groups/aero/runs").int_at("runs.0.max_recompute_seconds") == 100
+    for _ in 0..2 {
+      off = ann.delete("{wing}/auto-thin")
+      expect off.status() == 200 and off.json_at("max_recompute_seconds") == "null"
+    }
+  })
+}
+
+test "auto-thin needs a budget, and a limit from 0 to 10^15" with scenarios {
+  with_server(() => {
+    (ann, _) = set_up_full_wing()
+    for seconds in [0, history.max_number] { expect set_limit(ann, wing, seconds).status() == 200 }
+    for seconds in [-1, history.max_number + 1] {
+      expect set_limit(ann, wing, seconds).status() == 400
+    }
+
+    for body in [`{}`, `{"max_recompute_seconds":null}`, `{"max_recompute_seconds":1.5}`] {
+      expect ann.put("{wing}/auto-thin", body).status() == 400
+    }
+
+    expect ann.post("/groups/aero/runs", `{"name":"tail"}`).json_at("max_recompute_seconds")
+      == "null"
+    refusal = set_limit(ann, "/groups/aero/runs/tail", 100)
+    expect refusal.status() == 409 and refusal.text_at("error") == "no_budget"
+    expect ann.delete("/groups/aero/runs/tail/auto-thin").status() == 200
+  })
+}
+
+test "auto-thin leaves a proposal open, and outlasts it, its lead and a restart" with scenarios {
+  with_server(() => {
+    (ann, eve) = set_up_full_wing()
+    proposal = propose(ann, wing, 50)
+    expect set_limit(ann, wing, 7).status() == 200
+    expect ann.delete("{wing}/auto-thin").status() == 200
+    expect set_limit(ann, wing, 0).int_at("stored_bytes") == 40
+    expect accept(ann, wing, proposal).int_at("max_recompute_seconds") == 0
+
+    expect ann.put("/groups/aero/members/eve", `{"role":"lead"}`).status() == 204
+    expect eve.delete("/groups/aero/members/ann").status() == 204
+    power_loss()
+    start([])
+    expect eve.get(wing).int_at("max_recompute_seconds") == 0
+  })
+}
+
 // ## The server against a plain model
 //
 // This covers what the proofs leave out: what each route does with its inputs and puts in its
@@ -794,6 +875,7 @@ fn set_up_customer(name: Str) -> Customer {
   flap = json.object().put("name", "{name}-flap").object("origin", origin)
   expect engineer.post("{group}/runs", flap.finish()).status() == 201
   expect accept(lead, run, propose(lead, run, 1_000)).status() == 200
+  expect set_limit(lead, run, 2).status() == 200
   expect propose(lead, run, 3 * "{name}'s airflow".size).status() == 201
   job = job_with(create_key(lead, name))
 
@@ -804,6 +886,7 @@ fn set_up_customer(name: Str) -> Customer {
     refused: [
       (engineer, "PUT DELETE /groups/:group/members/*"),
       (engineer, "POST /groups/:group/runs/:run/proposal/*"),
+      (engineer, "PUT DELETE /groups/:group/runs/:run/auto-thin"),
     ],
     leavers: [(spare, lead.new_request("DELETE", "{group}/members/{name}-spare", ""))],
   }

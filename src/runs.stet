@@ -3,6 +3,7 @@ import error
 import json { Json }
 import server/http { Created, Reply, Request, Response, SignedIn }
 import server/verbs { Verbs }
+import ./history { Seconds }
 import ./state { database, Name, Origin, Run }
 
 const max_runs_per_group = 100_000
@@ -11,9 +12,18 @@ pub fn add_routes(edit router: http.Router<Text>) {
   router.write("POST /groups/:group/runs", create)
   router.read("GET /groups/:group/runs", list)
   router.read("GET /groups/:group/runs/:run", show)
+  router.write("PUT /groups/:group/runs/:run/auto-thin", turn_on_auto_thin)
+  router.write("DELETE /groups/:group/runs/:run/auto-thin", turn_off_auto_thin)
 }
 
-pub data RunView { name: Text, origin: Origin?, budget_bytes: Int?, stored_bytes: Int }
+pub data RunView {
+  name: Text,
+  origin: Origin?,
+  budget_bytes: Int?,
+  stored_bytes: Int,
+  max_recompute_seconds: Int?,
+}
+
 pub RunView is Json { writes_null = true }
 
 pub fn view_of(name: Str, run: Run) -> RunView {
@@ -22,6 +32,7 @@ pub fn view_of(name: Str, run: Run) -> RunView {
     origin: run.origin,
     budget_bytes: run.budget_bytes,
     stored_bytes: run.stored_bytes,
+    max_recompute_seconds: run.max_recompute_seconds,
   }
 }
 
@@ -68,5 +79,38 @@ fn show(caller: SignedIn<Text>, request: Request, group: Name, run: Name) -> Run
   database.read(request, state => {
     found = state.as_reader(caller, group).find_run(state, run)
     view_of(run, found.row(state))
+  })
+}
+
+data AutoThin is Json { max_recompute_seconds: Seconds }
+
+fn turn_on_auto_thin(
+  caller: SignedIn<Text>,
+  request: Request,
+  group: Name,
+  run: Name,
+  new: AutoThin,
+) -> Response {
+  database.write(request, caller, (state, tx) => {
+    found = state.as_lead(tx, group).find_run(state, run)
+    if found.row(state).budget_bytes is none {
+      fail error.conflict("The run has no budget to thin to.", code: "no_budget")
+    }
+
+    found.set_max_recompute(edit state, new.max_recompute_seconds)
+    http.json_of(200, view_of(run, found.row(state)))
+  })
+}
+
+fn turn_off_auto_thin(
+  caller: SignedIn<Text>,
+  request: Request,
+  group: Name,
+  run: Name,
+) -> Response {
+  database.write(request, caller, (state, tx) => {
+    found = state.as_lead(tx, group).find_run(state, run)
+    found.set_max_recompute(edit state, none)
+    http.json_of(200, view_of(run, found.row(state)))
   })
 }

@@ -29,11 +29,13 @@ pub fn step_key(run: RunKey, step: Step) -> StepKey { (run.0, run.1, step) }
 // The checkpoint that a run branched from, which belongs to another run of the same group.
 pub data Origin is Json { run: Name, step: Step }
 
-// A run has no budget until a lead gives it one.
+// A run has no budget until a lead gives it one. While it has `max_recompute_seconds`, an upload
+// may thin it to make room, if no step would then cost more than that to recover.
 pub data Run {
   origin: Origin? = none,
   budget_bytes: ByteCount? = none,
   stored_bytes: ByteCount = 0,
+  max_recompute_seconds: Seconds? = none,
 } where stored_bytes <= (budget_bytes else max_number)
 
 // `compute_seconds` is all the computing time that was spent to reach this step. `run` repeats
@@ -310,6 +312,14 @@ pub State is saved_state.Stored {
 
     kept_budget = tx.keeps_rule("only a lead sets a budget, and as proposed", as_proposed)
     proved require kept_budget
+
+    may_set_limit = runs.all_changes(before.runs, ((group, _), was, now) => {
+      was?.max_recompute_seconds == now?.max_recompute_seconds
+        or (before.role(group, tx.user_id) == :lead and was?.budget_bytes is not none)
+    })
+
+    kept_limit = tx.keeps_rule("only a lead sets auto-thin, on a run with a budget", may_set_limit)
+    proved require kept_limit
 
     may_discard = checkpoints.all_changes(before.checkpoints, ((group, name, step), was, now) => {
       if was?.file is none or now?.file is not none { return true }

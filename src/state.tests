@@ -26,6 +26,10 @@ fn set_budget(edit state: State, budget_bytes: ByteCount) {
   state.runs.put(wing, Run { ..state.run(wing), budget_bytes })
 }
 
+fn set_limit(edit state: State, seconds: Seconds?) {
+  state.runs.put(wing, Run { ..state.run(wing), max_recompute_seconds: seconds })
+}
+
 // Discards this step, and sets the budget that was proposed, as accepting does.
 fn discard(edit state: State, step: Step) {
   state.put_checkpoint(step, Checkpoint { ..checkpoint_at(10 * step), file: none })
@@ -132,6 +136,20 @@ test "only a lead sets a budget, and as proposed" {
   expect broken_rule("ann", state => set_budget(edit state, 100)) is none
   expect broken_rule("ann", state => set_budget(edit state, 101)) == rule
   expect broken_rule("eve", state => set_budget(edit state, 100)) == rule
+}
+
+test "only a lead sets auto-thin, on a run with a budget" {
+  rule = "only a lead sets auto-thin, on a run with a budget"
+  expect broken_rule("ann", state => set_limit(edit state, 60)) == rule
+
+  var before = sample_state()
+  set_budget(edit before, 100)
+  expect broken_rule_from(before, "ann", state => set_limit(edit state, 60)) is none
+  expect broken_rule_from(before, "eve", state => set_limit(edit state, 60)) == rule
+
+  set_limit(edit before, 60)
+  expect broken_rule_from(before, "eve", state => set_limit(edit state, 61)) == rule
+  expect broken_rule_from(before, "eve", state => set_limit(edit state, none)) == rule
 }
 
 test "only a lead discards a file, and as proposed" {
