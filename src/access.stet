@@ -215,6 +215,35 @@ pub fn FoundRun.put_checkpoint(self, edit state: State, step: Step, take checkpo
   }
 }
 
+// Adds a file, and discards those that `choice` gives up to make room for it.
+pub fn FoundRun.put_and_thin(
+  self,
+  edit state: State,
+  step: Step,
+  take checkpoint: Checkpoint,
+  choice: Proposal,
+) {
+  require checkpoint.run == @key
+
+  // The discards come first, since a Run can't be over its budget even for a moment.
+  @discard(edit state, choice.discard, discarded_for: step)
+  state.put_checkpoint(step, checkpoint)
+}
+
+fn FoundRun.discard(self, edit state: State, steps: [Step], discarded_for: Step?) {
+  for done, step in steps {
+    invariant if (old state).has_right_total(@key) { state.has_right_total(@key) }
+    invariant state.differs_only_in_run(old state, @key)
+    invariant state.has_discarded(old state, @key, steps[..done], discarded_for)
+
+    checkpoint = @stored_checkpoint(state, step)
+    if checkpoint.run != @key { panic("a checkpoint is stored under its own run") }
+
+    // The store deletes the file once this change is saved.
+    state.put_checkpoint(step, Checkpoint { ..checkpoint, file: none, discarded_for })
+  }
+}
+
 pub fn FoundRun.put_proposal(self, edit state: State, take proposal: Proposal) {
   proved require any history: [Entry] {
     state.has_history(@key, history) and is_right(proposal, history)
@@ -231,7 +260,9 @@ pub fn FoundRun.accept(self, edit state: State, id: Str) {
 
   // Just the listed files go, and the list is the one that the lead named.
   claim if succeeds {
-    open is some(named) and named.id == id and state.has_discarded(old state, @key, named.discard)
+    open is some(named)
+      and named.id == id
+      and state.has_discarded(old state, @key, named.discard, none)
   }
 
   // An open proposal is never refused, and leaves just the bytes that the lead was shown.
@@ -251,16 +282,7 @@ pub fn FoundRun.accept(self, edit state: State, id: Str) {
     open_proposal_is_safe(before, @key, proposal)
   }
 
-  for done, step in proposal.discard {
-    invariant if before.is_valid() { state.has_right_total(@key) }
-    invariant state.differs_only_in_run(old state, @key)
-    invariant state.has_discarded(old state, @key, proposal.discard[..done])
-
-    var checkpoint = @stored_checkpoint(state, step)
-    if checkpoint.run != @key { panic("a checkpoint is stored under its own run") }
-    checkpoint.file = none  // The store deletes the file once this change is saved.
-    state.put_checkpoint(step, checkpoint)
-  }
+  @discard(edit state, proposal.discard, discarded_for: none)
 
   // So Run's `where` never has to step in.
   prove if before.is_valid() {

@@ -9,7 +9,7 @@ import server/verbs { Verbs }
 import ./state { database }
 
 // A key acts as the member who made it, but only on routes that have these options. So one that
-// leaks from a job script can't unpin or discard anything.
+// leaks from a job script can't unpin anything, and causes discards only where a lead allowed them.
 pub const open_to_keys = http.Options { caller_kinds: ["_", "key"] }
 
 pub fn add_routes(edit router: http.Router<Text>) {

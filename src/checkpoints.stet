@@ -1,14 +1,17 @@
 // The routes that upload, list, download and pin a run's checkpoints.
 import error
+import format
 import json { Json }
 import server/attachments
 import server/http { Created, Reply, Request, Response, SignedIn }
 import server/rules
 import server/verbs { Verbs }
 import ./accounts
-import ./history { max_number, Seconds, Step }
+import ./history { Seconds, Step }
+import ./proposals
+import ./room
 import ./runs { Paging }
-import ./state { Checkpoint, database, FoundRun, Name, Run, State }
+import ./state { Checkpoint, database, FoundRun, Name, State }
 
 const max_file_bytes = 1 << 40
 pub const max_checkpoints_per_run = 100_000
@@ -19,7 +22,9 @@ pub fn add_routes(edit router: http.Router<Text>) {
   router.with(accounts.open_to_keys, jobs => {
     jobs.stream("GET /groups/:group/runs/:run/checkpoints/:step", download)
     jobs.with(http.Options { max_body: max_file_bytes, stream_body: true }, uploads => {
-      uploads.write_stream("PUT /groups/:group/runs/:run/checkpoints/:step", upload)
+      uploads.with(proposals.thinning_limits, slow => {
+        slow.write_stream("PUT /groups/:group/runs/:run/checkpoints/:step", upload)
+      })
     })
   })
 }
@@ -32,6 +37,7 @@ data CheckpointView {
   sha256: Text?,
   is_pinned: Bool,
   is_branch_point: Bool,
+  discarded_for: Int?,
 }
 
 CheckpointView is Json { writes_null = true }
@@ -44,8 +50,17 @@ fn view_of(step: Int, checkpoint: Checkpoint) -> CheckpointView {
     sha256: checkpoint.file?.sha256,
     is_pinned: checkpoint.is_pinned,
     is_branch_point: checkpoint.is_branch_point,
+    discarded_for: checkpoint.discarded_for,
   }
 }
+
+data UploadView {
+  checkpoint: format.Flat<CheckpointView>,
+  discarded: List<Step> = [],
+  worst_recompute_seconds: Int? = none,
+}
+
+UploadView is Json { writes_null = true }
 
 data Progress is http.Query { compute_seconds: Seconds }
 
@@ -71,7 +86,10 @@ fn upload(
     (state, tx) => {
       found = state.as_member(tx, group).find_run(state, run)
       check_upload(state, found, step, progress.compute_seconds)
-      if declared_bytes is some(bytes) { check_room(found.row(state), bytes) }
+      if declared_bytes is some(bytes) {
+        _ = room.thinning_for(state, found, step, progress.compute_seconds, bytes)
+      }
+
       group
     },
     (state, tx, file) => {
@@ -82,12 +100,31 @@ fn upload(
 
       // A job that failed to write its file mustn't leave a last checkpoint that can't be resumed.
       error.check(file.blob.size > 0, "A checkpoint can't be empty.", code: "empty")
-      check_room(found.row(state), file.blob.size)
       checkpoint = Checkpoint { run: found.key, compute_seconds: progress.compute_seconds, file }
-      found.put_checkpoint(edit state, step, checkpoint)
-      Created(view_of(step, checkpoint)).respond()
+      Created(store(edit state, found, step, checkpoint)).respond()
     },
   )
+}
+
+fn store(edit state: State, run: FoundRun, step: Step, checkpoint: Checkpoint) -> UploadView {
+  view = format.Flat(view_of(step, checkpoint))
+  choice = room.thinning_for(
+    state,
+    run,
+    step,
+    checkpoint.compute_seconds,
+    checkpoint.bytes(),
+  ) else {
+    run.put_checkpoint(edit state, step, checkpoint)
+    return UploadView { checkpoint: view }
+  }
+
+  run.put_and_thin(edit state, step, checkpoint, choice)
+  UploadView {
+    checkpoint: view,
+    discarded: choice.discard,
+    worst_recompute_seconds: choice.worst_recompute_seconds,
+  }
 }
 
 // Fails unless the run can take a checkpoint with this step and computing time.
@@ -117,15 +154,6 @@ fn check_upload(state: State, run: FoundRun, step: Step, compute_seconds: Second
       "Computing time can't go back, and a branch's steps come after its origin.",
       code: "out_of_order",
     )
-  }
-}
-
-fn check_room(run: Run, bytes: Int) {
-  claim succeeds == (run.stored_bytes + bytes <= (run.budget_bytes else max_number))
-
-  room = (run.budget_bytes else max_number) - run.stored_bytes
-  if bytes > room {
-    fail error.conflict("The run's budget has {room} bytes left.", code: "over_budget")
   }
 }
 

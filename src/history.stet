@@ -54,3 +54,10 @@ pub fn is_valid(history: [Entry]) -> Bool {
 
   true
 }
+
+// Returns the history with this entry added, or in place of the one for its step.
+pub fn with_entry(take history: List<Entry>, added: Entry) -> List<Entry> {
+  at = history.partition_point(entry => entry.step < added.step)
+  if history.get(at)?.step == added.step { history[at] = added } else { history.insert(at, added) }
+  history
+}

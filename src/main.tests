@@ -544,6 +544,29 @@ fn set_up_full_wing() -> (TestClient, TestClient) {
   (ann, eve)
 }
 
+// Returns the steps that a stored upload discarded, and the longest recomputation that it left.
+fn displaced_by(reply: Reply) -> (List<Int>, Int?) {
+  expect reply.status() == 201
+  (
+    json.decode<List<Int>>(reply.json_at("discarded")),
+    json.decode<Int?>(reply.json_at("worst_recompute_seconds")),
+  )
+}
+
+fn conflict_in(reply: Reply) -> Text {
+  expect reply.status() == 409
+  reply.text_at("error")
+}
+
+// Returns the steps that one reading of wing's list shows as stored.
+fn listed_files(client: TestClient) -> List<Int> {
+  listed = client.get("{wing}/checkpoints")
+  List
+    .filled_by(listed.int_at("checkpoints.size"), at => "checkpoints.{at}")
+    .filter(item => listed.json_at("{item}.bytes") != "null")
+    .map(item => listed.int_at("{item}.step"))
+}
+
 test "only a lead turns auto-thin on or off, and never with a key" with scenarios {
   with_server(() => {
     (ann, eve) = set_up_full_wing()
@@ -579,8 +602,7 @@ test "auto-thin needs a budget, and a limit from 0 to 10^15" with scenarios {
 
     expect ann.post("/groups/aero/runs", `{"name":"tail"}`).json_at("max_recompute_seconds")
       == "null"
-    refusal = set_limit(ann, "/groups/aero/runs/tail", 100)
-    expect refusal.status() == 409 and refusal.text_at("error") == "no_budget"
+    expect conflict_in(set_limit(ann, "/groups/aero/runs/tail", 100)) == "no_budget"
     expect ann.delete("/groups/aero/runs/tail/auto-thin").status() == 200
   })
 }
@@ -599,7 +621,99 @@ test "auto-thin leaves a proposal open, and outlasts it, its lead and a restart"
     power_loss()
     start([])
     expect eve.get(wing).int_at("max_recompute_seconds") == 0
+
+    // An upload that fits isn't held to the limit.
+    expect displaced_by(upload_step(eve, 40, 400)) == ([], none)
   })
+}
+
+test "a run thins itself as its job uploads, within the lead's limit" with scenarios {
+  with_server(() => {
+    (ann, eve) = set_up_full_wing()
+    job = job_with(create_key(eve, "eve"))
+    expect conflict_in(upload_step(job, 40, 400)) == "over_budget"
+    expect set_limit(ann, wing, 100).status() == 200
+    expect displaced_by(upload_step(job, 40, 400)) == ([20], 30)
+    expect eve.get(wing).int_at("stored_bytes") == 40
+    expect eve.get("{wing}/checkpoints").int_at("checkpoints.2.discarded_for") == 40
+    expect eve.get("{wing}/checkpoints/20").status() == 410
+    expect ask_for(eve, "wing", 20) == ("wing", 10, 30)
+    expect becomes_true(1m, () => count_files_containing(ten_bytes(20)) == 0)
+
+    // This just meets the limit, and its repeat discards nothing more.
+    kill()
+    start([])
+    retrying = job.with_header("idempotency-key", "step-50")
+    first = upload_step(retrying, 50, 450)
+    expect displaced_by(first) == ([40], 100)
+    expect upload_step(retrying, 50, 450).body == first.body
+    expect listed_files(eve) == [0, 10, 30, 50]
+
+    listed = eve.get("{wing}/checkpoints").body
+    refusal = upload_step(job, 60, 600)
+    expect conflict_in(refusal) == "over_recompute_limit"
+    expect refusal.text_at("message").contains(" 130 seconds")
+    expect eve.get("{wing}/checkpoints").body == listed
+    expect set_pin(eve, wing, 10, true).json_at("discarded_for") == "null"
+    expect set_limit(ann, wing, 150).status() == 200
+    expect displaced_by(upload_step(job, 60, 600)) == ([50], 150)
+
+    // A restored step is kept, though it's the cheapest to lose, until a later upload displaces it.
+    expect set_limit(ann, wing, 1_000).status() == 200
+    expect displaced_by(upload_step(job, 20, 130)) == ([30], 320)
+    expect eve.get("{wing}/checkpoints/20").body == ten_bytes(20)
+    restored = eve.get("{wing}/checkpoints")
+    expect restored.json_at("checkpoints.2.is_pinned") == "false"
+    expect restored.json_at("checkpoints.2.discarded_for") == "null"
+    expect restored.int_at("checkpoints.3.discarded_for") == 20
+    expect displaced_by(upload_step(job, 40, 400)) == ([20], 200)
+  })
+}
+
+test "an upload never displaces a branch point, and a branch starts with auto-thin off"
+    with scenarios {
+  with_server(() => {
+    (ann, eve) = set_up_full_wing()
+    expect set_limit(ann, wing, 1_000).status() == 200
+    expect branch(eve, "flap", "wing", 20).json_at("max_recompute_seconds") == "null"
+    expect conflict_in(upload(eve, wing, 40, 400, "a".repeat(21))) == "over_budget"
+    expect listed_files(eve) == [0, 10, 20, 30]
+    expect displaced_by(upload(eve, wing, 40, 400, "a".repeat(20))) == ([10, 30], 170)
+  })
+}
+
+test "an upload that thins closes the proposal, and a proposal's discards name no upload"
+    with scenarios {
+  with_server(() => {
+    (ann, eve) = set_up_full_wing()
+    expect set_limit(ann, wing, 30).status() == 200
+    proposal = propose(ann, wing, 20)
+    expect displaced_by(upload_step(eve, 40, 400)) == ([20], 30)
+    expect conflict_in(accept(ann, wing, proposal)) == "not_open"
+
+    expect accept(ann, wing, propose(ann, wing, 20)).status() == 200
+    listed = eve.get("{wing}/checkpoints")
+    expect List.filled_by(5, at => listed.json_at("checkpoints.{at}.discarded_for"))
+      == ["null", "null", "40", "null", "null"]
+  })
+}
+
+test "the quota counts what's left after an upload's discards" with scenarios {
+  scenarios.run(
+    main,
+    settings: ["ADMIN_NAME=root", "ADMIN_PASSWORD=root password", "GROUP_QUOTA_BYTES=40"],
+    () => {
+      (ann, eve) = set_up_full_wing()
+      expect set_limit(ann, wing, 100).status() == 200
+      expect displaced_by(upload_step(eve, 40, 400)) == ([20], 30)
+
+      // This would fit the budget once it had thinned the run, but not the quota.
+      expect accept(ann, wing, propose(ann, wing, 41)).status() == 200
+      expect upload(eve, wing, 50, 450, "a".repeat(11)).text_at("error") == "over_quota"
+      expect listed_files(eve) == [0, 10, 30, 40]
+      expect displaced_by(upload_step(eve, 50, 450)) == ([40], 100)
+    },
+  )
 }
 
 // ## The server against a plain model

@@ -10,13 +10,14 @@ import ./runs
 import ./state { database, Name, Proposal }
 import ./thinning { fits }
 
+// A thinning is one change, so that nothing can be pinned or uploaded partway through. For the
+// longest run allowed, that holds up other writers for about ten seconds. A thinning that's stopped
+// frees nothing, so these limits leave room for a much slower machine.
+pub const thinning_limits = http.Options { cpu: 60s, memory: 1 << 30 }
+
 pub fn add_routes(edit router: http.Router<Text>) {
   router.read("GET /groups/:group/runs/:run/proposal", show)
-
-  // Each of these is one change, so that nothing can be pinned or uploaded partway through. For the
-  // longest run allowed, that holds up other writers for about ten seconds. A thinning that's
-  // stopped frees nothing, so these limits leave room for a much slower machine.
-  router.with(http.Options { cpu: 60s, memory: 1 << 30 }, slow => {
+  router.with(thinning_limits, slow => {
     slow.write("POST /groups/:group/runs/:run/proposal", propose)
     slow.write("POST /groups/:group/runs/:run/proposal/:id/accept", accept)
   })
@@ -33,13 +34,20 @@ fn propose(
 ) -> Response {
   database.write(request, caller, (state, tx) => {
     found = state.as_lead(tx, group).find_run(state, run)
-    proposal = proposal_for(found.history(state), new.budget_bytes, tx.new_id())
+    proposal = proposal_for(found.history(state), new.budget_bytes, tx.new_id()) catch e {
+      fail error.new(
+        422,
+        "The first, last, pinned and branching checkpoints need {e.needed_bytes} bytes.",
+        code: "budget_too_small",
+      )
+    }
+
     found.put_proposal(edit state, proposal)
     Created(proposal).respond()
   })
 }
 
-fn proposal_for(history: [Entry], budget_bytes: ByteCount, id: Str) -> Proposal {
+pub fn proposal_for(history: [Entry], budget_bytes: ByteCount, id: Str) -> Proposal {
   claim if succeeds {
     is_right(result, history) and result.budget_bytes == budget_bytes
   }
@@ -49,14 +57,7 @@ fn proposal_for(history: [Entry], budget_bytes: ByteCount, id: Str) -> Proposal 
     every other: [Bool] { not fits(history, other, budget_bytes) }
   }
 
-  plan = thinning.plan(history, budget_bytes) catch e {
-    fail error.new(
-      422,
-      "The first, last, pinned and branching checkpoints need {e.needed_bytes} bytes.",
-      code: "budget_too_small",
-    )
-  }
-
+  plan = thinning.plan(history, budget_bytes)
   var retain = List<Step>(), discard = List<Step>()
   for at, entry in history {
     invariant every i in 0..history.size {

@@ -38,15 +38,19 @@ pub data Run {
   max_recompute_seconds: Seconds? = none,
 } where stored_bytes <= (budget_bytes else max_number)
 
+pub fn Run.room(self) -> Int { (@budget_bytes else max_number) - @stored_bytes }
+
 // `compute_seconds` is all the computing time that was spent to reach this step. `run` repeats
 // part of the row's key, because the rule that adds up each run's files sees only rows. `file`
-// is none once it has been discarded.
+// is none once it has been discarded. If an upload displaced it, `discarded_for` is that one's
+// step.
 pub data Checkpoint {
   run: RunKey,
   compute_seconds: Seconds,
   file: attachments.File?,
   is_pinned: Bool = false,
   is_branch_point: Bool = false,
+  discarded_for: Step? = none,
 } where file is not none or not (is_pinned or is_branch_point)
 
 pub fn Checkpoint.bytes(self) -> Size { @file?.blob.size else 0 }
@@ -198,6 +202,15 @@ fn State.proposed_budget(self, key: RunKey) -> ByteCount? {
   @proposals.read(key, proposal => proposal.budget_bytes)
 }
 
+// Whether this step has been uploaded since `before`, when its run had auto-thin on and no room.
+fn State.has_thinning_upload(self, before: State, key: RunKey, step: Step) -> Bool {
+  run = before.runs.get(key) else return false
+  added = @checkpoints.get(step_key(key, step)) else return false
+  before.checkpoints.get(step_key(key, step))?.file is none
+    and run.max_recompute_seconds is not none
+    and added.bytes() > run.room()
+}
+
 pub State is saved_state.Stored {
   keeps_members = true
   keeps_files = true
@@ -323,12 +336,16 @@ pub State is saved_state.Stored {
 
     may_discard = checkpoints.all_changes(before.checkpoints, ((group, name, step), was, now) => {
       if was?.file is none or now?.file is not none { return true }
+      if now?.discarded_for is some(uploaded) {
+        return after.has_thinning_upload(before, (group, name), uploaded)
+      }
+
       before.role(group, tx.user_id) == :lead
         and before.proposes_to_discard((group, name), step)
         and runs.get((group, name))?.budget_bytes == before.proposed_budget((group, name))
     })
 
-    tx.guard_rule("only a lead discards a file, and as proposed", may_discard)
+    tx.guard_rule("a file is discarded only as a lead accepted or allowed", may_discard)
 
     // These two don't rely on the proposal being right. Checkpoint's `where` isn't enough for the
     // first, since one change could both unpin a checkpoint and discard it.
@@ -339,9 +356,12 @@ pub State is saved_state.Stored {
 
     tx.guard_rule("pinned and branching checkpoints stay", keeps_marked)
 
-    // Checkpoints are never forgotten, so this can walk the table as it was, which is faster.
+    // Checkpoints are never forgotten, so this first walks the table as it was, which is faster.
+    // That misses only an end that this change's upload has gone past.
     keeps_ends = checkpoints.all_changes(before.checkpoints, ((group, name, step), _, now) => {
-      now?.file is not none or before.is_between_others((group, name), step)
+      now?.file is not none
+        or before.is_between_others((group, name), step)
+        or after.is_between_others((group, name), step)
     })
 
     tx.guard_rule("a run's first and last checkpoints stay", keeps_ends)

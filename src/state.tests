@@ -152,8 +152,8 @@ test "only a lead sets auto-thin, on a run with a budget" {
   expect broken_rule_from(before, "eve", state => set_limit(edit state, none)) == rule
 }
 
-test "only a lead discards a file, and as proposed" {
-  rule = "only a lead discards a file, and as proposed"
+test "a file is discarded only as a lead accepted or allowed" {
+  rule = "a file is discarded only as a lead accepted or allowed"
   expect broken_rule("ann", state => discard(edit state, 20)) is none
   expect broken_rule("ann", state => discard(edit state, 25)) == rule
 
@@ -167,7 +167,7 @@ test "an engineer can't discard a file, even if the run already has the proposed
   set_budget(edit before, 100)
   expect broken_rule_from(before, "ann", state => discard(edit state, 20)) is none
   expect broken_rule_from(before, "eve", state => discard(edit state, 20))
-    == "only a lead discards a file, and as proposed"
+    == "a file is discarded only as a lead accepted or allowed"
 }
 
 test "a change can't both unpin a checkpoint and discard it" {
@@ -179,4 +179,42 @@ test "a run's first and last checkpoints stay" {
   step = each(10, 50)
   expect broken_rule("ann", state => discard(edit state, step))
     == "a run's first and last checkpoints stay"
+}
+
+// The sample's run has a byte of room, and this setting for auto-thin.
+fn nearly_full_state(limit: Seconds?) -> State {
+  var state = sample_state()
+  set_budget(edit state, state.run(wing).stored_bytes + 1)
+  set_limit(edit state, limit)
+  state
+}
+
+// Discards a step to make room for another, as an upload does.
+fn displace(edit state: State, step: Step, uploaded: Step, contents: Str = "data") {
+  state.put_checkpoint(step, Checkpoint {
+    ..checkpoint_at(10 * step),
+    file: none,
+    discarded_for: uploaded,
+  })
+
+  state.put_checkpoint(uploaded, checkpoint_at(10 * uploaded, contents))
+}
+
+test "a file is displaced only by a new upload that needs the room, with auto-thin on" {
+  rule = "a file is discarded only as a lead accepted or allowed"
+  (on, off) = (nearly_full_state(1_000), nearly_full_state(none))
+  expect broken_rule_from(on, "eve", state => displace(edit state, 20, 60, "ab")) is none
+  expect broken_rule_from(on, "eve", state => displace(edit state, 20, 60, "a")) == rule
+  expect broken_rule_from(on, "eve", state => displace(edit state, 20, 50)) == rule
+  expect broken_rule_from(off, "ann", state => displace(edit state, 20, 60)) == rule
+}
+
+test "an upload displaces an end only by going past it, and never displaces a pin" {
+  (before, rule) = (nearly_full_state(1_000), "a run's first and last checkpoints stay")
+  expect broken_rule_from(before, "eve", state => displace(edit state, 10, 5)) is none
+  expect broken_rule_from(before, "eve", state => displace(edit state, 50, 60)) is none
+  expect broken_rule_from(before, "eve", state => displace(edit state, 10, 60)) == rule
+  expect broken_rule_from(before, "eve", state => displace(edit state, 50, 45)) == rule
+  expect broken_rule_from(before, "eve", state => displace(edit state, 40, 60))
+    == "pinned and branching checkpoints stay"
 }

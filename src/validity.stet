@@ -93,11 +93,19 @@ spec fn State.may_discard(self, key: RunKey, steps: [Step]) -> Bool {
 }
 
 // These steps have lost their files since `before`. The run's checkpoints are otherwise the same.
-spec fn State.has_discarded(self, before: State, key: RunKey, steps: [Step]) -> Bool {
+spec fn State.has_discarded(
+  self,
+  before: State,
+  key: RunKey,
+  steps: [Step],
+  discarded_for: Step?,
+) -> Bool {
   every step: Step {
     (was, now) = (before.checkpoint_at(key, step), @checkpoint_at(key, step))
     if steps.has(step) {
-      was is some(row) and row.run == key and identical(now, some(Checkpoint { ..row, file: none }))
+      was is some(row)
+        and row.run == key
+        and identical(now, some(Checkpoint { ..row, file: none, discarded_for }))
     } else {
       identical(now, was)
     }
@@ -140,7 +148,7 @@ proof fn open_proposal_is_safe(state: State, key: RunKey, proposal: Proposal) {
 
 proof fn retained_bytes_are_left(before: State, after: State, key: RunKey, proposal: Proposal) {
   require before.is_valid() and before.proposals.row(key) == proposal
-  require after.has_discarded(before, key, proposal.discard)
+  require after.has_discarded(before, key, proposal.discard, none)
   claim bytes_before(after.checkpoints, key, max_number + 1)
     == proposal.retained_bytes
     <= proposal.budget_bytes
