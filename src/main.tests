@@ -4,8 +4,8 @@ import tasks
 import server/access_test { Customer }
 import server/request_search
 import server/scenarios {
-  Reply, TestClient, anonymous, as_user, becomes_true, count_files_containing, kill, power_loss,
-  start,
+  Reply, TestClient, anonymous, as_user, becomes_true, close, consistently, count_files_containing,
+  kill, power_loss, start, wait, write_bytes,
 }
 import server/two_worlds
 
@@ -714,6 +714,132 @@ test "the quota counts what's left after an upload's discards" with scenarios {
       expect displaced_by(upload_step(eve, 50, 450)) == ([40], 100)
     },
   )
+}
+
+// Sends more of the job's request, and returns whatever the server answers within a second.
+fn send(text: Str) -> Text { write_bytes("job", text, 1s).bytes().utf8_lossy() }
+
+fn is_conflict(response: Str, code: Str) -> Bool {
+  response.starts_with("HTTP/1.1 409") and response.contains(json.quote(code))
+}
+
+// Sends just the headers of an upload of step 40.
+fn begin_upload(key: Reply, size_header: Str) -> Text {
+  send(
+    "PUT {wing}/checkpoints/40?compute_seconds=400 HTTP/1.1\r\nhost: 127.0.0.1\r\n"
+      + "authorization: Bearer {key.text_at("key")}\r\n{size_header}\r\n\r\n"
+  )
+}
+
+// Runs the scene with Ann and Eve, once half of step 40 has been sent to a run that thins itself.
+fn with_half_an_upload(scene: fn(TestClient, TestClient)) {
+  with_server(() => {
+    (ann, eve) = set_up_full_wing()
+    expect set_limit(ann, wing, 1_000).status() == 200
+    expect begin_upload(create_key(eve, "eve"), "content-length: 10") == ""
+    expect send("12345") == ""
+    scene(ann, eve)
+  })
+}
+
+test "a pin that's set during an upload changes what it displaces" with scenarios {
+  with_half_an_upload((_, eve) => {
+    expect set_pin(eve, wing, 20, true).status() == 200
+    expect send("67890").contains(`"discarded":[10],"worst_recompute_seconds":100}`)
+    expect listed_files(eve) == [0, 20, 30, 40]
+  })
+}
+
+test "an upload goes by the setting as it is when it finishes" with scenarios {
+  with_half_an_upload((ann, eve) => {
+    if each(true, false) {
+      expect ann.delete("{wing}/auto-thin").status() == 200
+      expect is_conflict(send("67890"), "over_budget")
+    } else {
+      expect set_limit(ann, wing, 29).status() == 200
+      expect is_conflict(send("67890"), "over_recompute_limit")
+    }
+
+    expect listed_files(eve) == [0, 10, 20, 30]
+  })
+}
+
+test "an upload that's cut off discards nothing" with scenarios {
+  with_half_an_upload((_, eve) => {
+    close("job")
+    expect consistently(2m, () => listed_files(eve) == [0, 10, 20, 30])
+  })
+}
+
+test "a refusal comes before the body if its size is declared, and otherwise after" with scenarios {
+  with_server(() => {
+    (ann, eve) = set_up_full_wing()
+    expect set_limit(ann, wing, 29).status() == 200
+    key = create_key(eve, "eve")
+    (bytes, code) = each((31, "over_budget"), (10, "over_recompute_limit"))
+    if each(true, false) {
+      expect is_conflict(begin_upload(key, "content-length: {bytes}"), code)
+    } else {
+      expect begin_upload(key, "transfer-encoding: chunked") == ""
+      expect is_conflict(send("{bytes.hex(2)}\r\n{"a".repeat(bytes)}\r\n0\r\n\r\n"), code)
+    }
+
+    expect listed_files(eve) == [0, 10, 20, 30]
+  })
+}
+
+test "uploads that race with each other and a pin keep the budget and what must stay"
+    with scenarios {
+  with_server(() => {
+    (ann, eve) = set_up_full_wing()
+    expect set_limit(ann, wing, 1_000).status() == 200
+    replies = simulate(only: [], () => tasks.map_index(3, i => match i {
+      0 => upload_step(eve, 40, 400)
+      1 => upload_step(eve, 50, 450)
+      else => set_pin(ann, wing, 20, true)
+    }))
+
+    kept = listed_files(eve)
+    expect (replies[2].status(), kept.has(20)) is (200, true) | (410, false)
+    expect kept is [0, _, _, 50] and eve.get(wing).int_at("stored_bytes") == 40
+    discarded = displaced_by(replies[0]).0 + displaced_by(replies[1]).0
+    expect (kept + discarded).sorted() == [0, 10, 20, 30, 40, 50]
+  })
+}
+
+test "a reader never finds an upload's thinning half done" with scenarios {
+  with_server(() => {
+    (ann, eve) = set_up_full_wing()
+    expect set_limit(ann, wing, 1_000).status() == 200
+    seen = simulate(only: [], () => tasks.map_index(2, i => {
+      if i == 0 { expect upload_step(eve, 40, 400).status() == 201 }
+      listed_files(ann)
+    }))
+
+    expect seen[0] == [0, 10, 30, 40] and seen[1] is [0, 10, 20, 30] | [0, 10, 30, 40]
+  })
+}
+
+test "whatever fails, an upload and its discards are saved together, and just once" with scenarios {
+  with_server(() => {
+    (ann, eve) = set_up_full_wing()
+    expect set_limit(ann, wing, 1_000).status() == 200
+    job = eve.with_header("idempotency-key", "step-40")
+    reply = simulate(() => {
+      sent = upload_step(job, 40, 400)
+      wait(1s)  // The server deletes the displaced file in this time.
+      sent
+    })
+
+    kept = listed_files(eve)
+    expect kept == [0, 10, 30, 40] or (kept == [0, 10, 20, 30] and reply.end is not :status(201))
+    for step in kept {
+      expect eve.get("{wing}/checkpoints/{step}").body == ten_bytes(step)
+    }
+
+    expect displaced_by(upload_step(job, 40, 400)) == ([20], 30)
+    expect listed_files(eve) == [0, 10, 30, 40]
+  })
 }
 
 // ## The server against a plain model
