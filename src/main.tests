@@ -859,16 +859,30 @@ type Action =
   | pin(Few, Bool)
   | branch(RunName, Few)
   | thin(Few)
+  | auto_thin(Few?)
 
 type Actions = List<(Target, Action)> where it.size <= 24
 
 // `bytes` is none once the file is discarded.
-data ModelStep { seconds: Int, bytes: Int?, is_pinned: Bool = false, is_branch_point: Bool = false }
+data ModelStep {
+  seconds: Int,
+  bytes: Int?,
+  is_pinned: Bool = false,
+  is_branch_point: Bool = false,
+  discarded_for: Int? = none,
+}
 
 data ModelRun {
   steps: Map<Int, ModelStep> = Map(),
   origin: (RunName, Int)? = none,
   budget: Int? = none,
+  limit: Int? = none,
+}
+
+fn ModelRun.total(self) -> Int { @steps.values().sum(each => each.bytes else 0) }
+
+fn ModelRun.stored(self) -> List<Int> {
+  @steps.keys().filter(step => @steps[step].bytes is not none).sorted()
 }
 
 type Model = Map<Target, ModelRun>
@@ -891,27 +905,21 @@ fn model_refusal(model: Model, target: Target, step: Int) -> Int? {
   if found.bytes is none { 410 } else { none }
 }
 
-fn model_upload(edit model: Model, target: Target, step: Int, added: ModelStep) -> Int {
+// The status that an upload is refused with whatever its size, if any.
+fn model_upload_refusal(model: Model, target: Target, step: Int, seconds: Int) -> Int? {
   run = model.get(target) else return 404
   if run.origin is some((_, start)) {
-    if step <= start or added.seconds < (model_past(model, target, start)?.seconds else 0) {
-      return 409
-    }
+    if step <= start or seconds < (model_past(model, target, start)?.seconds else 0) { return 409 }
   }
 
   for other, earlier in run.steps {
-    if other == step and (earlier.bytes is not none or earlier.seconds != added.seconds) {
-      return 409
-    }
+    if other == step and (earlier.bytes is not none or earlier.seconds != seconds) { return 409 }
 
-    if other < step and earlier.seconds > added.seconds { return 409 }
-    if other > step and earlier.seconds < added.seconds { return 409 }
+    if other < step and earlier.seconds > seconds { return 409 }
+    if other > step and earlier.seconds < seconds { return 409 }
   }
 
-  total = run.steps.values().sum(each => each.bytes else 0) + (added.bytes else 0)
-  if run.budget is some(budget) and total > budget { return 409 }
-  model[target].steps[step] = added
-  201
+  none
 }
 
 // Returns the bytes and the longest recomputation if just these steps are retained, or none if they
@@ -937,6 +945,70 @@ fn model_outcome(run: ModelRun, retain: [Int]) -> (Int, Int)? {
   (bytes, longest)
 }
 
+// Tries every choice within the budget, and returns the shortest longest recomputation.
+fn model_best(run: ModelRun, budget: Int) -> Int? {
+  stored = run.stored()
+  outcomes = List
+    .filled_by(256, bits => stored.filter(step => ((bits >> step) & 1) == 1))
+    .filter_map(retain => model_outcome(run, retain))
+  outcomes.filter(outcome => outcome.0 <= budget).map(outcome => outcome.1).min()
+}
+
+fn upload_both(
+  lead: TestClient,
+  edit model: Model,
+  target: Target,
+  step: Int,
+  seconds: Int,
+  bytes: Int,
+) {
+  reply = upload(lead, target.path(), step, seconds, contents_of(target, step, bytes))
+  if model_upload_refusal(model, target, step, seconds) is some(status) {
+    expect reply.status() == status
+    return
+  }
+
+  var run = copy model[target]
+  run.steps[step] = ModelStep { seconds, bytes, is_pinned: true }
+  discarded = judge_discards(run, reply) else return
+  model[target].steps[step] = ModelStep { seconds, bytes }
+  for other in discarded {
+    model[target].steps[other].bytes = none
+    model[target].steps[other].discarded_for = step
+  }
+}
+
+// Checks an upload's reply against a run that has it pinned. Choices can tie, so this returns the
+// server's discards once it has found them right, or none if it rightly refused.
+fn judge_discards(run: ModelRun, reply: Reply) -> List<Int>? {
+  budget = run.budget else history.max_number
+  if run.total() <= budget {
+    expect displaced_by(reply) == ([], none)
+    return []
+  }
+
+  (some(limit), some(best)) = (run.limit, model_best(run, budget)) else {
+    expect conflict_in(reply) == "over_budget"
+    return none
+  }
+
+  if best > limit {
+    expect conflict_in(reply) == "over_recompute_limit" and reply.contains(" {best} seconds")
+    return none
+  }
+
+  (discarded, worst) = displaced_by(reply)
+  expect discarded == run.stored().filter(step => discarded.has(step))
+  (bytes, longest) = model_outcome(run, run.stored().filter(step => not discarded.has(step)))
+    else panic("it discarded a file that must stay")
+  expect bytes <= budget and longest == best and worst == best
+  for step in discarded {
+    expect run.steps[step].bytes is some(more) and bytes + more > budget
+  }
+
+  discarded
+}
+
 fn thin_both(lead: TestClient, edit model: Model, target: Target, budget: Int) {
   reply = propose(lead, target.path(), budget)
   run = model.get(target) else {
@@ -944,17 +1016,13 @@ fn thin_both(lead: TestClient, edit model: Model, target: Target, budget: Int) {
     return
   }
 
-  stored = run.steps.keys().filter(step => run.steps[step].bytes is not none).sorted()
-  outcomes = List
-    .filled_by(256, bits => stored.filter(step => ((bits >> step) & 1) == 1))
-    .filter_map(retain => model_outcome(run, retain))
-  best = outcomes.filter(outcome => outcome.0 <= budget).map(outcome => outcome.1).min() else {
+  best = model_best(run, budget) else {
     expect reply.status() == 422
     return
   }
 
   retain = json.decode<List<Int>>(reply.json_at("retain"))
-  discard = stored.filter(step => not retain.has(step))
+  discard = run.stored().filter(step => not retain.has(step))
   expect reply.json_at("discard") == json.encode(discard)
   expect model_outcome(run, retain) == (reply.int_at("retained_bytes"), best)
   expect reply.int_at("worst_recompute_seconds") == best
@@ -971,9 +1039,7 @@ fn contents_of(target: Target, step: Int, bytes: Int) -> Text {
 fn act_on_both(lead: TestClient, edit model: Model, target: Target, action: Action) {
   match action {
     :upload(step, early, size) => {
-      added = ModelStep { seconds: 2 * step + 7 - early, bytes: size + 1 }
-      reply = upload(lead, target.path(), step, added.seconds, contents_of(target, step, size + 1))
-      expect reply.status() == model_upload(edit model, target, step, added)
+      upload_both(lead, edit model, target, step, 2 * step + 7 - early, size + 1)
     }
     :pin(step, is_pinned) => {
       refusal = model_refusal(model, target, step)
@@ -991,13 +1057,30 @@ fn act_on_both(lead: TestClient, edit model: Model, target: Target, action: Acti
       model[child] = ModelRun { origin: (target.name, step) }
     }
     :thin(size) => thin_both(lead, edit model, target, 5 * size)
+    :auto_thin(limit) => {
+      reply = if limit is some(seconds) {
+        set_limit(lead, target.path(), seconds)
+      } else {
+        lead.delete("{target.path()}/auto-thin")
+      }
+
+      if not model.has(target) {
+        expect reply.status() == 404
+      } else if limit is not none and model[target].budget is none {
+        expect conflict_in(reply) == "no_budget"
+      } else {
+        expect reply.status() == 200
+        model[target].limit = limit
+      }
+    }
   }
 }
 
 // Lists the run's checkpoints, asks for every step, and follows each answer to its file.
 fn compare_run(lead: TestClient, model: Model, target: Target) {
-  total = model[target].steps.values().sum(each => each.bytes else 0)
-  expect lead.get(target.path()).int_at("stored_bytes") == total
+  shown = lead.get(target.path())
+  expect shown.int_at("stored_bytes") == model[target].total()
+  expect shown.json_at("max_recompute_seconds") == json.encode(model[target].limit)
 
   listed = lead.get("{target.path()}/checkpoints")
   expect listed.int_at("checkpoints.size") == model[target].steps.size
@@ -1006,6 +1089,7 @@ fn compare_run(lead: TestClient, model: Model, target: Target) {
     expect listed.int_at("checkpoints.{at}.step") == step
     expect listed.json_at("checkpoints.{at}.is_pinned") == "{saved.is_pinned}"
     expect listed.json_at("checkpoints.{at}.is_branch_point") == "{saved.is_branch_point}"
+    expect listed.json_at("checkpoints.{at}.discarded_for") == json.encode(saved.discarded_for)
   }
 
   var nearest: (Int, Int, Int)? = none
@@ -1059,6 +1143,18 @@ fn compare_with_model(actions: [(Target, Action)]) {
 test "the server agrees with a plain model" (actions: Actions) with scenarios {
   set_time_limit(120s)
 
+  with_server(() => compare_with_model(actions))
+}
+
+// Generated actions seldom leave a run both full and allowed to thin itself. This sends one every
+// step at every size, out of order, so that most uploads restore a step that another displaced.
+test "a run that thins itself agrees with the model" with scenarios {
+  set_time_limit(120s)
+
+  run = Target { group: :aero, name: :wing }
+  (budget, limit) = (each(2, 3, 4), each(2, 4, 7))
+  var actions: List<(Target, Action)> = [(run, :thin(budget)), (run, :auto_thin(limit))]
+  for i in 0..64 { actions.push((run, :upload(3 * i % 8, 3, (i + i / 8) % 8))) }
   with_server(() => compare_with_model(actions))
 }
 
