@@ -41,13 +41,16 @@ const store_limits = saved_state.Options {
   max_change_bytes: 2_000 * checkpoints.max_checkpoints_per_run,
 }
 
+// An upload's reply takes up to 17 bytes for each file that it displaced, and a retry needs it all.
+const max_kept_response = 20 * checkpoints.max_checkpoints_per_run
+
 fn main() { serve(store_limits) }
 
 fn serve(limits: saved_state.Options) {
   system.private_file_modes()  // so that this machine's other users can't read what it saves
   host = settings.host("HOST") else "127.0.0.1"
   port = settings.port("PORT") else 8080
-  http_config = http.Config { max_body: 65_536, staff_role: admin_role }
+  http_config = http.Config { max_body: 65_536, max_kept_response, staff_role: admin_role }
   quota = settings.int("GROUP_QUOTA_BYTES", 1, history.max_number) else history.max_number
   files = attachments.Options { max_bytes_per_owner: quota, max_files_per_owner: 10_000_000 }
 

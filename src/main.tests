@@ -444,7 +444,15 @@ test "the store has room for the largest thinning" with scenarios {
         expect upload(lead, run, large, large, "a").status() == 201
       }
 
-      expect accept(lead, run, propose(lead, run, 2)).status() == 200
+      if each(true, false) {
+        expect accept(lead, run, propose(lead, run, 2)).status() == 200
+      } else {
+        expect accept(lead, run, propose(lead, run, scaled_count + 2)).status() == 200
+        expect set_limit(lead, run, history.max_number).status() == 200
+        (job, first) = (lead.with_header("idempotency-key", "first"), history.max_number / 2)
+        expect upload(job, run, first, 0, "a".repeat(scaled_count + 1)).int_at("discarded.size")
+          == scaled_count + 1
+      }
     },
   )
 }

@@ -1,8 +1,8 @@
 #!/usr/bin/env python3
-"""Tries the built server with real sockets and files: a large checkpoint, and a long run.
+"""Tries the built server with real sockets and files: a large checkpoint, and two long runs.
 
 PROGRAM is the server's path, and PORT is a free port. The optional arguments are the size of the
-large file in MiB and the number of checkpoints in the long run.
+large file in MiB and the number of checkpoints in each long run.
 """
 import hashlib
 import os
@@ -19,7 +19,7 @@ MAX_COUNT = 100_000
 MAX_NUMBER = 10**15
 
 # The names and the step are in every row's key, so the longest ones make the most work.
-GROUP, LONG = "g" * 100, "r" * 100
+GROUP, LONG, LIVE = "g" * 100, "r" * 100, "s" * 100
 STEPS = range(MAX_NUMBER - COUNT, MAX_NUMBER)
 RUNS = f"/groups/{GROUP}/runs"
 
@@ -66,16 +66,23 @@ def download_large_file():
     return digest.hexdigest()
 
 
-def upload_long_run(times, sizes, jobs=16):
-    def job(first):
-        connection = connect()
-        for step in STEPS[first::jobs]:
-            path = f"{RUNS}/{LONG}/checkpoints/{step}?compute_seconds={times[step]}"
-            call("PUT", path, b"x" * sizes[step], 201, connection)
+def upload_steps(run, steps, times, sizes, jobs=16):
+    """Returns the steps that these uploads displaced."""
 
-    call("POST", RUNS, {"name": LONG}, 201)
+    def job(first):
+        connection, displaced = connect(), []
+        for step in steps[first::jobs]:
+            path = f"{RUNS}/{run}/checkpoints/{step}?compute_seconds={times[step]}"
+            displaced += call("PUT", path, b"x" * sizes[step], 201, connection)["discarded"]
+        return displaced
+
     with ThreadPoolExecutor(jobs) as pool:
-        list(pool.map(job, range(jobs)))
+        return sum(pool.map(job, range(jobs)), [])
+
+
+def upload_long_run(times, sizes):
+    call("POST", RUNS, {"name": LONG}, 201)
+    assert upload_steps(LONG, STEPS, times, sizes) == []
     if COUNT == MAX_COUNT:
         path = f"{RUNS}/{LONG}/checkpoints/{MAX_NUMBER}?compute_seconds={MAX_NUMBER}"
         assert call("PUT", path, b"x", 409)["error"] == "too_many_checkpoints"
@@ -92,14 +99,42 @@ def thin_long_run(times, sizes):
 
     run = timed("accept", lambda: call("POST", f"{path}/{proposal['id']}/accept"))
     assert run["stored_bytes"] == proposal["retained_bytes"]
+    check_worst(LONG, retained, times, proposal["worst_recompute_seconds"])
+    return len(retained)
 
+
+def check_worst(run, retained, times, worst):
     costs, source = [], STEPS[0]
     for step in STEPS:
         source = step if step in retained else source
         costs.append(times[step] - times[source])
     worst_step = STEPS[costs.index(max(costs))]
-    answer = timed("ask for a step", lambda: call("GET", f"{RUNS}/{LONG}/steps/{worst_step}"))
-    assert answer["recompute_seconds"] == max(costs) == proposal["worst_recompute_seconds"]
+    answer = timed("ask for a step", lambda: call("GET", f"{RUNS}/{run}/steps/{worst_step}"))
+    assert answer["recompute_seconds"] == max(costs) == worst
+
+
+def auto_thin_long_run(times, sizes):
+    """Fills a run, overfills it from many jobs at once, and then displaces nearly every file."""
+    run, (early, late, last) = f"{RUNS}/{LIVE}", (STEPS[:-33], STEPS[-33:-1], STEPS[-1])
+    call("POST", RUNS, {"name": LIVE}, 201)
+    upload_steps(LIVE, early, times, sizes)
+    budget = sum(sizes[step] for step in early)
+    proposal = call("POST", f"{run}/proposal", {"budget_bytes": budget}, 201)
+    call("POST", f"{run}/proposal/{proposal['id']}/accept")
+    call("PUT", f"{run}/auto-thin", {"max_recompute_seconds": MAX_NUMBER})
+    displaced = timed("32 uploads that thin", lambda: upload_steps(LIVE, late, times, sizes))
+
+    sizes = {**sizes, last: budget - 20_000}
+    path, body = f"{run}/checkpoints/{last}?compute_seconds={times[last]}", b"x" * sizes[last]
+    headers["idempotency-key"] = "last"
+    reply = timed("displace nearly every file", lambda: call("PUT", path, body, 201))
+    assert timed("repeat that upload", lambda: call("PUT", path, body, 201)) == reply
+    del headers["idempotency-key"]
+
+    retained = set(STEPS) - set(displaced + reply["discarded"])
+    assert {STEPS[0], last} <= retained and len(reply["discarded"]) > COUNT * 0.8
+    assert sum(sizes[step] for step in retained) == call("GET", run)["stored_bytes"] <= budget
+    check_worst(LIVE, retained, times, reply["worst_recompute_seconds"])
     return len(retained)
 
 
@@ -128,6 +163,9 @@ try:
     server.wait()
     server = timed("restart", start)
     assert timed("download the large file", download_large_file) == digest
+    timed("free the disk", lambda: wait_for_files(retained_count + 1))
+
+    retained_count += auto_thin_long_run(times, sizes)
     timed("free the disk", lambda: wait_for_files(retained_count + 1))
 
     server.terminate()
