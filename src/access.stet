@@ -220,17 +220,59 @@ pub fn FoundRun.put_and_thin(
   self,
   edit state: State,
   step: Step,
-  take checkpoint: Checkpoint,
+  checkpoint: Checkpoint,
   choice: Proposal,
 ) {
   require checkpoint.run == @key
+  spec upload = upload_entry(step, checkpoint.compute_seconds, checkpoint.bytes())
+  proved require checkpoint.file is not none
+    and checkpoint.bytes() <= max_number
+    and state.checkpoint_at(@key, step)?.file is none
+  proved require state.checkpoint_at(@key, step) is not none
+    or step > (state.origin_of(@key)?.step else -1)
+  proved require state.may_thin_for(@key, upload, choice)
+  claim if succeeds {
+    state.has_stored(old state, step, checkpoint, choice.discard)
+  }
+
+  claim if (old state).is_valid() {
+    succeeds and state.is_valid() and state.keeps_recompute_limits(old state)
+  }
+
+  spec before = state
+  proof thinning_for_upload_is_safe(before, @key, upload, choice)
 
   // The discards come first, since a Run can't be over its budget even for a moment.
   @discard(edit state, choice.discard, discarded_for: step)
+
+  // So Run's `where` never has to step in.
+  prove if before.is_valid() {
+    (state.runs.row(@key)?.stored_bytes else 0) + upload.bytes <= choice.budget_bytes
+  } by {
+    discards_make_room(before, state, @key, upload, choice)
+  }
+
   state.put_checkpoint(step, checkpoint)
+  proof thinning_keeps_limit(before, state, checkpoint, upload, choice)
+  prove if before.is_valid() { state.is_valid() } by {
+    prove before.has_its_ends(@key) and before.has_its_origin(@key) and before.has_right_total(@key)
+    prove every other: Step {
+      if before.is_inside_with(@key, other, step) { state.is_inside(@key, other) }
+    }
+
+    only_this_run_matters(before, state, @key)
+  }
 }
 
 fn FoundRun.discard(self, edit state: State, steps: [Step], discarded_for: Step?) {
+  claim if (old state).has_right_total(@key) { state.has_right_total(@key) }
+  claim state.differs_only_in_run(old state, @key)
+  claim if succeeds { state.has_discarded(old state, @key, steps, discarded_for) }
+  claim if is_ascending(steps)
+      and (every step in steps { (old state).checkpoint_at(@key, step)?.file is not none }) {
+    succeeds
+  }
+
   for done, step in steps {
     invariant if (old state).has_right_total(@key) { state.has_right_total(@key) }
     invariant state.differs_only_in_run(old state, @key)

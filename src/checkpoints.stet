@@ -7,11 +7,11 @@ import server/http { Created, Reply, Request, Response, SignedIn }
 import server/rules
 import server/verbs { Verbs }
 import ./accounts
-import ./history { Seconds, Step }
+import ./history { Seconds, Step, upload_entry }
 import ./proposals
 import ./room
 import ./runs { Paging }
-import ./state { Checkpoint, database, FoundRun, Name, State }
+import ./state { Checkpoint, database, FoundRun, Name, Proposal, State }
 
 const max_file_bytes = 1 << 40
 pub const max_checkpoints_per_run = 100_000
@@ -94,12 +94,6 @@ fn upload(
     },
     (state, tx, file) => {
       found = state.as_member(tx, group).find_run(state, run)
-
-      // This has just passed above, but the proofs of the store's rules see only this function.
-      check_upload(state, found, step, progress.compute_seconds)
-
-      // A job that failed to write its file mustn't leave a last checkpoint that can't be resumed.
-      error.check(file.blob.size > 0, "A checkpoint can't be empty.", code: "empty")
       checkpoint = Checkpoint { run: found.key, compute_seconds: progress.compute_seconds, file }
       Created(store(edit state, found, step, checkpoint)).respond()
     },
@@ -107,6 +101,29 @@ fn upload(
 }
 
 fn store(edit state: State, run: FoundRun, step: Step, checkpoint: Checkpoint) -> UploadView {
+  // The reply lists just the files that went, and shows the figure of the choice that they went by.
+  claim if succeeds {
+    state.has_stored(old state, step, checkpoint, result.discarded)
+  }
+
+  claim if succeeds and not result.discarded.is_empty() {
+    any chosen: Proposal {
+      (old state).may_thin_for(
+        run.key,
+        upload_entry(step, checkpoint.compute_seconds, checkpoint.bytes()),
+        chosen,
+      )
+        and result.discarded == chosen.discard
+        and result.worst_recompute_seconds == chosen.worst_recompute_seconds
+    }
+  }
+
+  // `upload` has just checked this, but the proofs of the store's rules don't see that.
+  check_upload(state, run, step, checkpoint.compute_seconds)
+
+  // A job that failed to write its file mustn't leave a last checkpoint that can't be resumed.
+  error.check(checkpoint.bytes() > 0, "A checkpoint can't be empty.", code: "empty")
+
   view = format.Flat(view_of(step, checkpoint))
   choice = room.thinning_for(
     state,

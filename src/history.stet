@@ -18,6 +18,11 @@ pub data Entry {
   is_branch_point: Bool = false,
 } where is_stored or not (is_pinned or is_branch_point)
 
+// An upload counts as pinned while room is made for it, so that it can't displace itself.
+pub fn upload_entry(step: Step, compute_seconds: Seconds, bytes: ByteCount) -> Entry {
+  Entry { step, compute_seconds, bytes, is_pinned: true }
+}
+
 pub spec fn is_ascending(steps: [Step]) -> Bool {
   every later in 0..steps.size {
     every earlier in 0..later { steps[earlier] < steps[later] }
@@ -57,6 +62,14 @@ pub fn is_valid(history: [Entry]) -> Bool {
 
 // Returns the history with this entry added, or in place of the one for its step.
 pub fn with_entry(take history: List<Entry>, added: Entry) -> List<Entry> {
+  proved require has_ascending_steps(history)
+  claim has_ascending_steps(result) and result.has(added)
+  claim every entry in result {
+    entry == added or (entry.step != added.step and (old history).has(entry))
+  }
+
+  claim every entry in old history { entry.step == added.step or result.has(entry) }
+
   at = history.partition_point(entry => entry.step < added.step)
   if history.get(at)?.step == added.step { history[at] = added } else { history.insert(at, added) }
   history

@@ -1,8 +1,9 @@
 // Decides whether a run has room for an upload, and what to discard if a lead lets it thin itself.
 import error
-import ./history { ByteCount, Entry, max_number, Seconds, Step, with_entry }
+import ./history { ByteCount, Entry, max_number, Seconds, Step, upload_entry, with_entry }
 import ./proposals { proposal_for }
 import ./state { FoundRun, Proposal, State }
+import ./thinning { fits, recovers_within }
 
 // Returns the thinning that makes room for this file, or none if it fits as it is. It's a proposal
 // that's never saved, so it needs no id.
@@ -14,8 +15,28 @@ pub fn thinning_for(
   bytes: ByteCount,
 ) -> Proposal? {
   // A file that fits is never refused, and discards nothing.
-  claim (succeeds and result is none)
-    == (run.row(state).stored_bytes + bytes <= (run.row(state).budget_bytes else max_number))
+  claim if state.run_at(run.key) is some(saved) {
+    (succeeds and result is none)
+      == (saved.stored_bytes + bytes <= (saved.budget_bytes else max_number))
+  }
+
+  claim if succeeds and result is some(chosen) {
+    state.may_thin_for(run.key, upload_entry(step, compute_seconds, bytes), chosen)
+  }
+
+  // With auto-thin on, it's refused only if no choice that keeps it meets both budget and limit.
+  claim if fails
+      and state.run_at(run.key) is some(saved)
+      and saved.max_recompute_seconds is some(seconds) {
+    any entries: [Entry] {
+      state.has_history_with(run.key, upload_entry(step, compute_seconds, bytes), entries)
+        and every other: [Bool] {
+          if fits(entries, other, saved.budget_bytes else max_number) {
+            not recovers_within(entries, other, seconds)
+          }
+        }
+    }
+  }
 
   row = run.row(state)
   if bytes <= row.room() { return none }
@@ -23,8 +44,9 @@ pub fn thinning_for(
   limit = row.max_recompute_seconds
     else fail error.conflict("The run's budget has {row.room()} bytes left.", code: "over_budget")
 
-  // The upload counts as pinned, so that it can't displace itself.
-  history = with_entry(run.history(state), Entry { step, compute_seconds, bytes, is_pinned: true })
+  upload = upload_entry(step, compute_seconds, bytes)
+  history = with_entry(run.history(state), upload)
+  prove state.has_history_with(run.key, upload, history)
   budget = row.budget_bytes else max_number
   choice = proposal_for(history, budget, id: "") catch e {
     fail error.conflict(

@@ -8,7 +8,9 @@ import server/attachments
 import server/http { SignedIn, Staff }
 import server/saved_state { Tx }
 import server/store
-import ./history { ByteCount, Entry, has_ascending_steps, is_ascending, max_number, Seconds, Step }
+import ./history {
+  ByteCount, Entry, has_ascending_steps, is_ascending, max_number, Seconds, Step, upload_entry,
+}
 import ./proposal_rules { is_right }
 
 const name_characters = ascii_set_where(c => c is 'a'..='z' | '0'..='9' | '-' | '_')
@@ -116,6 +118,8 @@ fn State.has_lead(self, group: Str) -> Bool {
 
 fn State.run(self, key: RunKey) -> Run { @runs.get(key) else panic("runs are never removed") }
 
+pub spec fn State.run_at(self, key: RunKey) -> Run? { @runs.row(key) }
+
 pub spec fn State.origin_of(self, key: RunKey) -> Origin? { @runs.row(key)?.origin }
 
 pub spec fn State.checkpoint_at(self, key: RunKey, step: Step) -> Checkpoint? {
@@ -127,6 +131,24 @@ pub spec fn State.has_history(self, key: RunKey, history: [Entry]) -> Bool {
   has_ascending_steps(history)
     and (every entry in history {
       @checkpoint_at(key, entry.step) is some(row) and row.is_described_by(entry)
+    })
+    and every step: Step {
+      if @checkpoint_at(key, step) is not none {
+        any entry in history { entry.step == step }
+      }
+    }
+}
+
+// The history is the run's as it would be with `added` in place of whatever is at its step.
+pub spec fn State.has_history_with(self, key: RunKey, added: Entry, history: [Entry]) -> Bool {
+  has_ascending_steps(history)
+    and history.has(added)
+    and (every entry in history {
+      if entry.step == added.step {
+        entry == added
+      } else {
+        @checkpoint_at(key, entry.step) is some(row) and row.is_described_by(entry)
+      }
     })
     and every step: Step {
       if @checkpoint_at(key, step) is not none {
@@ -328,7 +350,8 @@ pub State is saved_state.Stored {
 
     may_set_limit = runs.all_changes(before.runs, ((group, _), was, now) => {
       was?.max_recompute_seconds == now?.max_recompute_seconds
-        or (before.role(group, tx.user_id) == :lead and was?.budget_bytes is not none)
+        or (before.role(group, tx.user_id) == :lead
+          and (now?.max_recompute_seconds is none or was?.budget_bytes is not none))
     })
 
     kept_limit = tx.keeps_rule("only a lead sets auto-thin, on a run with a budget", may_set_limit)
@@ -372,6 +395,9 @@ pub State is saved_state.Stored {
       proved require if before.is_valid() { after.is_valid() }
       proved require if before.is_valid() { may_discard }
       proved require if before.is_valid() { keeps_marked }
+
+      // This one is only proved, since a check would have to walk the whole run.
+      proved require if before.is_valid() { after.keeps_recompute_limits(before) }
     }
   }
 }

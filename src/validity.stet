@@ -82,6 +82,45 @@ spec fn State.may_put(self, key: RunKey, step: Step, checkpoint: Checkpoint) -> 
     and (previous is not none or step > (run.origin?.step else -1))
 }
 
+// The choice is a right proposal at the run's budget, for the run with this upload stored and
+// pinned. It's also within the limit that a lead has set.
+pub spec fn State.may_thin_for(self, key: RunKey, upload: Entry, choice: Proposal) -> Bool {
+  run = @runs.row(key) else return false
+  limit = run.max_recompute_seconds else return false
+  upload.is_pinned
+    and choice.budget_bytes == (run.budget_bytes else max_number)
+    and choice.worst_recompute_seconds <= limit
+    and any history: [Entry] {
+      @has_history_with(key, upload, history) and is_right(choice, history)
+    }
+}
+
+// Any run that an upload has thinned since `before` is within the limit that it had then.
+spec fn State.keeps_recompute_limits(self, before: State) -> Bool {
+  every key: RunKey {
+    every step: Step {
+      (was, now) = (before.checkpoint_at(key, step), @checkpoint_at(key, step))
+      if was?.file is not none and now?.file is none and now?.discarded_for is not none {
+        before.runs.row(key)?.max_recompute_seconds is some(limit) and @recovers_within(key, limit)
+      }
+    }
+  }
+}
+
+// Every step that the run has ever had is at most `limit` seconds past one that has its file.
+spec fn State.recovers_within(self, key: RunKey, limit: Int) -> Bool {
+  every step: Step {
+    if @checkpoint_at(key, step) is some(row) {
+      any source: Step {
+        source <= step
+          and @checkpoint_at(key, source) is some(kept)
+          and kept.file is not none
+          and row.compute_seconds - kept.compute_seconds <= limit
+      }
+    }
+  }
+}
+
 // These steps are in order, have files, and aren't first, last, pinned or branched from.
 spec fn State.may_discard(self, key: RunKey, steps: [Step]) -> Bool {
   is_ascending(steps) and every step in steps {
@@ -90,6 +129,23 @@ spec fn State.may_discard(self, key: RunKey, steps: [Step]) -> Bool {
       and not (row.is_pinned or row.is_branch_point)
       and @is_inside(key, step)
   }
+}
+
+// Like `may_discard`, but an end may go if `uploaded` takes its place.
+spec fn State.may_displace(self, key: RunKey, steps: [Step], uploaded: Step) -> Bool {
+  is_ascending(steps) and every step in steps {
+    @checkpoint_at(key, step) is some(row)
+      and row.file is not none
+      and not (row.is_pinned or row.is_branch_point)
+      and @is_inside_with(key, step, uploaded)
+  }
+}
+
+spec fn State.is_inside_with(self, key: RunKey, step: Step, uploaded: Step) -> Bool {
+  (uploaded < step
+      or any earlier: Step { earlier < step and @checkpoint_at(key, earlier) is not none })
+    and (uploaded > step
+      or any later: Step { later > step and @checkpoint_at(key, later) is not none })
 }
 
 // These steps have lost their files since `before`. The run's checkpoints are otherwise the same.
@@ -112,6 +168,28 @@ spec fn State.has_discarded(
   }
 }
 
+// Since `before`, this checkpoint has been stored at `uploaded`, and these steps have lost their
+// files to it. The run's checkpoints are otherwise the same.
+pub spec fn State.has_stored(
+  self,
+  before: State,
+  uploaded: Step,
+  checkpoint: Checkpoint,
+  displaced: [Step],
+) -> Bool {
+  every step: Step {
+    (was, now) = (before.checkpoint_at(checkpoint.run, step), @checkpoint_at(checkpoint.run, step))
+    if displaced.has(step) {
+      step != uploaded
+        and was is some(row)
+        and row.file is not none
+        and identical(now, some(Checkpoint { ..row, file: none, discarded_for: uploaded }))
+    } else {
+      identical(now, if step == uploaded { some(checkpoint) } else { was })
+    }
+  }
+}
+
 // Nothing has changed but this run's checkpoints, its total and its proposal.
 spec fn State.differs_only_in_run(self, before: State, key: RunKey) -> Bool {
   identical(@roles, before.roles)
@@ -119,6 +197,7 @@ spec fn State.differs_only_in_run(self, before: State, key: RunKey) -> Bool {
     and (@runs.row(key) is none) == (before.runs.row(key) is none)
     and @runs.row(key)?.origin == before.runs.row(key)?.origin
     and @runs.row(key)?.budget_bytes == before.runs.row(key)?.budget_bytes
+    and @runs.row(key)?.max_recompute_seconds == before.runs.row(key)?.max_recompute_seconds
     and @proposals.differs_only_at(before.proposals, key)
     and every other: StepKey {
       (other.0, other.1) == key or identical(@checkpoints.row(other), before.checkpoints.row(other))
@@ -167,6 +246,108 @@ proof fn retained_bytes_are_left(before: State, after: State, key: RunKey, propo
       entry => if proposal.retain.has(entry.step) { entry.bytes } else { 0 },
       max_number + 1,
     )
+  }
+}
+
+proof fn thinning_for_upload_is_safe(state: State, key: RunKey, upload: Entry, choice: Proposal) {
+  require state.may_thin_for(key, upload, choice)
+  claim state.may_displace(key, choice.discard, upload.step)
+
+  prove every history: [Entry] {
+    if state.has_history_with(key, upload, history) and is_right(choice, history) {
+      state.may_displace(key, choice.discard, upload.step)
+    }
+  } by {
+    prove every at, entry in history {
+      if choice.discard.has(entry.step) {
+        0 < at < history.size - 1
+          and history[0].step < entry.step < history[history.size - 1].step
+          and state.is_inside_with(key, entry.step, upload.step)
+      }
+    }
+  }
+}
+
+proof fn discards_make_room(
+  before: State,
+  after: State,
+  key: RunKey,
+  upload: Entry,
+  choice: Proposal,
+) {
+  require before.may_thin_for(key, upload, choice)
+  require before.checkpoint_at(key, upload.step)?.file is none
+  require after.has_discarded(before, key, choice.discard, upload.step)
+  claim bytes_before(after.checkpoints, key, max_number + 1) + upload.bytes
+    == choice.retained_bytes
+    <= choice.budget_bytes
+
+  prove every history: [Entry] {
+    if before.has_history_with(key, upload, history) and is_right(choice, history) {
+      bytes_before(after.checkpoints, key, max_number + 1) + upload.bytes
+        == choice.retained_bytes
+        <= choice.budget_bytes
+    }
+  } by {
+    total_is_sum(
+      after.checkpoints,
+      key,
+      history,
+      entry => if choice.retain.has(entry.step) and entry.step != upload.step {
+        entry.bytes
+      } else {
+        0
+      },
+      max_number + 1,
+    )
+    upload_counts_once(history, choice.retain, upload)
+  }
+}
+
+proof fn upload_counts_once(history: [Entry], retain: [Step], upload: Entry) {
+  require has_ascending_steps(history) and retain.has(upload.step)
+  require every entry in history { entry.step != upload.step or entry == upload }
+  claim history.sum(entry => if retain.has(entry.step) { entry.bytes } else { 0 })
+    == history.sum(entry => if retain.has(entry.step) and entry.step != upload.step {
+      entry.bytes
+    } else {
+      0
+    }) + if history.has(upload) { upload.bytes } else { 0 }
+
+  if history.size > 0 {
+    upload_counts_once(history[..history.size - 1], retain, upload)
+  }
+}
+
+proof fn thinning_keeps_limit(
+  before: State,
+  after: State,
+  checkpoint: Checkpoint,
+  upload: Entry,
+  choice: Proposal,
+) {
+  require before.may_thin_for(checkpoint.run, upload, choice)
+  require checkpoint.file is not none and checkpoint.compute_seconds == upload.compute_seconds
+  require after.has_stored(before, upload.step, checkpoint, choice.discard)
+  claim after.recovers_within(checkpoint.run, choice.worst_recompute_seconds)
+
+  key = checkpoint.run
+  prove every history: [Entry] {
+    if before.has_history_with(key, upload, history) and is_right(choice, history) {
+      after.recovers_within(key, choice.worst_recompute_seconds)
+    }
+  } by {
+    prove every entry in history {
+      after.checkpoint_at(key, entry.step) is some(row)
+        and row.compute_seconds == entry.compute_seconds
+        and (row.file is not none or not choice.retain.has(entry.step))
+    }
+
+    prove every step: Step {
+      if after.checkpoint_at(key, step) is not none {
+        any entry in history { entry.step == step }
+      }
+    }
   }
 }
 
