@@ -300,22 +300,6 @@ proof fn discards_make_room(
       },
       max_number + 1,
     )
-    upload_counts_once(history, choice.retain, upload)
-  }
-}
-
-proof fn upload_counts_once(history: [Entry], retain: [Step], upload: Entry) {
-  require has_ascending_steps(history) and retain.has(upload.step)
-  require every entry in history { entry.step != upload.step or entry == upload }
-  claim history.sum(entry => if retain.has(entry.step) { entry.bytes } else { 0 })
-    == history.sum(entry => if retain.has(entry.step) and entry.step != upload.step {
-      entry.bytes
-    } else {
-      0
-    }) + if history.has(upload) { upload.bytes } else { 0 }
-
-  if history.size > 0 {
-    upload_counts_once(history[..history.size - 1], retain, upload)
   }
 }
 
