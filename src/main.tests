@@ -772,6 +772,20 @@ test "an upload goes by the setting as it is when it finishes" with scenarios {
   })
 }
 
+test "an upload whose job loses access partway discards nothing" with scenarios {
+  with_half_an_upload((ann, eve) => {
+    if each(true, false) {
+      expect ann.delete("/groups/aero/members/eve").status() == 204
+      expect send("67890").starts_with("HTTP/1.1 404")
+    } else {
+      expect eve.delete("/keys/{eve.get("/keys").text_at("keys.0.id")}").status() == 204
+      expect send("67890").starts_with("HTTP/1.1 401")
+    }
+
+    expect listed_files(ann) == [0, 10, 20, 30]
+  })
+}
+
 test "an upload that's cut off discards nothing" with scenarios {
   with_half_an_upload((_, eve) => {
     close("job")
