@@ -20,6 +20,9 @@ pub data Entry {
 
 // An upload counts as pinned while room is made for it, so that it can't displace itself.
 pub fn upload_entry(step: Step, compute_seconds: Seconds, bytes: ByteCount) -> Entry {
+  // The code and its claims both call this, so they'd share a mistake in it.
+  claim (result.step, result.compute_seconds, result.bytes) == (step, compute_seconds, bytes)
+
   Entry { step, compute_seconds, bytes, is_pinned: true }
 }
 

@@ -57,7 +57,7 @@ pub fn thinning_for(
 
   if choice.worst_recompute_seconds > limit {
     fail error.conflict(
-      "Making room would leave a step that takes {choice.worst_recompute_seconds} seconds to recompute.",
+      "Making room would leave a recomputation of {choice.worst_recompute_seconds} seconds.",
       code: "over_recompute_limit",
     )
   }
