@@ -1,7 +1,9 @@
 # Notes
 
 ## Open questions
-None.
+- **Should a run that thins itself stop at 100,000 checkpoints?** It does, since that limit counts
+  discarded ones. Its job's next step then gets 409 `too_many_checkpoints`, however few files are
+  stored, and a member has to branch the run to go on.
 
 ## Rules that must always hold
 1. My run's first and last checkpoints, those that we pinned and those that a run branches from are

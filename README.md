@@ -2,7 +2,8 @@
 
 An HTTP service that stores simulation checkpoints and thins them to a budget. When a group's lead
 sets a run's budget, it proposes the files to retain, so that the longest recomputation of any
-discarded step is as short as it can be. Nothing is deleted until a lead accepts.
+discarded step is as short as it can be. Nothing is deleted until a lead accepts, or lets the run
+thin itself as its job uploads.
 
 ## Running it
 
@@ -12,6 +13,9 @@ discarded step is as short as it can be. Nothing is deleted until a lead accepts
 `HOST` and `PORT` (127.0.0.1 and 8080) say where it listens, and `DATA` (data) where it saves.
 `GROUP_QUOTA_BYTES` limits what each group may store. Each checkpoint also takes up to about 1 KB of
 memory, so give the server room for all of them (`STET_MEMORY`).
+
+**Give each group two leads.** Accounts and groups can't be recovered, so a group whose only lead is
+gone can't change its members, its budgets or auto-thin.
 
 This walks through it, from another shell:
 
@@ -40,7 +44,27 @@ curl -s $run/proposal/$id/accept --oauth2-bearer $ann -X POST
 # Step 500 is now 120 seconds on from checkpoint 300.
 curl -s $run/steps/500 --oauth2-bearer $ann
 curl -s $run/checkpoints/300 --oauth2-bearer $ann -o resume.bin
+
+# Ann lets the run thin itself, so step 700 displaces step 600.
+curl -s $run/auto-thin --oauth2-bearer $ann -X PUT --json '{"max_recompute_seconds": 180}'
+curl -s "$run/checkpoints/700?compute_seconds=420" --oauth2-bearer $ann -T restart.bin
 ```
+
+## A run that thins itself
+
+An upload that doesn't fit its run's budget gets 409 `over_budget`, unless a lead has turned on
+auto-thin. Then the service chooses as a proposal would if the new checkpoint were pinned, and stores
+it and discards the others together. It answers 409 `over_budget` if the files that must stay don't
+fit, and 409 `over_recompute_limit` if a discarded step would take longer to recompute than the lead
+allowed. A refused upload discards nothing, and nor does one that fits.
+
+An upload's reply has `discarded`, the steps that it displaced, and `worst_recompute_seconds`, which
+is null if there were none. Each of those checkpoints then has the upload's step in `discarded_for`.
+
+**Leads: with auto-thin on, a job's key can cause discards,** as can any member, and they can't be
+undone. The limit goes by the computing times that uploads report, and nothing checks what a file
+holds. So a faulty job or a leaked key can displace good files with useless ones. Pin those that you
+can't afford to lose.
 
 ## Routes
 
@@ -56,8 +80,9 @@ key instead, which works only on the routes marked "or key".
 | `GET /groups/:group/members` | member | Lists the members |
 | `PUT`, `DELETE /groups/:group/members/:name` | lead | Sets `{role}` to `lead` or `engineer`, or removes a member |
 | `POST /groups/:group/runs` | member | Creates a run from `{name}`. Add `"origin": {run, step}` to branch |
-| `GET /groups/:group/runs`, `GET RUN` | member | Shows each run's origin, budget and stored bytes |
-| `PUT RUN/checkpoints/:step?compute_seconds=N` | member or key | Stores the body as a checkpoint |
+| `GET /groups/:group/runs`, `GET RUN` | member | Shows each run's origin, budget, stored bytes and `max_recompute_seconds`, which is null if auto-thin is off |
+| `PUT`, `DELETE RUN/auto-thin` | lead | Turns auto-thin on with `{max_recompute_seconds}`, or off. Turning it on gets 409 if the run has no budget |
+| `PUT RUN/checkpoints/:step?compute_seconds=N` | member or key | Stores the body as a checkpoint, and says what it displaced |
 | `GET RUN/checkpoints/:step` | member or key | Downloads it, or answers 410 if it was discarded |
 | `PATCH RUN/checkpoints/:step` | member | Sets `{is_pinned}` |
 | `GET RUN/checkpoints` | member | Lists them. A discarded one has null `bytes` |
@@ -81,8 +106,11 @@ say nothing of a request that panics, which saves nothing.
 - A run's first, last, pinned and branching checkpoints are never discarded (1).
 - A run's total is the size of its files, and no route takes it over the run's budget (2).
 - An open proposal is right, as the next list says, for the run's checkpoints as they are now (3).
-- Only a lead discards a file or sets a budget, and only as the open proposal says. A proposal closes
-  when one of its run's checkpoints changes (4).
+- Only a lead sets a budget, and only as the open proposal says. A proposal closes when one of its
+  run's checkpoints changes (4).
+- A file is discarded only by a lead, as the open proposal says, or along with storing an upload that
+  didn't fit a run with auto-thin on. After such an upload, no step that the run ever had takes
+  longer to recompute than the limit. Only a lead changes that setting (4).
 - Only a group's members change its runs, checkpoints or proposals. Only its leads set its roles
   once an admin has created it, and it always has a lead (7).
 - A checkpoint keeps its computing time, and a stored file is never swapped for another.
@@ -97,6 +125,14 @@ say nothing of a request that panics, which saves nothing.
 - The search refuses a budget only if no choice fits it. The size in that refusal is only tested.
 - Accepting an open proposal by its id discards just its files, and leaves the run with its budget
   and its `retained_bytes`. No other id is accepted.
+
+**Proved of an upload** (3 and 4, src/room.stet, and `store` in src/checkpoints.stet):
+- One that fits discards nothing, and isn't refused for the run's budget or limit.
+- With auto-thin on, it's refused for those only if no choice that keeps it meets both. Which refusal
+  it gets, and the figures in it, are only tested.
+- It keeps its own file, and discards just the steps in `discarded`, which it marks with its own.
+- If there are any, they and `worst_recompute_seconds` are those of a right proposal, as above, at the
+  run's budget and with the upload pinned.
 
 **Proved of the answer for a step,** from the stored rows (5, src/step_rules.stet):
 - It names the nearest stored checkpoint at or before the step, among the run's own and its
@@ -120,18 +156,23 @@ private, so a route can't read a run without first passing the check for its gro
 
 **Checked as it runs, and not proved:** that computing time never goes back. Each write is refused
 if it would, and a proposal or an answer for a step first checks that the run is in order. Every
-write is also checked against `State.rules`, even where that's proved.
+write is also checked against `State.rules`, even where that's proved, except for auto-thin's limit.
 
 **Only tested:**
-- That each route passes on the run, step, budget or pin that it was sent, that valid uploads, pins
-  and branches are accepted, and that lists leave nothing out. Generated requests are compared with
-  a plain model.
-- That a pin stays on until a member takes it off.
+- That each route passes on the run, step, budget, limit or pin that it was sent, that valid
+  uploads, pins and branches are accepted, and that lists leave nothing out. Generated requests are
+  compared with a plain model.
+- That a pin stays on until a member takes it off, and auto-thin until a lead does. That a new run
+  starts with auto-thin off, and an upload isn't left pinned.
+- That an upload is judged both before its body and after it, that one that's cut off or refused
+  discards nothing, and that the quota counts what's left after its discards.
 - That the largest run fits the server's limits on one thinning.
+- That no reader or crash finds an upload's thinning half done.
 - That files come back intact after crashes and disk faults (6), races between callers, and keys.
 - That whole replies to an outsider, headers included, are the same whether or not a group has a run.
 
-slow/longest_run.sh tries a 6 GB file, and a run of 100,000 checkpoints with the longest names. On a
-4-core machine, that run's proposal took 0.3 s, and discarding nearly all of it held up other writes
-for up to 10 s. The group's uploads then waited as long again while the files were deleted. The
-server used 400 MB of memory at most. The largest file that has been tried by hand is 40 GiB.
+slow/longest_run.sh tries a 6 GB file, and two runs of 100,000 checkpoints with the longest names. On
+a 4-core machine, a proposal for such a run took up to 0.3 s, and so did each upload that displaced a
+few files. Discarding nearly all of it, by a proposal or by one upload, took 4 to 10 s. Other writes
+wait for all of those. The group's uploads then waited as long again while the files were deleted.
+The server used 450 MB of memory at most. The largest file that has been tried by hand is 40 GiB.
