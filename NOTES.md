@@ -1,9 +1,12 @@
 # Notes
 
 ## Open questions
-- **Should a run that thins itself stop at 100,000 checkpoints?** It does, since that limit counts
-  discarded ones. Its job's next step then gets 409 `too_many_checkpoints`, however few files are
-  stored, and a member has to branch the run to go on.
+- **Should a lead be able to discard a corrupt first, last or branching checkpoint?** They can't.
+  The ticket for discarding a bad file makes no exception for these or for pinned ones, but SPEC.md
+  and rule 1 say that they always stay, so all four get 409 `must_stay`. A pinned one can go once
+  it's unpinned, and an end once a step beyond it is uploaded. A corrupt step 0 or branch point stays
+  for good, and engineers are still sent to it. Letting a lead replace such a file would mend that,
+  but would change rule 6.
 
 ## Rules that must always hold
 1. My run's first and last checkpoints, those that we pinned and those that a run branches from are
@@ -11,26 +14,30 @@
 2. A run never keeps more than its budget, even through simultaneous uploads or a crash.
 3. No other choice of files within the budget has a shorter longest recomputation. An upload that
    thins its run keeps its own file, and makes the best choice that does so.
-4. A file is deleted in only two ways, and neither discards one that would still fit:
+4. A file is deleted in only three ways, and the first two never discard one that would still fit:
    - A lead of my group accepted a proposal that listed it, and the run's checkpoints hadn't changed
      since it was proposed.
    - An upload that was stored needed the room, and a lead had turned on auto-thin for the run. Such
      an upload never leaves the longest recomputation above the lead's limit.
+   - A lead of my group named it in a request to discard it, and not with a key. No other file goes,
+     and a request that's refused, for any reason, changes nothing.
 5. When I ask for a step, I get the nearest checkpoint at or before it that's still stored, and the
    cost of catching up from there.
 6. A checkpoint whose upload was acknowledged comes back byte for byte until it's discarded, even
    after a crash.
 7. Nobody outside my group sees or changes our runs.
+8. Once a lead's discard is acknowledged, nobody is sent to that file again, even after a crash.
 
 ## Other rules
 - A run has no budget until a lead accepts one. Raising a budget takes a proposal too.
-- A run has one open proposal at most. A newer one replaces it, and an upload, a change of pin or a
-  new branch point closes it.
+- A run has one open proposal at most. A newer one replaces it, and an upload, a discard, a change of
+  pin or a new branch point closes it.
 - Only steps that were once uploaded count toward the longest recomputation, including those that
   were discarded earlier.
 - Auto-thin needs a budget, and starts off, even in a branch. It stays on until a lead turns it off,
   whoever leaves the group. Changing it discards nothing, and leaves a proposal open.
-- Its limit binds only uploads that need room. A lead may accept a proposal that goes over it.
+- Its limit binds only uploads that need room. A lead may go over it, by accepting a proposal or by
+  discarding a file.
 - An upload is judged by the run and its setting as they are when it finishes. One that declares its
   size is also judged before its body is read. One that's cut off or refused discards nothing.
 - The group's quota counts what's left after an upload's discards.
@@ -64,7 +71,7 @@
 - Nobody can sign up with a name that has an @ after its first character.
 - Names of groups and runs have 1 to 100 lower-case letters, digits, hyphens or underscores. Steps,
   seconds and budgets are whole numbers from 0 to 10^15.
-- A file may have 1 TiB, a run 100,000 checkpoints including discarded ones, and a group 100,000
-  runs, 10 million files and by default 10^15 bytes.
+- A file may have 1 TiB, a run 100,000 checkpoints including discarded ones, even if it thins
+  itself, and a group 100,000 runs, 10 million files and by default 10^15 bytes.
 - Memory and disk are the operator's to provide. While either is full, uploads and thinnings may get
   507 or 503, in every group.
