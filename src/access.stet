@@ -264,6 +264,22 @@ pub fn FoundRun.put_and_thin(
   }
 }
 
+// Discards the file that a lead has named, and returns what's left of its checkpoint.
+pub fn FoundRun.discard_one(self, edit state: State, step: Step) -> Checkpoint {
+  checkpoint = @stored_checkpoint(state, step)
+  if checkpoint.is_branch_point { fail must_stay("A run branches from that checkpoint.") }
+  if not state.is_between_others(@key, step) {
+    fail must_stay("A run's first and last checkpoints always stay.")
+  }
+
+  if checkpoint.is_pinned { fail must_stay("That checkpoint is pinned. Unpin it first.") }
+
+  @discard(edit state, [step], discarded_for: none)
+  @checkpoint(state, step) else panic("checkpoints are never forgotten")
+}
+
+fn must_stay(why: error.Sentence) -> error.Error { error.conflict(why, code: "must_stay") }
+
 fn FoundRun.discard(self, edit state: State, steps: [Step], discarded_for: Step?) {
   claim if (old state).has_right_total(@key) { state.has_right_total(@key) }
   claim state.differs_only_in_run(old state, @key)

@@ -1,4 +1,4 @@
-// The routes that upload, list, download and pin a run's checkpoints.
+// The routes that upload, list, download, pin and discard a run's checkpoints.
 import error
 import format
 import json { Json }
@@ -19,6 +19,7 @@ pub const max_checkpoints_per_run = 100_000
 pub fn add_routes(edit router: http.Router<Text>) {
   router.read("GET /groups/:group/runs/:run/checkpoints", list)
   router.write("PATCH /groups/:group/runs/:run/checkpoints/:step", set_pin)
+  router.write("DELETE /groups/:group/runs/:run/checkpoints/:step", discard)
   router.with(accounts.open_to_keys, jobs => {
     jobs.stream("GET /groups/:group/runs/:run/checkpoints/:step", download)
     jobs.with(http.Options { max_body: max_file_bytes, stream_body: true }, uploads => {
@@ -243,5 +244,18 @@ fn set_pin(
     checkpoint.is_pinned = pin.is_pinned
     found.put_checkpoint(edit state, step, checkpoint)
     http.json_of(200, view_of(step, checkpoint))
+  })
+}
+
+fn discard(
+  caller: SignedIn<Text>,
+  request: Request,
+  group: Name,
+  run: Name,
+  step: Step,
+) -> Response {
+  database.write(request, caller, (state, tx) => {
+    found = state.as_lead(tx, group).find_run(state, run)
+    http.json_of(200, view_of(step, found.discard_one(edit state, step)))
   })
 }

@@ -864,6 +864,171 @@ test "whatever fails, an upload and its discards are saved together, and just on
   })
 }
 
+// ## A lead discards a bad checkpoint
+
+fn discard(client: TestClient, run: Str, step: Int) -> Reply {
+  client.delete("{run}/checkpoints/{step}")
+}
+
+// Like `set_up_wing`, but the run has five files and no budget.
+fn set_up_usual_wing() -> (TestClient, TestClient) {
+  (ann, eve) = set_up_wing()
+  for (step, seconds) in [(0, 0), (10, 100), (20, 130), (30, 300), (40, 400)] {
+    expect upload_step(eve, step, seconds).status() == 201
+  }
+
+  (ann, eve)
+}
+
+fn refusal_in(reply: Reply) -> (Int, Text) { (reply.status(), reply.text_at("error")) }
+
+// Returns all that a member is shown of wing.
+fn wing_as_shown(client: TestClient) -> List<Text> {
+  ["", "/checkpoints", "/proposal"].map(path => client.get("{wing}{path}").body)
+}
+
+test "a lead discards a file, and nobody is sent to it again" with scenarios {
+  with_server(() => {
+    (ann, eve) = set_up_usual_wing()
+    reply = discard(ann, wing, 20)
+    expect reply.status() == 200
+    expect reply.int_at("step") == 20 and reply.int_at("compute_seconds") == 130
+    for field in ["bytes", "sha256", "discarded_for"] { expect reply.json_at(field) == "null" }
+
+    if each(false, true) {
+      power_loss()
+      start([])
+    }
+
+    expect eve.get("{wing}/checkpoints").json_at("checkpoints.2") == reply.body
+    expect listed_files(eve) == [0, 10, 30, 40]
+    run = eve.get(wing)
+    expect run.int_at("stored_bytes") == 40 and run.json_at("budget_bytes") == "null"
+    expect eve.get("{wing}/checkpoints/20").status() == 410
+    for (step, seconds, is_exact) in [(20, 30, true), (25, 115, false)] {
+      expect ask_for(eve, "wing", step) == ("wing", 10, seconds)
+      expect eve.get("{wing}/steps/{step}").json_at("is_exact") == "{is_exact}"
+    }
+
+    expect becomes_true(1m, () => count_files_containing(ten_bytes(20)) == 0)
+  })
+}
+
+test "only a lead discards a file, never with a key, and a refusal changes nothing" with scenarios {
+  with_server(() => {
+    (ann, eve) = set_up_usual_wing()
+    expect propose(ann, wing, 40).status() == 201
+    shown = wing_as_shown(eve)
+    expect discard(eve, wing, 20).status() == 403
+    expect discard(sign_up("bo"), wing, 20).status() == 404
+    expect discard(log_in("root"), wing, 20).status() == 404
+    expect discard(job_with(create_key(ann, "ann")), wing, 20).status() == 401
+    expect refusal_in(discard(ann, wing, 25)) == (404, "not_found")
+    expect wing_as_shown(eve) == shown and eve.get(wing).int_at("stored_bytes") == 50
+  })
+}
+
+test "a lead can't discard the first, last, pinned or branching checkpoints" with scenarios {
+  with_server(() => {
+    (ann, eve) = set_up_usual_wing()
+    expect set_pin(eve, wing, 10, true).status() == 200
+    expect branch(eve, "flap", "wing", 30).status() == 201
+    flap = "/groups/aero/runs/flap"
+    for step in [31, 32] { expect upload(eve, flap, step, 300, "flap").status() == 201 }
+    expect propose(ann, wing, 40).status() == 201
+    shown = wing_as_shown(eve)
+    for step in [0, 10, 30, 40] { expect conflict_in(discard(ann, wing, step)) == "must_stay" }
+
+    // A branch has ends of its own, and none of its parent's files.
+    for step in [31, 32] { expect conflict_in(discard(ann, flap, step)) == "must_stay" }
+    for step in [20, 30] {
+      expect refusal_in(discard(ann, flap, step)) == (404, "not_found")
+    }
+
+    expect wing_as_shown(eve) == shown
+
+    expect set_pin(ann, wing, 10, false).status() == 200
+    expect upload_step(eve, 50, 450).status() == 201
+    for step in [10, 20, 40] { expect discard(ann, wing, step).status() == 200 }
+    expect listed_files(eve) == [0, 30, 50]
+    expect ask_for(eve, "flap", 20) == ("wing", 0, 130)
+  })
+}
+
+test "a bad file can be replaced, and a repeat of its discard leaves the new one" with scenarios {
+  with_server(() => {
+    (ann, eve) = set_up_usual_wing()
+    etag = eve.get("{wing}/checkpoints/20").header("etag")
+    retrying = ann.with_header("idempotency-key", "discard-20")
+    first = discard(retrying, wing, 20)
+    expect first.status() == 200
+    expect refusal_in(discard(ann, wing, 20)) == (410, "discarded")
+    expect conflict_in(upload(eve, wing, 20, 131, "good airflow")) == "time_differs"
+    expect upload(eve, wing, 20, 130, "good airflow").status() == 201
+
+    repeat = discard(retrying, wing, 20)
+    expect repeat.status() == 200 and repeat.body == first.body
+    expect eve.get("{wing}/checkpoints/20").body == "good airflow"
+    expect eve.get(wing).int_at("stored_bytes") == 52
+
+    // Someone who has half of the bad file isn't sent the other half of the good one.
+    resuming = eve.with_header("range", "bytes=5-").with_header("if-range", etag)
+    expect resuming.get("{wing}/checkpoints/20").body == "good airflow"
+  })
+}
+
+test "a discard closes the proposal, and its step counts in the next" with scenarios {
+  with_server(() => {
+    (ann, _) = set_up_usual_wing()
+    closed = propose(ann, wing, 40)
+    expect discard(ann, wing, 10).status() == 200
+    expect conflict_in(accept(ann, wing, closed)) == "not_open"
+
+    proposal = propose(ann, wing, 30)
+    expect proposal.json_at("retain") == "[0,30,40]" and proposal.json_at("discard") == "[20]"
+    expect proposal.int_at("worst_recompute_seconds") == 130
+  })
+}
+
+test "auto-thin's limit doesn't bind a discard, but binds later uploads that need room"
+    with scenarios {
+  with_server(() => {
+    (ann, eve) = set_up_usual_wing()
+    expect accept(ann, wing, propose(ann, wing, 50)).status() == 200
+    expect set_limit(ann, wing, 60).status() == 200
+    expect discard(ann, wing, 30).status() == 200
+    run = eve.get(wing)
+    expect run.int_at("budget_bytes") == 50 and run.int_at("max_recompute_seconds") == 60
+
+    expect displaced_by(upload_step(eve, 50, 450)) == ([], none)
+    refusal = upload_step(eve, 60, 500)
+    expect conflict_in(refusal) == "over_recompute_limit"
+    expect refusal.text_at("message").contains(" 170 seconds")
+
+    // The lead can either raise the limit or restore the step.
+    if each(true, false) {
+      expect set_limit(ann, wing, 170).status() == 200
+      expect displaced_by(upload_step(eve, 60, 500)) is ([_], some(170))
+    } else {
+      expect displaced_by(upload_step(ann, 30, 300)) == ([20], 30)
+      expect displaced_by(upload_step(eve, 60, 500)) == ([50], 50)
+    }
+  })
+}
+
+test "a discard frees its bytes from the group's quota" with scenarios {
+  scenarios.run(
+    main,
+    settings: ["ADMIN_NAME=root", "ADMIN_PASSWORD=root password", "GROUP_QUOTA_BYTES=50"],
+    () => {
+      (ann, eve) = set_up_usual_wing()
+      expect refusal_in(upload_step(eve, 50, 450)) == (403, "over_quota")
+      expect discard(ann, wing, 20).status() == 200
+      expect upload_step(eve, 50, 450).status() == 201
+    },
+  )
+}
+
 // ## The server against a plain model
 //
 // This covers what the proofs leave out: what each route does with its inputs and puts in its
@@ -1228,6 +1393,8 @@ fn set_up_customer(name: Str) -> Customer {
     expect upload(engineer, run, step, step, "{name}'s airflow").status() == 201
   }
 
+  expect discard(lead, run, 3).status() == 200
+  expect upload(engineer, run, 3, 3, "{name}'s airflow").status() == 201
   for is_pinned in [true, false] { expect set_pin(engineer, run, 1, is_pinned).status() == 200 }
   origin = json.object().put("run", "{name}-wing").put("step", 2)
   flap = json.object().put("name", "{name}-flap").object("origin", origin)
@@ -1245,6 +1412,7 @@ fn set_up_customer(name: Str) -> Customer {
       (engineer, "PUT DELETE /groups/:group/members/*"),
       (engineer, "POST /groups/:group/runs/:run/proposal/*"),
       (engineer, "PUT DELETE /groups/:group/runs/:run/auto-thin"),
+      (engineer, "DELETE /groups/:group/runs/:run/checkpoints/:step"),
     ],
     leavers: [(spare, lead.new_request("DELETE", "{group}/members/{name}-spare", ""))],
   }
@@ -1280,6 +1448,8 @@ test "nobody outside a group can tell that it has a run" with scenarios {
     })
 
     expect upload(bo, own_wing, 1, 1, "a").status() == 201
+    expect upload(bo, own_wing, 2, 2, "a").status() == 201
+    expect discard(bo, own_wing, 1).status() == 200
     expect propose(bo, own_wing, 2).status() == 201
     expect bo.put("/groups/hydro/members/ann", `{"role":"engineer"}`).status() == 204
     expect bo.delete("/groups/hydro/members/ann").status() == 204

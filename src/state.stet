@@ -233,6 +233,14 @@ fn State.has_thinning_upload(self, before: State, key: RunKey, step: Step) -> Bo
     and added.bytes() > run.room()
 }
 
+// Whether no other checkpoint has changed since `before`, and nor has this run's budget or limit.
+fn State.has_changed_only(self, before: State, key: RunKey, step: Step) -> Bool {
+  (was, now) = (before.runs.get(key), @runs.get(key))
+  was?.budget_bytes == now?.budget_bytes
+    and was?.max_recompute_seconds == now?.max_recompute_seconds
+    and @checkpoints.all_changes(before.checkpoints, (other, _, _) => other == step_key(key, step))
+}
+
 pub State is saved_state.Stored {
   keeps_members = true
   keeps_files = true
@@ -363,9 +371,10 @@ pub State is saved_state.Stored {
         return after.has_thinning_upload(before, (group, name), uploaded)
       }
 
-      before.role(group, tx.user_id) == :lead
-        and before.proposes_to_discard((group, name), step)
+      is_accepted = before.proposes_to_discard((group, name), step)
         and runs.get((group, name))?.budget_bytes == before.proposed_budget((group, name))
+      before.role(group, tx.user_id) == :lead
+        and (is_accepted or after.has_changed_only(before, (group, name), step))
     })
 
     tx.guard_rule("a file is discarded only as a lead accepted or allowed", may_discard)

@@ -30,9 +30,15 @@ fn set_limit(edit state: State, seconds: Seconds?) {
   state.runs.put(wing, Run { ..state.run(wing), max_recompute_seconds: seconds })
 }
 
+fn drop_files(edit state: State, steps: [Step]) {
+  for step in steps {
+    state.put_checkpoint(step, Checkpoint { ..checkpoint_at(10 * step), file: none })
+  }
+}
+
 // Discards this step, and sets the budget that was proposed, as accepting does.
 fn discard(edit state: State, step: Step) {
-  state.put_checkpoint(step, Checkpoint { ..checkpoint_at(10 * step), file: none })
+  drop_files(edit state, [step])
   set_budget(edit state, 100)
 }
 
@@ -158,8 +164,28 @@ test "a file is discarded only as a lead accepted or allowed" {
   expect broken_rule("ann", state => discard(edit state, 25)) == rule
 
   // Here the budget isn't set, so the proposal hasn't been accepted.
-  gone = Checkpoint { ..checkpoint_at(200), file: none }
-  expect broken_rule("ann", state => state.put_checkpoint(20, gone)) == rule
+  var before = sample_state()
+  before.proposals.put(wing, proposal_to_discard([20, 25]))
+  expect broken_rule_from(before, "ann", state => drop_files(edit state, [20, 25])) == rule
+}
+
+test "a lead may discard one file that no proposal lists, if nothing else changes" {
+  (before, rule) =
+    (nearly_full_state(none), "a file is discarded only as a lead accepted or allowed")
+  expect broken_rule_from(before, "ann", state => drop_files(edit state, [25])) is none
+  expect broken_rule_from(before, "eve", state => drop_files(edit state, [25])) == rule
+
+  broken = broken_rule_from(before, "ann", state => {
+    drop_files(edit state, [25])
+    match each(0..4) {
+      0 => drop_files(edit state, [20])
+      1 => state.put_checkpoint(60, checkpoint_at(600))
+      2 => set_budget(edit state, 100)
+      else => set_limit(edit state, 60)
+    }
+  })
+
+  expect broken == rule
 }
 
 test "an engineer can't discard a file, even if the run already has the proposed budget" {
@@ -171,14 +197,15 @@ test "an engineer can't discard a file, even if the run already has the proposed
 }
 
 test "a change can't both unpin a checkpoint and discard it" {
-  expect broken_rule("ann", state => discard(edit state, 40))
-    == "pinned and branching checkpoints stay"
+  rule = "pinned and branching checkpoints stay"
+  expect broken_rule("ann", state => discard(edit state, 40)) == rule
+  expect broken_rule("ann", state => drop_files(edit state, [40])) == rule
 }
 
 test "a run's first and last checkpoints stay" {
-  step = each(10, 50)
-  expect broken_rule("ann", state => discard(edit state, step))
-    == "a run's first and last checkpoints stay"
+  (step, rule) = (each(10, 50), "a run's first and last checkpoints stay")
+  expect broken_rule("ann", state => discard(edit state, step)) == rule
+  expect broken_rule("ann", state => drop_files(edit state, [step])) == rule
 }
 
 // The sample's run has a byte of room, and this setting for auto-thin.
