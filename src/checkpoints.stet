@@ -201,11 +201,7 @@ fn download(
   run: Name,
   step: Step,
 ) {
-  file = database.read(request, state => {
-    found = state.as_reader(caller, group).find_run(state, run)
-    error.found(found.stored_checkpoint(state, step).file)
-  })
-
+  file = stored_file(caller, request, group, run, step)
   name = "{run}-{step}.checkpoint"
   out.abort_unless(
     1s,
@@ -220,7 +216,24 @@ fn download(
         edit stream,
       )
     },
-  )
+  ) catch e {
+    // If the file was discarded before it could be opened, a second look fails with 410.
+    if e.status == 503 { _ = stored_file(caller, request, group, run, step) }
+    fail e
+  }
+}
+
+fn stored_file(
+  caller: SignedIn<Text>,
+  request: Request,
+  group: Name,
+  run: Name,
+  step: Step,
+) -> attachments.File {
+  database.read(request, state => {
+    found = state.as_reader(caller, group).find_run(state, run)
+    error.found(found.stored_checkpoint(state, step).file)
+  })
 }
 
 fn is_still_member(caller: SignedIn<Text>, group: Name) -> Bool {

@@ -5,7 +5,7 @@ import server/access_test { Customer }
 import server/request_search
 import server/scenarios {
   Reply, TestClient, anonymous, as_user, becomes_true, close, consistently, count_files_containing,
-  kill, power_loss, start, wait, write_bytes,
+  kill, power_loss, set_disk_fault, start, wait, write_bytes,
 }
 import server/two_worlds
 
@@ -1027,6 +1027,93 @@ test "a discard frees its bytes from the group's quota" with scenarios {
       expect upload_step(eve, 50, 450).status() == 201
     },
   )
+}
+
+test "a discard leaves other files that have the same contents" with scenarios {
+  with_server(() => {
+    (ann, eve) = set_up_usual_wing()
+    expect upload(eve, wing, 25, 200, ten_bytes(20)).status() == 201
+    expect discard(ann, wing, 20).status() == 200
+    wait(1m)
+    expect eve.get("{wing}/checkpoints/25").body == ten_bytes(20)
+  })
+}
+
+test "a discard that races with a pin or a branch either wins or is refused" with scenarios {
+  with_server(() => {
+    (ann, eve) = set_up_usual_wing()
+    statuses = simulate(only: [], () => tasks.map_index(3, i => match i {
+      0 => discard(ann, wing, 20).status()
+      1 => set_pin(eve, wing, 20, true).status()
+      else => branch(eve, "flap", "wing", 20).status()
+    }))
+
+    expect (statuses, listed_files(eve).has(20)) is ([200, 410, 410], false)
+      | ([409, 200, 201], true)
+  })
+}
+
+test "of two discards and a thinning that race for a file, just one gets it" with scenarios {
+  with_server(() => {
+    (ann, eve) = set_up_usual_wing()
+    proposal = propose(ann, wing, 40)
+    statuses = simulate(only: [], () => tasks.map_index(3, i => {
+      if i == 0 { accept(ann, wing, proposal).status() } else { discard(ann, wing, 20).status() }
+    }))
+
+    expect statuses is [200, 410, 410] | [409, 200, 410] | [409, 410, 200]
+    expect listed_files(eve) == [0, 10, 30, 40] and eve.get(wing).int_at("stored_bytes") == 40
+  })
+}
+
+test "a download that races with a discard is whole or refused, and a later one is refused"
+    with scenarios {
+  with_server(() => {
+    (ann, eve) = set_up_usual_wing()
+    replies = simulate(only: [], () => tasks.map_index(2, i => {
+      if i == 0 { expect discard(ann, wing, 20).status() == 200 }
+      eve.get("{wing}/checkpoints/20")
+    }))
+
+    expect replies[0].status() == 410
+    expect replies[1].status() == 410 or replies[1].body == ten_bytes(20)
+  })
+}
+
+test "a discard that's refused for a full disk changes nothing" with scenarios {
+  with_server(() => {
+    (ann, eve) = set_up_usual_wing()
+    expect propose(ann, wing, 40).status() == 201
+    shown = wing_as_shown(eve)
+    set_disk_fault(:full)
+    expect discard(ann, wing, 20).status() == 507
+    set_disk_fault(:ok)
+    wait(1m)
+    expect wing_as_shown(eve) == shown and eve.get("{wing}/checkpoints/20").body == ten_bytes(20)
+  })
+}
+
+test "whatever fails, an acknowledged discard lasts, and no other file goes" with scenarios {
+  with_server(() => {
+    (ann, eve) = set_up_usual_wing()
+    retrying = ann.with_header("idempotency-key", "discard-20")
+    reply = simulate(() => {
+      sent = discard(retrying, wing, 20)
+      wait(1s)  // The server deletes the file in this time.
+      sent
+    })
+
+    kept = listed_files(eve)
+    expect kept == [0, 10, 30, 40] or (kept.size == 5 and reply.end is not :status(200))
+    expect ask_for(eve, "wing", 20).1 == if kept.has(20) { 20 } else { 10 }
+    for step in kept {
+      expect eve.get("{wing}/checkpoints/{step}").body == ten_bytes(step)
+    }
+
+    expect discard(retrying, wing, 20).status() == 200
+    expect eve.get("{wing}/checkpoints/20").status() == 410
+    expect becomes_true(5m, () => count_files_containing(ten_bytes(20)) == 0)
+  })
 }
 
 // ## The server against a plain model
