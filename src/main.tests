@@ -1134,6 +1134,7 @@ type Action =
   | branch(RunName, Few)
   | thin(Few)
   | auto_thin(Few?)
+  | discard(Few)
 
 type Actions = List<(Target, Action)> where it.size <= 24
 
@@ -1306,6 +1307,22 @@ fn thin_both(lead: TestClient, edit model: Model, target: Target, budget: Int) {
   model[target].budget = budget
 }
 
+fn discard_both(lead: TestClient, edit model: Model, target: Target, step: Int) {
+  reply = discard(lead, target.path(), step)
+  if model_refusal(model, target, step) is some(status) {
+    expect reply.status() == status
+    return
+  }
+
+  others = model[target].stored().filter(other => other != step)
+  if model_outcome(model[target], others) is none {
+    expect conflict_in(reply) == "must_stay"
+  } else {
+    expect reply.status() == 200
+    model[target].steps[step].bytes = none
+  }
+}
+
 fn contents_of(target: Target, step: Int, bytes: Int) -> Text {
   "{step}{target.name.name}{target.group.name}".first_bytes(bytes)
 }
@@ -1331,6 +1348,7 @@ fn act_on_both(lead: TestClient, edit model: Model, target: Target, action: Acti
       model[child] = ModelRun { origin: (target.name, step) }
     }
     :thin(size) => thin_both(lead, edit model, target, 5 * size)
+    :discard(step) => discard_both(lead, edit model, target, step)
     :auto_thin(limit) => {
       reply = if limit is some(seconds) {
         set_limit(lead, target.path(), seconds)
@@ -1354,6 +1372,7 @@ fn act_on_both(lead: TestClient, edit model: Model, target: Target, action: Acti
 fn compare_run(lead: TestClient, model: Model, target: Target) {
   shown = lead.get(target.path())
   expect shown.int_at("stored_bytes") == model[target].total()
+  expect shown.json_at("budget_bytes") == json.encode(model[target].budget)
   expect shown.json_at("max_recompute_seconds") == json.encode(model[target].limit)
 
   listed = lead.get("{target.path()}/checkpoints")
@@ -1429,6 +1448,19 @@ test "a run that thins itself agrees with the model" with scenarios {
   (budget, limit) = (each(2, 3, 4), each(2, 4, 7))
   var actions: List<(Target, Action)> = [(run, :thin(budget)), (run, :auto_thin(limit))]
   for i in 0..64 { actions.push((run, :upload(3 * i % 8, 3, (i + i / 8) % 8))) }
+  with_server(() => compare_with_model(actions))
+}
+
+test "a run that thins itself between a lead's discards agrees with the model" with scenarios {
+  set_time_limit(120s)
+
+  run = Target { group: each(Group.all), name: :wing }
+  var actions: List<(Target, Action)> = [(run, :thin(3)), (run, :auto_thin(each(2, 7)))]
+  for i in 0..32 {
+    actions.push((run, :upload(3 * i % 8, 3, i % 5)))
+    if i % 3 != 0 { actions.push((run, :discard(5 * i % 8))) }
+  }
+
   with_server(() => compare_with_model(actions))
 }
 
