@@ -103,6 +103,19 @@ def thin_long_run(times, sizes):
     return len(retained)
 
 
+def replace_bad_files(times, sizes):
+    """Discards files from the middle of the full run, all at once, and uploads them again."""
+    run, bad = f"{RUNS}/{LONG}", STEPS[COUNT // 2 :][:200]
+
+    def discard_all():
+        with ThreadPoolExecutor(16) as pool:
+            list(pool.map(lambda step: call("DELETE", f"{run}/checkpoints/{step}"), bad))
+
+    timed("200 discards", discard_all)
+    assert call("GET", f"{run}/steps/{bad[-1]}")["checkpoint"]["step"] == bad[0] - 1
+    assert upload_steps(LONG, bad, times, sizes) == []
+
+
 def check_worst(run, retained, times, worst):
     costs, source = [], STEPS[0]
     for step in STEPS:
@@ -157,6 +170,7 @@ try:
     times = dict(zip(STEPS, sorted(rng.randrange(MAX_NUMBER) for _ in STEPS)))
     sizes = {step: rng.randrange(1, 1000) for step in STEPS}
     timed("upload a long run", lambda: upload_long_run(times, sizes))
+    replace_bad_files(times, sizes)
     retained_count = thin_long_run(times, sizes)
 
     server.kill()
