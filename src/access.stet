@@ -266,6 +266,19 @@ pub fn FoundRun.put_and_thin(
 
 // Discards the file that a lead has named, and returns what's left of its checkpoint.
 pub fn FoundRun.discard_one(self, edit state: State, step: Step) -> Checkpoint {
+  // It's refused only if there's no such file or it must stay, and then nothing changes.
+  claim succeeds == (old state).may_discard(@key, [step])
+  claim if fails { identical(state, old state) }
+
+  // Just that file goes, and the run keeps its budget and its limit.
+  claim state.differs_only_in_run(old state, @key)
+  claim if succeeds {
+    state.has_discarded(old state, @key, [step], none)
+      and identical(state.checkpoint_at(@key, step), some(result))
+  }
+
+  claim if (old state).is_valid() { state.is_valid() }
+
   checkpoint = @stored_checkpoint(state, step)
   if checkpoint.is_branch_point { fail must_stay("A run branches from that checkpoint.") }
   if not state.is_between_others(@key, step) {
@@ -274,7 +287,17 @@ pub fn FoundRun.discard_one(self, edit state: State, step: Step) -> Checkpoint {
 
   if checkpoint.is_pinned { fail must_stay("That checkpoint is pinned. Unpin it first.") }
 
+  spec before = state
   @discard(edit state, [step], discarded_for: none)
+  prove if before.is_valid() { state.is_valid() } by {
+    prove before.has_its_ends(@key) and before.has_its_origin(@key) and before.has_right_total(@key)
+    prove every other: Step {
+      if before.is_inside(@key, other) { state.is_inside(@key, other) }
+    }
+
+    only_this_run_matters(before, state, @key)
+  }
+
   @checkpoint(state, step) else panic("checkpoints are never forgotten")
 }
 

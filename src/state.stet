@@ -202,8 +202,11 @@ fn State.is_in_order(self, key: RunKey, step: Step, compute_seconds: Seconds) ->
 }
 
 fn State.is_between_others(self, key: RunKey, step: Step) -> Bool {
-  @checkpoints.all().under(key).before(step_key(key, step)).limit(1).count() > 0
-    and @checkpoints.all().under(key).after(step_key(key, step)).limit(1).count() > 0
+  claim result == @is_inside(key, step)
+
+  first = @checkpoints.all().under(key).first() else return false
+  last = @checkpoints.all().under(key).reversed().first() else return false
+  first.key().2 < step < last.key().2
 }
 
 // This reads the proposal in place and searches by halves, since it's asked about each of its
