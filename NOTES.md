@@ -4,9 +4,9 @@
 - **Should a lead be able to discard a corrupt first, last or branching checkpoint?** They can't.
   The ticket for discarding a bad file makes no exception for these or for pinned ones, but SPEC.md
   and rule 1 say that they always stay, so all four get 409 `must_stay`. A pinned one can go once
-  it's unpinned, and an end once a step beyond it is uploaded. A corrupt step 0 or branch point stays
-  for good, and engineers are still sent to it. Letting a lead replace such a file would mend that,
-  but would change rule 6.
+  it's unpinned, and an end once a step beyond it is uploaded. A corrupt branch point stays for
+  good, as does an end with no step free beyond it, such as step 0, and engineers are still sent to
+  them. Letting a lead replace such a file would mend that, but would change rules 4 and 6.
 
 ## Rules that must always hold
 1. My run's first and last checkpoints, those that we pinned and those that a run branches from are

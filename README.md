@@ -2,8 +2,8 @@
 
 An HTTP service that stores simulation checkpoints and thins them to a budget. When a group's lead
 sets a run's budget, it proposes the files to retain, so that the longest recomputation of any
-discarded step is as short as it can be. Nothing is deleted until a lead accepts, or lets the run
-thin itself as its job uploads.
+discarded step is as short as it can be. Nothing is deleted until a lead accepts, lets the run thin
+itself as its job uploads, or discards a bad file.
 
 ## Running it
 
@@ -66,6 +66,23 @@ undone. The limit goes by the computing times that uploads report, and nothing c
 holds. So a faulty job or a leaked key can displace good files with useless ones. Pin those that you
 can't afford to lose.
 
+## Discarding a bad checkpoint
+
+A lead can throw out a corrupt file with `DELETE RUN/checkpoints/:step`, which needs no budget or
+proposal and can't be undone. It frees the file's bytes, and closes the run's open proposal.
+Engineers are then sent to the checkpoint before it, though a download that has begun goes on. The
+step still counts toward the longest recomputation, and a good copy can be uploaded with the same
+computing time.
+
+A run's first, last, pinned and branching checkpoints stay even if they're corrupt, and get 409
+`must_stay`. To discard a pinned one, unpin it. To discard the last, first upload a later step,
+resuming from a good checkpoint if need be. The first likewise needs an earlier step, and a branch
+point can never go.
+
+**Leads: auto-thin's limit doesn't bind your discard, but it still binds uploads.** If you leave a
+step that takes longer than the limit to recompute, later uploads that need room may get 409
+`over_recompute_limit`, until you restore the step or raise the limit.
+
 ## Routes
 
 `RUN` stands for `/groups/:group/runs/:run`. Callers send a bearer token. A compute job can use a
@@ -85,6 +102,7 @@ key instead, which works only on the routes marked "or key".
 | `PUT RUN/checkpoints/:step?compute_seconds=N` | member or key | Stores the body as a checkpoint, and says what it displaced |
 | `GET RUN/checkpoints/:step` | member or key | Downloads it, or answers 410 if it was discarded |
 | `PATCH RUN/checkpoints/:step` | member | Sets `{is_pinned}` |
+| `DELETE RUN/checkpoints/:step` | lead | Discards its file, and returns it as it's now listed. Answers 404 if it was never uploaded to this run, 410 if it's already discarded, or 409 if it must stay |
 | `GET RUN/checkpoints` | member | Lists them. A discarded one has null `bytes` |
 | `GET RUN/steps/:step` | member or key | Returns the `checkpoint` to resume from, `recompute_steps`, `recompute_seconds` and `is_exact` |
 | `POST RUN/proposal` | lead | Takes `{budget_bytes}`, and returns an `id`, `retain`, `discard`, `retained_bytes` and `worst_recompute_seconds`, or 422 if it's too small |
@@ -108,9 +126,11 @@ say nothing of a request that panics, which saves nothing.
 - An open proposal is right, as the next list says, for the run's checkpoints as they are now (3).
 - Only a lead sets a budget, and only as the open proposal says. A proposal closes when one of its
   run's checkpoints changes (4).
-- A file is discarded only by a lead, as the open proposal says, or along with storing an upload that
-  didn't fit a run with auto-thin on. After such an upload, no step that the run ever had takes
-  longer to recompute than the limit. Only a lead changes that setting (4).
+- A file is discarded only by a lead, or along with storing an upload that didn't fit a run with
+  auto-thin on. After such an upload, no step that the run ever had takes longer to recompute than
+  the limit. Only a lead changes that setting (4).
+- Apart from such an upload, a lead discards either as the open proposal says, or else one file, with
+  no change to any other checkpoint or to the run's budget or limit (4).
 - Only a group's members change its runs, checkpoints or proposals. Only its leads set its roles
   once an admin has created it, and it always has a lead (7).
 - A checkpoint keeps its computing time, and a stored file is never swapped for another.
@@ -133,6 +153,11 @@ say nothing of a request that panics, which saves nothing.
 - It keeps its own file, and discards just the steps in `discarded`, which it marks with its own.
 - If there are any, they and `worst_recompute_seconds` are those of a right proposal, as above, at the
   run's budget and with the upload pinned.
+
+**Proved of a lead's discard** (4, `discard_one` in src/access.stet):
+- Just the named file goes. The step keeps its computing time, and the run its budget and limit.
+- It refuses a step only if that has no file, or is first, last, pinned or branched from. It then
+  changes nothing.
 
 **Proved of the answer for a step,** from the stored rows (5, src/step_rules.stet):
 - It names the nearest stored checkpoint at or before the step, among the run's own and its
@@ -166,6 +191,8 @@ write is also checked against `State.rules`, even where that's proved, except fo
   starts with auto-thin off, and an upload isn't left pinned.
 - That an upload is judged both before its body and after it, that one that's cut off or refused
   discards nothing, and that the quota counts what's left after its discards.
+- That an acknowledged discard outlasts a crash, and its step then gets 410 (8). That it frees the
+  quota and the disk, that a key can't ask for one, and that other refusals of one change nothing.
 - That the largest run fits the server's limits on one thinning.
 - That no reader or crash finds an upload's thinning half done.
 - That files come back intact after crashes and disk faults (6), races between callers, and keys.
@@ -176,3 +203,4 @@ a 4-core machine, a proposal for such a run took up to 0.3 s, and so did each up
 few files. Discarding nearly all of it, by a proposal or by one upload, took 4 to 10 s. Other writes
 wait for all of those. The group's uploads then waited as long again while the files were deleted.
 The server used 450 MB of memory at most. The largest file that has been tried by hand is 40 GiB.
+A lead's discards of 200 files from such a run took about 0.1 s in all.
