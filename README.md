@@ -117,47 +117,53 @@ with its `etag` in `If-Range`.
 ## How sure it is
 
 The numbers are those of the rules in NOTES.md. The proofs take the store's library at its word, and
-say nothing of a request that panics, which saves nothing.
+say nothing of a request that panics, which saves nothing. They share three more gaps:
+- The longest recomputation counts only steps that were once uploaded. A step between two of them
+  can cost far more than a proposal shows, or than auto-thin's limit.
+- They trust sign-in to name the caller, and count a key as the member who made it. That a lead's key
+  can't do what only a lead may is only tested.
+- That each route acts on the run, step, budget, limit or pin that it was sent is only tested.
 
 **Proved for every route,** including any that's added later, on a server that started out empty
 (src/validity.stet, and `State.rules` in src/state.stet):
 - A run's first, last, pinned and branching checkpoints are never discarded (1).
 - A run's total is the size of its files, and no route takes it over the run's budget (2).
-- An open proposal is right, as the next list says, for the run's checkpoints as they are now (3).
+- An open proposal is never out of date: the next list holds for the run as it is now (3).
 - Only a lead sets a budget, and only as the open proposal says. A proposal closes when one of its
   run's checkpoints changes (4).
 - A file is discarded only by a lead, or along with storing an upload that didn't fit a run with
-  auto-thin on. After such an upload, no step that the run ever had takes longer to recompute than
-  the limit. Only a lead changes that setting (4).
-- Apart from such an upload, a lead discards either as the open proposal says, or else one file, with
-  no change to any other checkpoint or to the run's budget or limit (4).
+  auto-thin on. Such an upload leaves the longest recomputation within the limit, though a lead may
+  later go over it. Only a lead changes that setting (4).
+- A lead discards either files that the open proposal lists, or a single file. Discarding a single
+  file changes no other checkpoint, nor the run's budget or limit (4).
 - Only a group's members change its runs, checkpoints or proposals. Only its leads set its roles
   once an admin has created it, and it always has a lead (7).
-- A checkpoint keeps its computing time, and a stored file is never swapped for another.
+- A checkpoint keeps its computing time, and its file is never overwritten. But once a step is
+  discarded, it can be uploaded again with different contents.
 
 **Proved of the proposal that a lead sees** (src/proposal_rules.stet):
 - Each stored file is in just one of `retain` and `discard`, and the first, last, pinned and
   branching checkpoints are retained.
 - `retained_bytes` is the size of the retained files. They fit the budget, and no discarded file
   would have fitted too.
-- `worst_recompute_seconds` is exact, and no other choice within the budget has a shorter one. It
-  counts only steps that were once uploaded, so a step between two of them can cost more.
+- `worst_recompute_seconds` is exact, and no other choice within the budget has a shorter one.
 - The search refuses a budget only if no choice fits it. The size in that refusal is only tested.
 - Accepting an open proposal by its id discards just its files, and leaves the run with its budget
   and its `retained_bytes`. No other id is accepted.
 
 **Proved of an upload** (3 and 4, src/room.stet, and `store` in src/checkpoints.stet):
-- One that fits discards nothing, and isn't refused for the run's budget or limit.
-- With auto-thin on, it's refused for those only if no choice that keeps it meets both. Which refusal
-  it gets, and the figures in it, are only tested.
-- It keeps its own file, and discards just the steps in `discarded`, which it marks with its own.
-- If there are any, they and `worst_recompute_seconds` are those of a right proposal, as above, at the
-  run's budget and with the upload pinned.
+- One that fits passes the check for room, and discards nothing.
+- With auto-thin on, that check refuses it only if no choice that keeps it meets both the budget and
+  the limit. Which refusal it gets, and the figures in it, are only tested.
+- It keeps its own file, and discards just the steps in `discarded`. Each of those gets the upload's
+  step as its `discarded_for`.
+- If it discards any, its choice and `worst_recompute_seconds` meet the rules for a proposal above,
+  at the run's budget and with the upload counted as pinned.
 
 **Proved of a lead's discard** (4, `discard_one` in src/access.stet):
 - Just the named file goes. The step keeps its computing time, and the run its budget and limit.
 - It refuses a step only if that has no file, or is first, last, pinned or branched from. It then
-  changes nothing.
+  changes nothing. Whether that refusal is 404, 409 or 410 is only tested.
 
 **Proved of the answer for a step,** from the stored rows (5, src/step_rules.stet):
 - It names the nearest stored checkpoint at or before the step, among the run's own and its
@@ -173,20 +179,20 @@ private, so a route can't read a run without first passing the check for its gro
   refusal, whatever is stored and whether or not the group exists.
 - What it then lets a route look up doesn't depend on other groups, and the lists and counts have
   only this group's rows.
-- Any route that sends a file by `attachments.send` repeats a check while it does. That the check
-  stops someone who has left the group, and nobody else, is only tested.
-- This stops at sign-in, which is trusted to name the caller, and it says nothing of timing. That a
-  page's cursor and the check of an upload's computing time ignore other groups is only tested. A new
-  function in src/access.stet needs a claim of its own.
+- A download keeps repeating a check while it's sent. That this stops someone who has left the group,
+  and nobody else, is only tested.
+
+These proofs don't cover how long a reply takes, or the saved reply that a retry gets under its
+idempotency key. That a page's cursor and the check of an upload's computing time ignore other groups
+is only tested. A new function in src/access.stet needs a claim of its own.
 
 **Checked as it runs, and not proved:** that computing time never goes back. Each write is refused
 if it would, and a proposal or an answer for a step first checks that the run is in order. Every
 write is also checked against `State.rules`, even where that's proved, except for auto-thin's limit.
 
 **Only tested:**
-- That each route passes on the run, step, budget, limit or pin that it was sent, that valid
-  uploads, pins and branches are accepted, and that lists leave nothing out. Generated requests are
-  compared with a plain model.
+- That valid uploads, pins and branches are accepted, and that lists leave nothing out. Generated
+  requests are compared with a plain model.
 - That a pin stays on until a member takes it off, and auto-thin until a lead does. That a new run
   starts with auto-thin off, and an upload isn't left pinned.
 - That an upload is judged both before its body and after it, that one that's cut off or refused
