@@ -59,3 +59,58 @@ You've already settled these three, and they behave as NOTES.md says:
 - A lowered quota, a chain of 20,000 branches, and slow/longest_run.sh.
 
 I didn't try a disk that's really full, or a file over 6 GB.
+
+## 2027-01-07, at 557bf5f (a second look at the same code)
+
+I looked where the review above didn't, and found one more bug. Its bug is still open too.
+
+### Bug: spare room goes to the start of a run, and isn't spread over it
+**Input.** Files have 10 bytes.
+- (a) Upload steps 0 to 100, 60 seconds apart, and propose a budget of 610.
+- (b) Upload step 0 at 0 seconds, step 1 at 36000, and steps 2 to 601, each 60 seconds after the one
+  before. Accept a budget of 3020, which retains step 0 and the odd steps. A lead discards step 1.
+  Accept a budget of 1520, and ask for step 600.
+
+**Right answer.** NOTES.md says that where choices tie, the smallest is topped up with files "spread
+over the run". In (a) the smallest is the even steps, so ten odd steps from all along the run should
+join them. In (b) it's steps 0, 3 and 601, with room for 149 more. Retaining 7, 11, 15 and so on to
+599 fits, has the same worst, and leaves no step after 3 costing over 180 seconds.
+
+**What it did.** In (a) it added steps 1, 3, 5 and so on to 19, all in the first fifth of the run. In
+(b) it retained every file up to step 301, and deleted every one from 303 to 599. Step 600 then
+resumes from 301, at a cost of 17,940 seconds. The longest recomputation is still the least possible,
+so rule 3 holds, and the proposal does list what will go.
+
+### For the owner to decide
+The run is the ticket's usual one.
+1. **A file that a lead discarded can come straight back** (rule 8). NOTES.md says that a new file's
+   bytes aren't compared with the old one's, and that an upload is judged when it finishes. I began two
+   uploads of one corrupt file as step 25, as a job and its retry might. The first got 201, a lead
+   discarded it, and the second then got 201. Engineers were sent to the corrupt bytes again. Sending
+   the old file afresh does the same, as a script that uploads a whole folder would. If both uploads
+   have one idempotency key, the file stays discarded.
+2. **A job that's uploading can keep a lead from setting its budget.** Each upload closes the proposal,
+   even one that discards nothing and still has room, so accepting gets `not_open`. Auto-thin can't be
+   turned on until there's a budget. The lead has to read and accept between two uploads.
+3. **A removed member's open upload also goes on taking disk, with no quota set.** Whoever fixes the
+   first review's bug should try this too. Bo's key began a chunked upload to a run with a budget of 60
+   bytes, and a lead removed him. It wrote 2 GB to the server's disk over the next 41 s, until I ended
+   it. Only then did it get 404, and free the space. Every group shares that disk.
+4. **Removing a member doesn't end their keys.** Bo's old key worked again once he was added back. Only
+   he can list or revoke it, so a lead can't be rid of a leaked key without his help, and keep him.
+
+### What I tried, on the built server, with no fault found
+- Data from the release before auto-thin, with an open proposal, and going back to that release, which
+  refuses to start. A second server on the same data, and the files' folder missing or behind a link.
+- The store's own files cut short, altered or removed. It either lost nothing or refused to start,
+  except that a journal cut short after a kill starts from what's left, with a line in the log.
+- Partial, multipart, compressed and badly framed uploads, HTTP/1.0, HEAD, ranges and conditions.
+- A 12 GiB file: its upload, a retry, a kill, a whole and a resumed download, and its discard.
+- A write that fails partway, by a limit on file size, and 400 uploads at once with 256 descriptors.
+- On a run of 99,000 checkpoints, 500 requests for a step at once (24 got 503), 300 uploads at once that
+  each thinned it, and a stop or a kill during or just after an upload that displaced nearly every file.
+- 100,000 runs in a group, listed in pages, and 2,000 uploads to a run that thins itself to 20 files.
+
+I didn't count these as bugs: a made-up cursor such as `?from=20` gets the first page and no error, a
+wrong `Content-Digest` on an upload is ignored, and `curl -C -` can't resume a download, since it
+sends no `If-Range`. I didn't try a disk that's really full, or backups.
