@@ -731,10 +731,10 @@ fn is_conflict(response: Str, code: Str) -> Bool {
   response.starts_with("HTTP/1.1 409") and response.contains(json.quote(code))
 }
 
-// Sends just the headers of an upload of step 40.
-fn begin_upload(key: Reply, size_header: Str) -> Text {
+// Sends just the headers of an upload at 400 seconds.
+fn begin_upload(key: Reply, size_header: Str, step: Int = 40) -> Text {
   send(
-    "PUT {wing}/checkpoints/40?compute_seconds=400 HTTP/1.1\r\nhost: 127.0.0.1\r\n"
+    "PUT {wing}/checkpoints/{step}?compute_seconds=400 HTTP/1.1\r\nhost: 127.0.0.1\r\n"
       + "authorization: Bearer {key.text_at("key")}\r\n{size_header}\r\n\r\n"
   )
 }
@@ -1113,6 +1113,36 @@ test "whatever fails, an acknowledged discard lasts, and no other file goes" wit
     expect discard(retrying, wing, 20).status() == 200
     expect eve.get("{wing}/checkpoints/20").status() == 410
     expect becomes_true(5m, () => count_files_containing(ten_bytes(20)) == 0)
+  })
+}
+
+// ## A removed member's uploads
+
+fn remove_eve(lead: TestClient) {
+  expect lead.delete("/groups/aero/members/eve").status() == 204
+}
+
+test "a removed member's open upload gives back the group's quota" with scenarios {
+  settings = ["ADMIN_NAME=root", "ADMIN_PASSWORD=root password", "GROUP_QUOTA_BYTES=100000000"]
+  scenarios.run(main, settings: settings, () => {
+    (ann, eve) = set_up_usual_wing()
+    key = create_key(eve, "eve")
+    expect begin_upload(key, "content-length: 100000000", step: 45) == "" and send("a") == ""
+    remove_eve(ann)
+    wait(5s)
+    expect upload_step(ann, 50, 450).status() == 201
+    expect ann.get("{wing}/checkpoints/45").status() == 404
+    expect upload_step(job_with(key), 45, 400).status() == 404
+  })
+}
+
+test "a removed member's retry of an upload is told that it was done" with scenarios {
+  with_server(() => {
+    (ann, eve) = set_up_wing()
+    retrying = eve.with_header("idempotency-key", "step-0")
+    expect upload_step(retrying, 0, 0).status() == 201
+    remove_eve(ann)
+    expect conflict_in(upload_step(retrying, 0, 0)) == "already_done"
   })
 }
 
