@@ -19,8 +19,10 @@ import ./runs
 import ./state { admin_role, database }
 import ./steps
 
-// A download can last for days, so whichever route sends a file has to keep checking its reader.
+// A transfer can last for days, so whichever route sends or takes a file has to keep checking its
+// caller.
 claim before attachments.send(_) inside http.Stream.abort_unless { true }
+claim before attachments.receive(_) inside http.Stream.abort_unless { true }
 
 fn add_routes(edit router: http.Router<Text>) {
   accounts.add_routes(edit router)

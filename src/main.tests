@@ -1136,6 +1136,44 @@ test "a removed member's open upload gives back the group's quota" with scenario
   })
 }
 
+// Sends a piece of an upload every second for this long. Returns false once the server has ended
+// it.
+fn goes_on(seconds: Int, piece: Str) -> Bool {
+  for _ in 0..seconds {
+    reply = write_bytes("job", piece, 1s)
+    if reply.is_closed() or not reply.bytes().is_empty() {
+      expect not reply.bytes().starts_with("HTTP/1.1 2")
+      return false
+    }
+  }
+
+  true
+}
+
+test "any upload goes on while its sender is a member, and ends once they're removed"
+    with scenarios {
+  with_server(() => {
+    (ann, eve) = set_up_usual_wing()
+    key = create_key(eve, "eve")
+    (size_header, piece) =
+      each(("content-length: 1000", "a"), ("transfer-encoding: chunked", "1\r\na\r\n"))
+
+    // A repeat's body is read too, to compare it with the first.
+    if each(false, true) {
+      first = job_with(key).with_header("idempotency-key", "step-45")
+      expect upload(first, wing, 45, 400, "a".repeat(1_000)).status() == 201
+    }
+
+    shown = wing_as_shown(ann)
+    expect begin_upload(key, "idempotency-key: step-45\r\n{size_header}", step: 45) == ""
+    expect ann.put("/groups/aero/members/eve", `{"role":"lead"}`).status() == 204
+    expect goes_on(each(1, 40), piece)
+    remove_eve(ann)
+    expect not goes_on(4, each(piece, ""))
+    expect wing_as_shown(ann) == shown
+  })
+}
+
 test "a removed member's retry of an upload is told that it was done" with scenarios {
   with_server(() => {
     (ann, eve) = set_up_wing()
