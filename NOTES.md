@@ -27,6 +27,8 @@
    after a crash.
 7. Nobody outside my group sees or changes our runs.
 8. Once a lead's discard is acknowledged, nobody is sent to that file again, even after a crash.
+9. Five seconds after I remove someone, they have no hold on my group's uploads, its quota or the
+   disk.
 
 ## Other rules
 - A run has no budget until a lead accepts one. Raising a budget takes a proposal too.
@@ -66,6 +68,8 @@
 - Accounts and groups aren't recovered: a password can't be changed or reset, and an admin can't
   give a group a new lead.
 - A key acts as the member who made it, so it loses a group when they do.
+- An open upload gets 404 about a second after its sender leaves the group, unless they've been
+  added back by then, and its connection is closed.
 - A download stops about a second after its reader leaves the group, and within 30 s of a logout
   or of their key being revoked. One that has begun goes on if its file is discarded.
 - Nobody can sign up with a name that has an @ after its first character.

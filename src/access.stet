@@ -14,10 +14,12 @@ pub check Membership { pub readonly group: Text }
 // Shows that the caller is in this run's group.
 pub check FoundRun { pub readonly key: RunKey }
 
-// Someone else's group gets 404, as if it didn't exist. This is private so that a route can't
-// choose whose id to pass.
+// Someone else's group gets 404, as if it didn't exist.
+pub fn not_in_group() -> error.Error { error.not_found("You aren't in such a group.") }
+
+// This is private so that a route can't choose whose id to pass.
 fn State.admit(self, user_id: Str, group: Str) -> Membership {
-  if @role(group, user_id) is none { fail error.not_found("You aren't in such a group.") }
+  if @role(group, user_id) is none { fail not_in_group() }
   Membership { group }
 }
 

@@ -11,7 +11,7 @@ import ./history { Seconds, Step, upload_entry }
 import ./proposals
 import ./room
 import ./runs { Paging }
-import ./state { Checkpoint, database, FoundRun, Name, Proposal, State }
+import ./state { Checkpoint, database, FoundRun, Name, not_in_group, Proposal, State }
 
 const max_file_bytes = 1 << 40
 pub const max_checkpoints_per_run = 100_000
@@ -75,30 +75,51 @@ fn upload(
   progress: Progress,
 ) {
   declared_bytes = request.header("content-length")?.to_int()
-  attachments.receive(
-    request,
-    rules.caller(caller),
-    database.upload_folder(),
-    max_file_bytes,
-    edit out,
-    database,
-    // This runs before the body is read, to save sending a huge file in vain, and again in the
-    // change that saves it.
-    (state, tx) => {
-      found = state.as_member(tx, group).find_run(state, run)
-      check_upload(state, found, step, progress.compute_seconds)
-      if declared_bytes is some(bytes) {
-        _ = room.thinning_for(state, found, step, progress.compute_seconds, bytes)
-      }
 
-      group
+  // An upload ends when its sender is removed. One that an outsider begins takes no quota or disk,
+  // so it's left to get its 404, or its 409 if it's a repeat.
+  was_member = is_member(caller, group)
+  out.abort_unless(
+    1s,
+    () => not was_member or is_member(caller, group),
+    stream => {
+      attachments.receive(
+        request,
+        rules.caller(caller),
+        database.upload_folder(),
+        max_file_bytes,
+        edit stream,
+        database,
+        // This runs before the body is read, to save sending a huge file in vain, and again in the
+        // change that saves it.
+        (state, tx) => {
+          // Even if they've just joined, since nothing would end this upload if they left again.
+          if not was_member { fail not_in_group() }
+          found = state.as_member(tx, group).find_run(state, run)
+          check_upload(state, found, step, progress.compute_seconds)
+          if declared_bytes is some(bytes) {
+            _ = room.thinning_for(state, found, step, progress.compute_seconds, bytes)
+          }
+
+          group
+        },
+        (state, tx, file) => {
+          found = state.as_member(tx, group).find_run(state, run)
+          checkpoint = Checkpoint {
+            run: found.key,
+            compute_seconds: progress.compute_seconds,
+            file,
+          }
+
+          Created(store(edit state, found, step, checkpoint)).respond()
+        },
+      )
     },
-    (state, tx, file) => {
-      found = state.as_member(tx, group).find_run(state, run)
-      checkpoint = Checkpoint { run: found.key, compute_seconds: progress.compute_seconds, file }
-      Created(store(edit state, found, step, checkpoint)).respond()
-    },
-  )
+  ) catch e {
+    // One that was cut off gets the same answer as one that finished just after the removal.
+    if e.status == 504 and not is_member(caller, group) { fail not_in_group() }
+    fail e
+  }
 }
 
 fn store(edit state: State, run: FoundRun, step: Step, checkpoint: Checkpoint) -> UploadView {
@@ -205,7 +226,7 @@ fn download(
   name = "{run}-{step}.checkpoint"
   out.abort_unless(
     1s,
-    () => is_still_member(caller, group),
+    () => is_member(caller, group),
     stream => {
       attachments.send(
         request,
@@ -236,7 +257,7 @@ fn stored_file(
   })
 }
 
-fn is_still_member(caller: SignedIn<Text>, group: Name) -> Bool {
+fn is_member(caller: SignedIn<Text>, group: Name) -> Bool {
   _ = database.state().as_reader(caller, group) catch _ { return false }
   true
 }

@@ -1131,6 +1131,7 @@ test "a removed member's open upload gives back the group's quota" with scenario
     remove_eve(ann)
     wait(5s)
     expect upload_step(ann, 50, 450).status() == 201
+    expect send("").starts_with("HTTP/1.1 404")
     expect ann.get("{wing}/checkpoints/45").status() == 404
     expect upload_step(job_with(key), 45, 400).status() == 404
   })
