@@ -1185,6 +1185,59 @@ test "a removed member's retry of an upload is told that it was done" with scena
   })
 }
 
+// ## Spare room
+
+// Uploads steps `first` to `last`, a minute apart.
+fn upload_each_minute(client: TestClient, first: Int, last: Int, first_seconds: Int) {
+  for step in first..=last {
+    seconds = first_seconds + 60 * (step - first)
+    expect upload(client, wing, step, seconds, "ten bytes.").status() == 201
+  }
+}
+
+test "a proposal and an upload both spread spare room over the run" with scenarios {
+  set_time_limit(120s)
+
+  with_server(() => {
+    (ann, eve) = set_up_wing()
+    upload_each_minute(eve, 0, 100, 0)
+    (discarded, worst) = if each(true, false) {
+      proposal = propose(ann, wing, 610)
+      steps = json.decode<List<Int>>(proposal.json_at("discard"))
+      expect steps.all(step => step % 2 == 1)
+      (steps, some(proposal.int_at("worst_recompute_seconds")))
+    } else {
+      expect accept(ann, wing, propose(ann, wing, 1_010)).status() == 200
+      expect set_limit(ann, wing, 60).status() == 200
+      displaced_by(upload(eve, wing, 101, 6_060, "a".repeat(400)))
+    }
+
+    expect discarded.size == 40 and worst == 60
+    for first in 0..=100 {
+      expect discarded.count(step => first <= step < first + 11) < 6
+    }
+  })
+}
+
+test "one costly step doesn't leave the rest of a run without files" with scenarios {
+  set_time_limit(120s)
+
+  with_server(() => {
+    (ann, eve) = set_up_wing()
+    expect upload_step(eve, 0, 0).status() == 201
+    upload_each_minute(eve, 1, 601, 36_000)
+    expect accept(ann, wing, propose(ann, wing, 3_020)).status() == 200
+    expect discard(ann, wing, 1).status() == 200
+
+    proposal = propose(ann, wing, 1_520)
+    retained = json.decode<List<Int>>(proposal.json_at("retain"))
+    expect retained.size == 152 and [0, 3, 601].all(step => retained.has(step))
+    expect proposal.int_at("worst_recompute_seconds") == 36_060
+    expect accept(ann, wing, proposal).status() == 200
+    for step in 3..=601 { expect ask_for(eve, "wing", step).2 <= 300 }
+  })
+}
+
 // ## The server against a plain model
 //
 // This covers what the proofs leave out: what each route does with its inputs and puts in its
