@@ -41,7 +41,7 @@ type Small = Int where 0 <= it <= 12
 type Kind = plain | also_plain | discarded | pinned | branch_point
 type Samples = List<(Small, Small, Kind)> where it.size <= 9
 
-fn history_of(samples: Samples) -> List<Entry> {
+fn history_of(samples: [(Small, Small, Kind)]) -> List<Entry> {
   var history = List<Entry>(), compute_seconds = 0
   for step, (seconds, bytes, kind) in samples {
     compute_seconds += seconds
@@ -101,6 +101,57 @@ test "it does as well as trying every choice, at every budget" (samples: Samples
     expect bytes <= budget and longest == best and chosen.worst_seconds == best
     for at, entry in history {
       if entry.is_stored and not chosen.retains[at] { expect bytes + entry.bytes > budget }
+    }
+  }
+}
+
+// ## Spare room
+
+// Checks README.md's bound on discards in a row, for a history whose files all have this size.
+fn check_spread(history: [Entry], file_bytes: Int, budget: ByteCount) {
+  require is_valid(history)
+
+  chosen = plan(history, budget)
+  smallest = smallest_within(history, budget, chosen.worst_seconds) else panic("the plan fits")
+  left_out = history.filter(entry => entry.is_stored and not smallest[entry.step])
+  room_for = (budget - total_bytes(history, smallest)) / file_bytes
+  var in_a_row = 0
+  for entry in left_out {
+    in_a_row = if chosen.retains[entry.step] { 0 } else { in_a_row + 1 }
+    if room_for >= 1 { expect in_a_row <= left_out.size.ceil_div(room_for) }
+  }
+}
+
+test "files of one size are spread, however many are left out and however much room there is" {
+  history = history_at(List.filled(each(2..=60), 0)).map(entry => Entry { ..entry, bytes: 7 })
+  for budget in 14..=7 * history.size { check_spread(history, 7, budget) }
+}
+
+// Repeats a pattern, since a regular run is what a regular way of choosing may get wrong.
+fn repeated<T: Copy>(pattern: [T], count: Size) -> List<T> {
+  List.filled_by(count * pattern.size, at => pattern[at % pattern.size])
+}
+
+test "files of one size are spread in any run, at every budget" (pattern: Samples) {
+  history = history_of(repeated(pattern, 12)).map(entry => Entry { ..entry, bytes: 3 })
+  must_stay = history.count(entry => is_protected(history, entry.step))
+  for budget in 3 * must_stay..=3 * history.size { check_spread(history, 3, budget) }
+}
+
+type Sizes = List<Small> where 1 <= it.size <= 9
+
+test "with mixed sizes, each quarter of a run gets about a quarter of the room" (pattern: Sizes) {
+  // One kind of run also has files that are too large for any of these budgets.
+  quarter = repeated(pattern.map(bytes => bytes + 1) + List.filled(each(0, 1), 9_000), 20)
+  sizes = [0] + repeated(quarter, 4) + [0]
+  history =
+    List.filled_by(sizes.size, at => Entry { step: at, compute_seconds: 0, bytes: sizes[at] })
+  largest = 1 + (pattern.max() else panic("it isn't empty"))
+  for room in 0..=80 * pattern.sum(bytes => bytes + 1) by 37 {
+    retains = plan(history, room).retains
+    for part in history[1..history.size - 1].chunks(quarter.size) {
+      kept = part.filter(entry => retains[entry.step]).sum(entry => entry.bytes)
+      expect (kept - room / 4).abs() <= 2 * largest
     }
   }
 }
