@@ -29,6 +29,8 @@
 8. Once a lead's discard is acknowledged, nobody is sent to that file again, even after a crash.
 9. Five seconds after I remove someone, they have no hold on my group's uploads, its quota or the
    disk.
+10. Spreading spare room never lengthens the longest recomputation, goes over the budget, or discards
+    a file that would still fit.
 
 ## Other rules
 - A run has no budget until a lead accepts one. Raising a budget takes a proposal too.
@@ -46,7 +48,7 @@
 - The `checkpoint` in the answer for a step only says where to resume, so it has no `discarded_for`.
 - A budget counts only the run's own files. A branch's origin counts against its parent.
 - Where several choices tie, the one with the fewest bytes is topped up with files that still fit,
-  spread over the run.
+  spread over the run as README.md says.
 - Uploads may arrive in any order, but a later step can't report less computing time. A stored step
   can't be replaced, and an empty file is refused. To redo steps, or to get past one that reported
   the wrong time, branch from an earlier checkpoint.

@@ -50,6 +50,14 @@ curl -s $run/auto-thin --oauth2-bearer $ann -X PUT --json '{"max_recompute_secon
 curl -s "$run/checkpoints/700?compute_seconds=420" --oauth2-bearer $ann -T restart.bin
 ```
 
+## Spare room
+
+A thinning finds the smallest choice of files that has the shortest longest recomputation. It then
+tops that up with files that still fit, spread over the run. If that choice leaves out n files of one
+size, and there's room for k of them, at least one, then at most n/k of those n, rounded up, are
+discarded in a row. **That bound is only for one size.** With mixed sizes, each part of the run gets
+back roughly the same share of its bytes, with no bound on the gaps.
+
 ## A run that thins itself
 
 An upload that doesn't fit its run's budget gets 409 `over_budget`, unless a lead has turned on

@@ -187,8 +187,8 @@ fn retain(history: [Entry], edit retains: List<Bool>, at: Size) {
   retains[at] = true
 }
 
-// Discarding can't be undone, so this takes back each file that still fits. It goes over the run in
-// ever finer strides, to spread them out.
+// Discarding can't be undone, so this takes files back until no more fit. One pass is enough if
+// they all have one size. Otherwise it may leave room, which the next spreads over the run again.
 fn fill_budget(history: [Entry], budget: ByteCount, edit retains: List<Bool>) {
   proved require fits(history, retains, budget)
   claim fits(history, retains, budget)
@@ -202,27 +202,50 @@ fn fill_budget(history: [Entry], budget: ByteCount, edit retains: List<Bool>) {
     }
   }
 
-  var room = budget - total_bytes(history, retains), stride = 1
-  while 2 * stride < history.size { stride *= 2 }
-  while stride >= 1 {
-    invariant is_allowed(history, retains) and room == budget - bytes_of(history, retains) >= 0
+  loop {
+    room = budget - total_bytes(history, retains)
+    candidates = List
+      .filled_by(history.size, at => at)
+      .filter(at => history[at].is_stored and not retains[at] and history[at].bytes <= room)
+    if candidates.is_empty() { return }
 
-    invariant stride >= 1 or every i in 0..history.size {
-      if history[i].is_stored and not retains[i] { history[i].bytes > room }
+    retain_evenly(history, candidates, room, edit retains)
+  }
+}
+
+// Walks the candidates, and retains each one that leaves the room used up no faster than their
+// bytes go by. Of n files of one size, with room for k, it skips at most n / (k + 1) in a row.
+fn retain_evenly(history: [Entry], candidates: [Int], room: ByteCount, edit retains: List<Bool>) {
+  proved require is_allowed(history, retains)
+  proved require every i, at in candidates {
+    0 <= at < history.size
+      and history[at].is_stored
+      and not retains[at]
+      and every earlier in 0..i { candidates[earlier] < at }
+  }
+
+  claim is_allowed(history, retains)
+  claim bytes_of(history, retains) <= bytes_of(history, old retains) + room
+  claim every i in 0..history.size {
+    if (old retains)[i] { retains[i] }
+  }
+
+  sizes = candidates.map(at => history[at].bytes)
+  total = sizes.sum()
+
+  // The pace is in whole files, and is (k + 1) / (n + 1), since k files leave k + 1 gaps.
+  unit = max(sizes.min() else return, 1)
+  (paced_room, paced_total) = ((room / unit + 1) * unit, total + unit)
+  var passed = 0, spent = 0
+  for at in candidates {
+    bytes = history[at].bytes
+    passed += bytes
+
+    // The last may use all that's left, so a pass always retains something.
+    is_due = passed == total or spent + bytes <= i128(paced_room) * passed / paced_total
+    if is_due and spent + bytes <= room {
+      retain(history, edit retains, at)
+      spent += bytes
     }
-
-    for at in 0..history.size {
-      invariant stride > 1 or every i in 0..at {
-        if history[i].is_stored and not retains[i] { history[i].bytes > room }
-      }
-
-      entry = history[at]
-      if at % stride == 0 and entry.is_stored and not retains[at] and entry.bytes <= room {
-        retain(history, edit retains, at)
-        room -= entry.bytes
-      }
-    }
-
-    stride /= 2
   }
 }

@@ -141,17 +141,27 @@ test "files of one size are spread in any run, at every budget" (pattern: Sample
 type Sizes = List<Small> where 1 <= it.size <= 9
 
 test "with mixed sizes, each quarter of a run gets about a quarter of the room" (pattern: Sizes) {
-  // One kind of run also has files that are too large for any of these budgets.
+  // One kind of run also has files that are too large for nearly all of these budgets.
   quarter = repeated(pattern.map(bytes => bytes + 1) + List.filled(each(0, 1), 9_000), 20)
   sizes = [0] + repeated(quarter, 4) + [0]
   history =
     List.filled_by(sizes.size, at => Entry { step: at, compute_seconds: 0, bytes: sizes[at] })
-  largest = 1 + (pattern.max() else panic("it isn't empty"))
   for room in 0..=80 * pattern.sum(bytes => bytes + 1) by 37 {
     retains = plan(history, room).retains
+    largest = sizes.filter(bytes => bytes <= room).max() else panic("the ends fit")
     for part in history[1..history.size - 1].chunks(quarter.size) {
       kept = part.filter(entry => retains[entry.step]).sum(entry => entry.bytes)
       expect (kept - room / 4).abs() <= 2 * largest
     }
   }
+}
+
+test "files are spread evenly even if they grow or shrink partway through the run" {
+  (early, late) = each((10, 100), (100, 10))
+  history = history_at(List.filled(102, 0))
+    .map(entry => Entry { ..entry, bytes: if entry.step <= 50 { early } else { late } })
+
+  // Beyond the ends, that's room for a tenth of the bytes.
+  retains = plan(history, 110 + 550).retains
+  for first in 0..=92 { expect retains[first..first + 10].has(true) }
 }
