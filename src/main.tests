@@ -731,10 +731,10 @@ fn is_conflict(response: Str, code: Str) -> Bool {
   response.starts_with("HTTP/1.1 409") and response.contains(json.quote(code))
 }
 
-// Sends just the headers of an upload at 400 seconds.
-fn begin_upload(key: Reply, size_header: Str, step: Int = 40) -> Text {
+// Sends just the headers of an upload.
+fn begin_upload(key: Reply, size_header: Str, step: Int = 40, seconds: Int = 400) -> Text {
   send(
-    "PUT {wing}/checkpoints/{step}?compute_seconds=400 HTTP/1.1\r\nhost: 127.0.0.1\r\n"
+    "PUT {wing}/checkpoints/{step}?compute_seconds={seconds} HTTP/1.1\r\nhost: 127.0.0.1\r\n"
       + "authorization: Bearer {key.text_at("key")}\r\n{size_header}\r\n\r\n"
   )
 }
@@ -1235,6 +1235,88 @@ test "one costly step doesn't leave the rest of a run without files" with scenar
     expect proposal.int_at("worst_recompute_seconds") == 36_060
     expect accept(ann, wing, proposal).status() == 200
     for step in 3..=601 { expect ask_for(eve, "wing", step).2 <= 300 }
+  })
+}
+
+// ## A bad file stays out
+
+test "a step refuses every file that a lead has discarded from it" with scenarios {
+  with_server(() => {
+    (ann, eve) = set_up_usual_wing()
+    (a, b) = ("bad file A", "bad file B")
+    expect begin_upload(create_key(eve, "eve"), "content-length: 10", step: 25, seconds: 200) == ""
+    expect upload(eve, wing, 25, 200, a).status() == 201
+    expect discard(ann, wing, 25).status() == 200
+    expect is_conflict(send(a), "discarded_file")
+    expect ask_for(eve, "wing", 25) == ("wing", 20, 70)
+    expect eve.get("{wing}/steps/25").json_at("is_exact") == "true"
+
+    kill()
+    start([])
+    expect conflict_in(upload(eve, wing, 25, 200, a)) == "discarded_file"
+    expect conflict_in(upload(eve, wing, 25, 201, a)) == "time_differs"
+    expect upload(eve, wing, 26, 210, a).status() == 201
+    expect branch(eve, "flap", "wing", 20).status() == 201
+    expect upload(eve, "/groups/aero/runs/flap", 25, 200, a).status() == 201
+
+    expect upload(eve, wing, 25, 200, b).status() == 201
+    expect conflict_in(upload(eve, wing, 25, 200, a)) == "already_stored"
+    expect discard(ann, wing, 25).status() == 200
+    for bad in [a, b] {
+      expect conflict_in(upload(ann, wing, 25, 200, bad)) == "discarded_file"
+    }
+
+    expect becomes_true(1m, () => count_files_containing(b) == 0)
+  })
+}
+
+test "a thinned file may come back, and a bad one displaces nothing" with scenarios {
+  with_server(() => {
+    (ann, eve) = set_up_usual_wing()
+    for budget in [30, 50] {
+      expect accept(ann, wing, propose(ann, wing, budget)).status() == 200
+    }
+
+    expect set_limit(ann, wing, 1_000).status() == 200
+    expect upload_step(eve, 10, 100).status() == 201 and upload_step(eve, 20, 130).status() == 201
+    expect discard(ann, wing, 20).status() == 200
+    expect upload_step(eve, 50, 450).status() == 201
+    expect propose(ann, wing, 40).status() == 201
+    shown = wing_as_shown(eve)
+    expect conflict_in(upload_step(eve, 20, 130)) == "discarded_file"
+    expect wing_as_shown(eve) == shown and listed_files(eve) == [0, 10, 30, 40, 50]
+  })
+}
+
+test "a bad file is refused as such even if there's no room for it" with scenarios {
+  settings = ["ADMIN_NAME=root", "ADMIN_PASSWORD=root password", "GROUP_QUOTA_BYTES=50"]
+  scenarios.run(main, settings: settings, () => {
+    (ann, eve) = set_up_usual_wing()
+    expect discard(ann, wing, 20).status() == 200
+    expect upload_step(eve, 50, 450).status() == 201
+    expect conflict_in(upload_step(eve, 20, 130)) == "discarded_file"
+
+    expect accept(ann, wing, propose(ann, wing, 50)).status() == 200
+    code = each("over_budget", "over_recompute_limit")
+    if code == "over_recompute_limit" { expect set_limit(ann, wing, 0).status() == 200 }
+    expect conflict_in(upload_step(eve, 20, 130)) == "discarded_file"
+    expect conflict_in(upload(eve, wing, 20, 130, "good bytes")) == code
+
+    // A file of another size is still refused before it's sent.
+    key = create_key(eve, "eve")
+    expect is_conflict(begin_upload(key, "content-length: 9", step: 20, seconds: 130), code)
+  })
+}
+
+test "a repeat of a bad file's upload gets its first reply, and stores nothing" with scenarios {
+  with_server(() => {
+    (ann, eve) = set_up_usual_wing()
+    retrying = eve.with_header("idempotency-key", "step-25")
+    first = upload_step(retrying, 25, 200)
+    expect discard(ann, wing, 25).status() == 200
+    repeat = upload_step(retrying, 25, 200)
+    expect repeat.status() == 201 and repeat.body == first.body
+    expect eve.get("{wing}/checkpoints/25").status() == 410
   })
 }
 
