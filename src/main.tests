@@ -1356,6 +1356,7 @@ data ModelRun {
   origin: (RunName, Int)? = none,
   budget: Int? = none,
   limit: Int? = none,
+  bad_files: List<(Int, Text)> = [],  // the step and the contents of each that a lead discarded
 }
 
 fn ModelRun.total(self) -> Int { @steps.values().sum(each => each.bytes else 0) }
@@ -1441,9 +1442,15 @@ fn upload_both(
   seconds: Int,
   bytes: Int,
 ) {
-  reply = upload(lead, target.path(), step, seconds, contents_of(target, step, bytes))
+  contents = contents_of(target, step, bytes)
+  reply = upload(lead, target.path(), step, seconds, contents)
   if model_upload_refusal(model, target, step, seconds) is some(status) {
     expect reply.status() == status
+    return
+  }
+
+  if model[target].bad_files.has((step, contents)) {
+    expect conflict_in(reply) == "discarded_file"
     return
   }
 
@@ -1523,7 +1530,8 @@ fn discard_both(lead: TestClient, edit model: Model, target: Target, step: Int) 
     expect conflict_in(reply) == "must_stay"
   } else {
     expect reply.status() == 200
-    model[target].steps[step].bytes = none
+    bytes = model[target].steps[step].bytes.take() else panic("it wasn't refused with 410")
+    model[target].bad_files.push((step, contents_of(target, step, bytes)))
   }
 }
 
@@ -1663,6 +1671,27 @@ test "a run that thins itself between a lead's discards agrees with the model" w
   for i in 0..32 {
     actions.push((run, :upload(3 * i % 8, 3, i % 5)))
     if i % 3 != 0 { actions.push((run, :discard(5 * i % 8))) }
+  }
+
+  with_server(() => compare_with_model(actions))
+}
+
+type Turn = first_file | second_file | discard | thin
+type Turns = List<(Group, Turn)> where it.size <= 24
+
+// Generated actions seldom send one step the same bytes twice.
+test "a step that keeps losing its file agrees with the model" (turns: Turns) with scenarios {
+  set_time_limit(120s)
+
+  var actions = List<(Target, Action)>()
+  for (group, turn) in turns {
+    run = Target { group, name: :wing }
+    match turn {
+      :first_file => actions.push((run, :upload(2, 3 + Int(group), 2)))
+      :second_file => actions.push((run, :upload(2, 3 + Int(group), 3)))
+      :discard => actions.push((run, :discard(2)))
+      :thin => actions += [(run, :thin(2)), (run, :thin(7))]
+    }
   }
 
   with_server(() => compare_with_model(actions))

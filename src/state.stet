@@ -28,6 +28,12 @@ pub type StepKey = (Text, Text, Step)
 
 pub fn step_key(run: RunKey, step: Step) -> StepKey { (run.0, run.1, step) }
 
+type FileKey = (Text, Text, Step, Text)  // a step's key, and the SHA-256 of a file that it held
+
+fn file_key(run: RunKey, step: Step, file: attachments.File) -> FileKey {
+  (run.0, run.1, step, file.sha256)
+}
+
 // The checkpoint that a run branched from, which belongs to another run of the same group.
 pub data Origin is Json { run: Name, step: Step }
 
@@ -78,13 +84,14 @@ pub data Proposal is Json {
   discard: List<Step>,
 }
 
-// A group has no row of its own. It exists once it has a member. Routes reach these tables only
-// through access.stet.
+// A group has no row of its own. It exists once it has a member. `bad_files` has the size of each
+// file that a lead has discarded by name. Routes reach these tables only through access.stet.
 pub type State {
   roles: store.Table<(Text, Text), Role> = store.Table(),  // by group and member id
   runs: store.Table<RunKey, Run> = store.Table(),
   checkpoints: store.Table<StepKey, Checkpoint> = store.Table(),
   proposals: store.Table<RunKey, Proposal> = store.Table(),
+  bad_files: store.Table<FileKey, Size> = store.Table(),
 }
 
 pub State is store.Tables
@@ -252,7 +259,7 @@ pub State is saved_state.Stored {
   // Those with a `proved require` are also proved never to be broken, by any route.
   fn rules(before: State, after: State, edit tx: Tx) {
     // A new table won't compile until it's listed here.
-    State { roles, runs, checkpoints, proposals } = after
+    State { roles, runs, checkpoints, proposals, bad_files } = after
 
     may_set_roles = roles.all_changes(before.roles, ((group, _), _, _) => {
       if before.has_group(group) {
@@ -368,8 +375,30 @@ pub State is saved_state.Stored {
     kept_limit = tx.keeps_rule("only a lead sets auto-thin, on a run with a budget", may_set_limit)
     proved require kept_limit
 
+    marks_discard = bad_files.all_changes(
+      before.bad_files,
+      ((group, name, step, sha256), _, now) => {
+        now is not none
+          and before.role(group, tx.user_id) == :lead
+          and before.checkpoints.get((group, name, step))?.file?.sha256 == sha256
+          and checkpoints.get((group, name, step))?.file is none
+      },
+    )
+
+    kept_mark = tx.keeps_rule("only a lead's discard marks a file as bad, for good", marks_discard)
+    proved require kept_mark
+
+    stays_out = checkpoints.all_changes(before.checkpoints, ((group, name, step), was, now) => {
+      file = now?.file else return true
+      was?.file == file or not bad_files.has((group, name, step, file.sha256))
+    })
+
+    kept_out = tx.keeps_rule("a bad file never comes back", stays_out)
+    proved require kept_out
+
     may_discard = checkpoints.all_changes(before.checkpoints, ((group, name, step), was, now) => {
-      if was?.file is none or now?.file is not none { return true }
+      file = was?.file else return true
+      if now?.file is not none { return true }
       if now?.discarded_for is some(uploaded) {
         return after.has_thinning_upload(before, (group, name), uploaded)
       }
@@ -377,7 +406,9 @@ pub State is saved_state.Stored {
       is_accepted = before.proposes_to_discard((group, name), step)
         and runs.get((group, name))?.budget_bytes == before.proposed_budget((group, name))
       before.role(group, tx.user_id) == :lead
-        and (is_accepted or after.has_changed_only(before, (group, name), step))
+        and (is_accepted
+          or (bad_files.has((group, name, step, file.sha256))
+            and after.has_changed_only(before, (group, name), step)))
     })
 
     tx.guard_rule("a file is discarded only as a lead accepted or allowed", may_discard)

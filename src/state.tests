@@ -36,6 +36,15 @@ fn drop_files(edit state: State, steps: [Step]) {
   }
 }
 
+fn mark_as_bad(edit state: State, step: Step, contents: Str = "data") {
+  state.bad_files.put(file_key(wing, step, fake_file(contents)), contents.size)
+}
+
+fn discard_by_name(edit state: State, step: Step) {
+  drop_files(edit state, [step])
+  mark_as_bad(edit state, step)
+}
+
 // Discards this step, and sets the budget that was proposed, as accepting does.
 fn discard(edit state: State, step: Step) {
   drop_files(edit state, [step])
@@ -169,14 +178,15 @@ test "a file is discarded only as a lead accepted or allowed" {
   expect broken_rule_from(before, "ann", state => drop_files(edit state, [20, 25])) == rule
 }
 
-test "a lead may discard one file that no proposal lists, if nothing else changes" {
+test "a lead may discard one file that no proposal lists, if it's marked and nothing else changes" {
   (before, rule) =
     (nearly_full_state(none), "a file is discarded only as a lead accepted or allowed")
-  expect broken_rule_from(before, "ann", state => drop_files(edit state, [25])) is none
+  expect broken_rule_from(before, "ann", state => discard_by_name(edit state, 25)) is none
+  expect broken_rule_from(before, "ann", state => drop_files(edit state, [25])) == rule
   expect broken_rule_from(before, "eve", state => drop_files(edit state, [25])) == rule
 
   broken = broken_rule_from(before, "ann", state => {
-    drop_files(edit state, [25])
+    discard_by_name(edit state, 25)
     match each(0..4) {
       0 => drop_files(edit state, [20])
       1 => state.put_checkpoint(60, checkpoint_at(600))
@@ -199,13 +209,13 @@ test "an engineer can't discard a file, even if the run already has the proposed
 test "a change can't both unpin a checkpoint and discard it" {
   rule = "pinned and branching checkpoints stay"
   expect broken_rule("ann", state => discard(edit state, 40)) == rule
-  expect broken_rule("ann", state => drop_files(edit state, [40])) == rule
+  expect broken_rule("ann", state => discard_by_name(edit state, 40)) == rule
 }
 
 test "a run's first and last checkpoints stay" {
   (step, rule) = (each(10, 50), "a run's first and last checkpoints stay")
   expect broken_rule("ann", state => discard(edit state, step)) == rule
-  expect broken_rule("ann", state => drop_files(edit state, [step])) == rule
+  expect broken_rule("ann", state => discard_by_name(edit state, step)) == rule
 }
 
 // The sample's run has a byte of room, and this setting for auto-thin.
@@ -244,4 +254,31 @@ test "an upload displaces an end only by going past it, and never displaces a pi
   expect broken_rule_from(before, "eve", state => displace(edit state, 50, 45)) == rule
   expect broken_rule_from(before, "eve", state => displace(edit state, 40, 60))
     == "pinned and branching checkpoints stay"
+}
+
+// A lead has discarded the sample's step 25 by name.
+fn state_with_bad_file() -> State {
+  var state = sample_state()
+  discard_by_name(edit state, 25)
+  state
+}
+
+test "only a lead's discard marks a file as bad, for good" {
+  rule = "only a lead's discard marks a file as bad, for good"
+  expect broken_rule("eve", state => discard_by_name(edit state, 25)) == rule
+  expect broken_rule("ann", state => mark_as_bad(edit state, 25)) == rule
+
+  before = state_with_bad_file()
+  expect broken_rule_from(before, "ann", state => mark_as_bad(edit state, 25, "good")) == rule
+  expect broken_rule_from(before, "ann", state => state.bad_files.clear()) == rule
+}
+
+test "a bad file never comes back" {
+  (step, contents) = (each(25, 26), each("data", "good"))
+  broken = broken_rule_from(state_with_bad_file(), each("ann", "eve"), state => {
+    state.put_checkpoint(step, checkpoint_at(250, contents))
+  })
+
+  is_bad = step == 25 and contents == "data"
+  expect broken == if is_bad { "a bad file never comes back" } else { none }
 }
