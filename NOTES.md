@@ -26,7 +26,8 @@
 6. A checkpoint whose upload was acknowledged comes back byte for byte until it's discarded, even
    after a crash.
 7. Nobody outside my group sees or changes our runs.
-8. Once a lead's discard is acknowledged, nobody is sent to that file again, even after a crash.
+8. Once a lead's discard is acknowledged, nobody is sent to that file again, and that step never
+   holds those bytes again, even after a crash.
 9. Five seconds after I remove someone, they have no hold on my group's uploads, its quota or the
    disk.
 10. Spreading spare room never lengthens the longest recomputation, goes over the budget, or discards
@@ -43,7 +44,9 @@
 - Its limit binds only uploads that need room. A lead may go over it, by accepting a proposal or by
   discarding a file.
 - An upload is judged by the run and its setting as they are when it finishes. One that declares its
-  size is also judged before its body is read. One that's cut off or refused discards nothing.
+  size is also judged before its body is read. But if a lead has discarded a file of that size from
+  its step, the check for room waits for the body, since `discarded_file` comes first. One that's cut
+  off or refused discards nothing.
 - The group's quota counts what's left after an upload's discards.
 - The `checkpoint` in the answer for a step only says where to resume, so it has no `discarded_for`.
 - A budget counts only the run's own files. A branch's origin counts against its parent.
@@ -52,8 +55,8 @@
 - Uploads may arrive in any order, but a later step can't report less computing time. A stored step
   can't be replaced, and an empty file is refused. To redo steps, or to get past one that reported
   the wrong time, branch from an earlier checkpoint.
-- A discarded step can be uploaded again, with the computing time that it first had. Its bytes
-  aren't compared with the old file's. Until then it can't be pinned or branched from.
+- A discarded step can be uploaded again, with the computing time that it first had. Until then it
+  can't be pinned or branched from.
 - Any member may pin or unpin any checkpoint. Runs and groups can't be deleted, so a branch point
   stays for good.
 - A branch's steps and computing time both go on from its origin's, and an upload that reports less

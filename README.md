@@ -82,6 +82,11 @@ Engineers are then sent to the checkpoint before it, though a download that has 
 step still counts toward the longest recomputation, and a good copy can be uploaded with the same
 computing time.
 
+That step then refuses the bad file's bytes for good, from anyone, with 409 `discarded_file`.
+`already_stored` and `time_differs` come first. Other steps and runs may hold those bytes, and a file
+that was only thinned may come back unchanged. **Discards from before the release that added
+`discarded_file` aren't remembered.**
+
 A run's first, last, pinned and branching checkpoints stay even if they're corrupt, and get 409
 `must_stay`. To discard a pinned one, unpin it. To discard the last, first upload a later step,
 resuming from a good checkpoint if need be. The first likewise needs an earlier step, and a branch

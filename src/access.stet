@@ -143,6 +143,26 @@ pub fn FoundRun.stored_checkpoint(self, state: State, step: Step) -> Checkpoint 
   checkpoint
 }
 
+// Whether a lead has ever discarded these bytes from this step by name.
+pub fn FoundRun.is_bad_file(self, state: State, step: Step, file: attachments.File) -> Bool {
+  state.bad_files.has(file_key(@key, step, file))
+}
+
+pub fn FoundRun.has_bad_file_of_size(self, state: State, step: Step, bytes: Int) -> Bool {
+  claim result == any sha256: Text {
+    state.bad_files.row((@key.0, @key.1, step, sha256)) is some(size) and size == bytes
+  }
+
+  for row in state.bad_files.all().under(step_key(@key, step)) {
+    if row.value() == bytes {
+      prove state.bad_files.row((@key.0, @key.1, step, row.key().3)) == row.value()
+      return true
+    }
+  }
+
+  false
+}
+
 pub fn FoundRun.checkpoint_count(self, state: State) -> Int {
   claim result == state.checkpoints.count_in(:under(@key))
 
@@ -266,7 +286,8 @@ pub fn FoundRun.put_and_thin(
   }
 }
 
-// Discards the file that a lead has named, and returns what's left of its checkpoint.
+// Discards the file that a lead has named, marks it as bad, and returns what's left of its
+// checkpoint.
 pub fn FoundRun.discard_one(self, edit state: State, step: Step) -> Checkpoint {
   // It's refused only if there's no such file or it must stay, and then nothing changes.
   claim succeeds == (old state).may_discard(@key, [step])
@@ -277,6 +298,10 @@ pub fn FoundRun.discard_one(self, edit state: State, step: Step) -> Checkpoint {
   claim if succeeds {
     state.has_discarded(old state, @key, [step], none)
       and identical(state.checkpoint_at(@key, step), some(result))
+  }
+
+  claim if succeeds {
+    (old state).checkpoint_at(@key, step)?.file is some(file) and @is_bad_file(state, step, file)
   }
 
   claim if (old state).is_valid() { state.is_valid() }
@@ -291,6 +316,8 @@ pub fn FoundRun.discard_one(self, edit state: State, step: Step) -> Checkpoint {
 
   spec before = state
   @discard(edit state, [step], discarded_for: none)
+  bad_file = checkpoint.file else panic("a stored checkpoint has a file")
+  state.bad_files.put(file_key(@key, step, bad_file), bad_file.blob.size)
   prove if before.is_valid() { state.is_valid() } by {
     prove before.has_its_ends(@key) and before.has_its_origin(@key) and before.has_right_total(@key)
     prove every other: Step {
@@ -308,6 +335,7 @@ fn must_stay(why: error.Sentence) -> error.Error { error.conflict(why, code: "mu
 fn FoundRun.discard(self, edit state: State, steps: [Step], discarded_for: Step?) {
   claim if (old state).has_right_total(@key) { state.has_right_total(@key) }
   claim state.differs_only_in_run(old state, @key)
+  claim identical(state.bad_files, (old state).bad_files)
   claim if succeeds { state.has_discarded(old state, @key, steps, discarded_for) }
   claim if is_ascending(steps)
       and (every step in steps { (old state).checkpoint_at(@key, step)?.file is not none }) {

@@ -97,7 +97,9 @@ fn upload(
           if not was_member { fail not_in_group() }
           found = state.as_member(tx, group).find_run(state, run)
           check_upload(state, found, step, progress.compute_seconds)
-          if declared_bytes is some(bytes) {
+
+          // A bad file is refused as such even if there's no room, and only its body can tell.
+          if declared_bytes is some(bytes) and not found.has_bad_file_of_size(state, step, bytes) {
             _ = room.thinning_for(state, found, step, progress.compute_seconds, bytes)
           }
 
@@ -142,6 +144,10 @@ fn store(edit state: State, run: FoundRun, step: Step, checkpoint: Checkpoint) -
 
   // `upload` has just checked this, but the proofs of the store's rules don't see that.
   check_upload(state, run, step, checkpoint.compute_seconds)
+
+  if checkpoint.file is some(file) and run.is_bad_file(state, step, file) {
+    fail error.conflict("A lead discarded that file from that step.", code: "discarded_file")
+  }
 
   // A job that failed to write its file mustn't leave a last checkpoint that can't be resumed.
   error.check(checkpoint.bytes() > 0, "A checkpoint can't be empty.", code: "empty")

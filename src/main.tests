@@ -1010,7 +1010,7 @@ test "auto-thin's limit doesn't bind a discard, but binds later uploads that nee
       expect set_limit(ann, wing, 170).status() == 200
       expect displaced_by(upload_step(eve, 60, 500)) is ([_], some(170))
     } else {
-      expect displaced_by(upload_step(ann, 30, 300)) == ([20], 30)
+      expect displaced_by(upload(ann, wing, 30, 300, "good bytes")) == ([20], 30)
       expect displaced_by(upload_step(eve, 60, 500)) == ([50], 50)
     }
   })
@@ -1746,7 +1746,7 @@ fn set_up_customer(name: Str) -> Customer {
   }
 
   expect discard(lead, run, 3).status() == 200
-  expect upload(engineer, run, 3, 3, "{name}'s airflow").status() == 201
+  expect upload(engineer, run, 3, 3, "{name}'s AIRFLOW").status() == 201
   for is_pinned in [true, false] { expect set_pin(engineer, run, 1, is_pinned).status() == 200 }
   origin = json.object().put("run", "{name}-wing").put("step", 2)
   flap = json.object().put("name", "{name}-flap").object("origin", origin)

@@ -13,6 +13,10 @@ spec fn State.agrees_on(self, other: State, group: Text) -> Bool {
             @checkpoints.row((group, name, step)),
             other.checkpoints.row((group, name, step)),
           )
+            and every sha256: Text {
+              @bad_files.row((group, name, step, sha256))
+                == other.bad_files.row((group, name, step, sha256))
+            }
         }
     }
 }
@@ -59,10 +63,11 @@ pub fn answers_ignore_other_groups(
   member: Membership,
   name: Text,
   step: Step,
+  file: attachments.File,
 ) -> ProofOnly<Bool> fails nothing {
   claim result
 
-  (in_a, in_b) = (answers(a, member, name, step), answers(b, member, name, step))
+  (in_a, in_b) = (answers(a, member, name, step, file), answers(b, member, name, step, file))
   proof_only(not a.agrees_on(b, member.group) or identical(in_a, in_b))
 }
 
@@ -72,6 +77,7 @@ data RunAnswers {
   origin: (RunKey, Checkpoint)?,
   checkpoint: Checkpoint?,
   stored: Outcome<Checkpoint>,
+  is_bad_file: Bool,
   proposal: Proposal?,
 }
 
@@ -80,6 +86,7 @@ fn answers(
   member: Membership,
   name: Text,
   step: Step,
+  file: attachments.File,
 ) -> (Role?, Bool, Bool, Outcome<RunAnswers>) {
   (
     member.role_of(state, name),
@@ -94,6 +101,7 @@ fn answers(
         origin: row.origin.map(origin => (run.parent(origin).key, run.branch_point(state, origin))),
         checkpoint: run.checkpoint(state, step),
         stored: outcome(() => run.stored_checkpoint(state, step)),
+        is_bad_file: run.is_bad_file(state, step, file),
         proposal: run.proposal(state),
       }
     }),

@@ -190,7 +190,7 @@ pub spec fn State.has_stored(
   }
 }
 
-// Nothing has changed but this run's checkpoints, its total and its proposal.
+// Nothing has changed but this run's checkpoints, its total, its proposal and its bad files.
 spec fn State.differs_only_in_run(self, before: State, key: RunKey) -> Bool {
   identical(@roles, before.roles)
     and @runs.differs_only_at(before.runs, key)
@@ -199,6 +199,9 @@ spec fn State.differs_only_in_run(self, before: State, key: RunKey) -> Bool {
     and @runs.row(key)?.budget_bytes == before.runs.row(key)?.budget_bytes
     and @runs.row(key)?.max_recompute_seconds == before.runs.row(key)?.max_recompute_seconds
     and @proposals.differs_only_at(before.proposals, key)
+    and (every other: FileKey {
+      (other.0, other.1) == key or @bad_files.row(other) == before.bad_files.row(other)
+    })
     and every other: StepKey {
       (other.0, other.1) == key or identical(@checkpoints.row(other), before.checkpoints.row(other))
     }

@@ -66,14 +66,14 @@ def download_large_file():
     return digest.hexdigest()
 
 
-def upload_steps(run, steps, times, sizes, jobs=16):
+def upload_steps(run, steps, times, sizes, byte=b"x", jobs=16):
     """Returns the steps that these uploads displaced."""
 
     def job(first):
         connection, displaced = connect(), []
         for step in steps[first::jobs]:
             path = f"{RUNS}/{run}/checkpoints/{step}?compute_seconds={times[step]}"
-            displaced += call("PUT", path, b"x" * sizes[step], 201, connection)["discarded"]
+            displaced += call("PUT", path, byte * sizes[step], 201, connection)["discarded"]
         return displaced
 
     with ThreadPoolExecutor(jobs) as pool:
@@ -104,7 +104,7 @@ def thin_long_run(times, sizes):
 
 
 def replace_bad_files(times, sizes):
-    """Discards files from the middle of the full run, all at once, and uploads them again."""
+    """Discards files from the middle of the full run, all at once, and uploads good copies."""
     run, bad = f"{RUNS}/{LONG}", STEPS[COUNT // 2 :][:200]
 
     def discard_all():
@@ -113,7 +113,9 @@ def replace_bad_files(times, sizes):
 
     timed("200 discards", discard_all)
     assert call("GET", f"{run}/steps/{bad[-1]}")["checkpoint"]["step"] == bad[0] - 1
-    assert upload_steps(LONG, bad, times, sizes) == []
+    path = f"{run}/checkpoints/{bad[0]}?compute_seconds={times[bad[0]]}"
+    assert call("PUT", path, b"x" * sizes[bad[0]], 409)["error"] == "discarded_file"
+    assert upload_steps(LONG, bad, times, sizes, b"y") == []
 
 
 def check_worst(run, retained, times, worst):
