@@ -4,6 +4,7 @@
 This needs real sockets, since a scene's client reads a whole file at once.
 """
 import http.client
+import itertools
 import time
 
 from built_server import LOGIN, call, connect, headers, start
@@ -35,10 +36,19 @@ class Download:
     """Reads 1 KB of step 25, and pauses."""
 
     def __init__(self, run, contents):
-        connection = connect()
-        connection.request("GET", f"{RUNS}/{run}/checkpoints/25", headers=headers)
-        self.response, self.rest = connection.getresponse(), memoryview(contents)[1000:]
+        self.path, self.rest = f"{RUNS}/{run}/checkpoints/25", memoryview(contents)[1000:]
+        self.ask(headers)
         assert self.response.read(1000) == contents[:1000]
+
+    def ask(self, sent_headers):
+        connection = connect()
+        connection.request("GET", self.path, headers=sent_headers)
+        self.response = connection.getresponse()
+
+    def resumed(self):
+        self.ask({**headers, "range": "bytes=1000-", "if-range": self.response.headers["etag"]})
+        assert self.response.status == 206
+        return self
 
     def finishes(self):
         try:
@@ -63,10 +73,53 @@ def replace_and_thin_a_large_file():
     assert thinned.finishes(), "a thinned file's download was cut off"
 
 
+def act_out(run, events, file):
+    """Returns whether these events had a lead discard this file from step 25."""
+    held, is_bad = file, False
+    for event in events:
+        if event == "discard":
+            discard(run)
+            is_bad = is_bad or held == file
+        elif event == "thin":
+            set_budget(run, 20)
+            set_budget(run, 10**15)
+        else:
+            held = file if event == "restore" else b"another file"
+            upload(run, held)
+    return is_bad
+
+
+def try_every_history():
+    """Step 25 loses its file, may get one back, and may lose that too, in each way there is."""
+    file = b"airflow " * (3 * MIB)  # more than a socket's buffers hold
+    turns = [["discard", "thin"], ["restore", "replace"], ["discard", "thin"]]
+    downloads = []
+    for count in range(len(turns) + 1):
+        for events in itertools.product(*turns[:count]):
+            if events[:2] == ("discard", "restore"):
+                continue  # That upload is refused.
+
+            run = "-".join(["wing", *events])
+            create_run(run)
+            upload(run, file)
+            begun = [Download(run, file), Download(run, file).resumed()]
+
+            # The same bytes at another step don't count.
+            upload(run, file, step=26)
+            discard(run, step=26)
+            is_bad = act_out(run, events, file)
+            downloads += [(run, download, is_bad) for download in begun]
+
+    time.sleep(5)
+    wrong = {run for run, download, is_bad in downloads if download.finishes() == is_bad}
+    assert not wrong, f"these runs' downloads ended the wrong way: {sorted(wrong)}"
+
+
 server = start()
 try:
     headers["authorization"] = "Bearer " + call("POST", "/login", LOGIN)["token"]
     call("POST", "/groups", {"name": "aero", "lead": "root"}, 201)
+    try_every_history()
     replace_and_thin_a_large_file()
 finally:
     server.kill()
