@@ -76,7 +76,8 @@
 - An open upload gets 404 about a second after its sender leaves the group, unless they've been
   added back by then, and its connection is closed.
 - A download stops about a second after its reader leaves the group, and within 30 s of a logout
-  or of their key being revoked. One that has begun goes on if its file is discarded.
+  or of their key being revoked. It also stops about a second after a lead discards its file by name,
+  but goes on if the file is only thinned.
 - Nobody can sign up with a name that has an @ after its first character.
 - Names of groups and runs have 1 to 100 lower-case letters, digits, hyphens or underscores. Steps,
   seconds and budgets are whole numbers from 0 to 10^15.

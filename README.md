@@ -78,9 +78,11 @@ can't afford to lose.
 
 A lead can throw out a corrupt file with `DELETE RUN/checkpoints/:step`, which needs no budget or
 proposal and can't be undone. It frees the file's bytes, and closes the run's open proposal.
-Engineers are then sent to the checkpoint before it, though a download that has begun goes on. The
-step still counts toward the longest recomputation, and a good copy can be uploaded with the same
-computing time.
+Engineers are then sent to the checkpoint before it. The step still counts toward the longest
+recomputation, and a good copy can be uploaded with the same computing time.
+
+A download of the bad file is cut off about a second later, even if a good copy has been stored. One
+that the server has finished sending by then can't be called back, so tell anyone who may have it.
 
 That step then refuses the bad file's bytes for good, from anyone, with 409 `discarded_file`.
 `already_stored` and `time_differs` come first. Other steps and runs may hold those bytes, and a file

@@ -136,11 +136,12 @@ pub fn FoundRun.checkpoint(self, state: State, step: Step) -> Checkpoint? {
 // Returns a checkpoint that has its file, or else fails with what to tell the client.
 pub fn FoundRun.stored_checkpoint(self, state: State, step: Step) -> Checkpoint {
   checkpoint = @checkpoint(state, step) else fail error.not_found("That step has no checkpoint.")
-  if checkpoint.file is none {
-    fail error.new(410, "That checkpoint was discarded.", code: "discarded")
-  }
-
+  if checkpoint.file is none { fail was_discarded() }
   checkpoint
+}
+
+pub fn was_discarded() -> error.Error {
+  error.new(410, "That checkpoint was discarded.", code: "discarded")
 }
 
 // Whether a lead has ever discarded these bytes from this step by name.

@@ -11,7 +11,9 @@ import ./history { Seconds, Step, upload_entry }
 import ./proposals
 import ./room
 import ./runs { Paging }
-import ./state { Checkpoint, database, FoundRun, Name, not_in_group, Proposal, State }
+import ./state {
+  Checkpoint, database, FoundRun, Name, not_in_group, Proposal, State, was_discarded,
+}
 
 const max_file_bytes = 1 << 40
 pub const max_checkpoints_per_run = 100_000
@@ -232,7 +234,7 @@ fn download(
   name = "{run}-{step}.checkpoint"
   out.abort_unless(
     1s,
-    () => is_member(caller, group),
+    () => refusal_to_send(caller, group, run, step, file) is none,
     stream => {
       attachments.send(
         request,
@@ -244,7 +246,9 @@ fn download(
       )
     },
   ) catch e {
-    // If the file was discarded before it could be opened, a second look fails with 410.
+    if refusal_to_send(caller, group, run, step, file) is some(refusal) { fail refusal }
+
+    // If the file was thinned before it could be opened, a second look fails with 410.
     if e.status == 503 { _ = stored_file(caller, request, group, run, step) }
     fail e
   }
@@ -261,6 +265,20 @@ fn stored_file(
     found = state.as_reader(caller, group).find_run(state, run)
     error.found(found.stored_checkpoint(state, step).file)
   })
+}
+
+// Why a download that has begun has to stop, if it does. It goes by the file that's being sent, and
+// not by what the step holds now.
+fn refusal_to_send(
+  caller: SignedIn<Text>,
+  group: Name,
+  run: Name,
+  step: Step,
+  file: attachments.File,
+) -> error.Error? {
+  state = database.state()
+  found = state.as_reader(caller, group).find_run(state, run) catch refusal { return refusal }
+  if found.is_bad_file(state, step, file) { was_discarded() } else { none }
 }
 
 fn is_member(caller: SignedIn<Text>, group: Name) -> Bool {

@@ -1320,6 +1320,38 @@ test "a repeat of a bad file's upload gets its first reply, and stores nothing" 
   })
 }
 
+test "a download that races with a bad file's replacement gets one whole file, or 410"
+    with scenarios {
+  with_server(() => {
+    (ann, eve) = set_up_usual_wing()
+    replies = simulate(only: [], () => tasks.map_index(2, i => {
+      if i == 0 {
+        expect discard(ann, wing, 20).status() == 200
+        expect upload(ann, wing, 20, 130, "good bytes").status() == 201
+      }
+
+      eve.get("{wing}/checkpoints/20")
+    }))
+
+    expect replies[0].body == "good bytes"
+    expect replies[1].status() == 410 or replies[1].body is "airflow 20" | "good bytes"
+  })
+}
+
+test "whatever fails, a bad file stays out once its discard is acknowledged" with scenarios {
+  with_server(() => {
+    (ann, eve) = set_up_usual_wing()
+    replies = simulate(() => tasks.map_index(2, i => {
+      if i == 0 { discard(ann, wing, 20) } else { upload_step(eve, 20, 130) }
+    }))
+
+    is_stored = listed_files(eve).has(20)
+    expect not (is_stored and replies[0].end is :status(200))
+    expect conflict_in(upload_step(eve, 20, 130))
+      == if is_stored { "already_stored" } else { "discarded_file" }
+  })
+}
+
 // ## The server against a plain model
 //
 // This covers what the proofs leave out: what each route does with its inputs and puts in its
