@@ -1,12 +1,9 @@
 # Notes
 
 ## Open questions
-- **Should a lead be able to discard a corrupt first, last or branching checkpoint?** They can't.
-  The ticket for discarding a bad file makes no exception for these or for pinned ones, but SPEC.md
-  and rule 1 say that they always stay, so all four get 409 `must_stay`. A pinned one can go once
-  it's unpinned, and an end once a step beyond it is uploaded. A corrupt branch point stays for
-  good, as does an end with no step free beyond it, such as step 0, and engineers are still sent to
-  them. Letting a lead replace such a file would mend that, but would change rules 4 and 6.
+- **Should `discarded_file` come before `over_budget` and `over_recompute_limit`?** It does, since
+  the ticket puts only `already_stored` and `time_differs` first. The price is that a good copy with
+  a bad file's exact size is sent in full before it's told that there's no room.
 
 ## Rules that must always hold
 1. My run's first and last checkpoints, those that we pinned and those that a run branches from are
@@ -57,6 +54,7 @@
   the wrong time, branch from an earlier checkpoint.
 - A discarded step can be uploaded again, with the computing time that it first had. Until then it
   can't be pinned or branched from.
+- A corrupt first, last or branching checkpoint stays, and can't be replaced.
 - Any member may pin or unpin any checkpoint. Runs and groups can't be deleted, so a branch point
   stays for good.
 - A branch's steps and computing time both go on from its origin's, and an upload that reports less

@@ -17,6 +17,10 @@ memory, so give the server room for all of them (`STET_MEMORY`).
 **Give each group two leads.** Accounts and groups can't be recovered, so a group whose only lead is
 gone can't change its members, its budgets or auto-thin.
 
+Removing a member ends their open uploads and downloads within five seconds, and frees the quota and
+disk that those uploads took. **Leads: a member who's added back can use their old keys again.** Only
+they can revoke those, so if one has leaked, have them do that first.
+
 This walks through it, from another shell:
 
 ```sh
@@ -155,8 +159,10 @@ say nothing of a request that panics, which saves nothing. They share three more
   once an admin has created it, and it always has a lead (7).
 - A checkpoint keeps its computing time, and its file is never overwritten. But once a step is
   discarded, it can be uploaded again with different contents.
+- A file that's marked as bad is never stored at that step again. Only a lead marks one, as it's
+  discarded, and the mark is never removed (8). Files are told apart by their SHA-256.
 
-**Proved of the proposal that a lead sees** (src/proposal_rules.stet):
+**Proved of the proposal that a lead sees** (3 and 10, src/proposal_rules.stet):
 - Each stored file is in just one of `retain` and `discard`, and the first, last, pinned and
   branching checkpoints are retained.
 - `retained_bytes` is the size of the retained files. They fit the budget, and no discarded file
@@ -176,7 +182,8 @@ say nothing of a request that panics, which saves nothing. They share three more
   at the run's budget and with the upload counted as pinned.
 
 **Proved of a lead's discard** (4, `discard_one` in src/access.stet):
-- Just the named file goes. The step keeps its computing time, and the run its budget and limit.
+- Just the named file goes, and it's marked as bad (8). The step keeps its computing time, and the
+  run its budget and limit.
 - It refuses a step only if that has no file, or is first, last, pinned or branched from. It then
   changes nothing. Whether that refusal is 404, 409 or 410 is only tested.
 
@@ -194,8 +201,8 @@ private, so a route can't read a run without first passing the check for its gro
   refusal, whatever is stored and whether or not the group exists.
 - What it then lets a route look up doesn't depend on other groups, and the lists and counts have
   only this group's rows.
-- A download keeps repeating a check while it's sent. That this stops someone who has left the group,
-  and nobody else, is only tested.
+- A download or an upload keeps repeating a check while it's sent. That this stops someone who has
+  left the group, and lets members go on, is only tested.
 
 These proofs don't cover how long a reply takes, or the saved reply that a retry gets under its
 idempotency key. That a page's cursor and the check of an upload's computing time ignore other groups
@@ -214,6 +221,11 @@ write is also checked against `State.rules`, even where that's proved, except fo
   discards nothing, and that the quota counts what's left after its discards.
 - That an acknowledged discard outlasts a crash, and its step then gets 410 (8). That it frees the
   quota and the disk, that a key can't ask for one, and that other refusals of one change nothing.
+- That a bad file's mark outlasts a crash (8), that a thinned file gets none, and which refusal an
+  upload of a bad file gets.
+- That a download of a bad file is cut off, and one of a thinned file isn't.
+- That a removed member's upload gives back its quota and disk within five seconds (9).
+- How spare room is spread, including the bound for files of one size.
 - That the largest run fits the server's limits on one thinning.
 - That no reader or crash finds an upload's thinning half done.
 - That files come back intact after crashes and disk faults (6), races between callers, and keys.
