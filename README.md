@@ -14,8 +14,9 @@ itself as its job uploads, or discards a bad file.
 `GROUP_QUOTA_BYTES` limits what each group may store. Each checkpoint also takes up to about 1 KB of
 memory, so give the server room for all of them (`STET_MEMORY`).
 
-**Give each group two leads.** Accounts and groups can't be recovered, so a group whose only lead is
-gone can't change its members, its budgets or auto-thin.
+**Give each group two leads.** Accounts and groups can't be recovered: a password can't be changed or
+reset, and an admin can't give a group a new lead. So a group whose only lead is gone can't change its
+members, its budgets or auto-thin.
 
 Removing a member ends their open uploads and downloads within five seconds, and frees the quota and
 disk that those uploads took. **Leads: a member who's added back can use their old keys again.** Only
@@ -68,7 +69,8 @@ An upload that doesn't fit its run's budget gets 409 `over_budget`, unless a lea
 auto-thin. Then the service chooses as a proposal would if the new checkpoint were pinned, and stores
 it and discards the others together. It answers 409 `over_budget` if the files that must stay don't
 fit, and 409 `over_recompute_limit` if a discarded step would take longer to recompute than the lead
-allowed. A refused upload discards nothing, and nor does one that fits.
+allowed. An upload that fits discards nothing, and nor does one that's refused or cut off. The limit
+binds only uploads that need room, so a lead may accept a proposal that goes over it.
 
 An upload's reply has `discarded`, the steps that it displaced, and `worst_recompute_seconds`, which
 is null if there were none. Each of those checkpoints then has the upload's step in `discarded_for`.
@@ -89,9 +91,10 @@ A download of the bad file is cut off about a second later, even if a good copy 
 that the server has finished sending by then can't be called back, so tell anyone who may have it.
 
 That step then refuses the bad file's bytes for good, from anyone, with 409 `discarded_file`.
-`already_stored` and `time_differs` come first. Other steps and runs may hold those bytes, and a file
-that was only thinned may come back unchanged. **Discards from before the release that added
-`discarded_file` aren't remembered.**
+That comes after `already_stored` and `time_differs`, and ahead of `over_budget` and
+`over_recompute_limit`. Other steps and runs may hold those bytes, and a file that was only thinned
+may come back unchanged. **Discards from before the release that added `discarded_file` aren't
+remembered.**
 
 A run's first, last, pinned and branching checkpoints stay even if they're corrupt, and get 409
 `must_stay`. To discard a pinned one, unpin it. To discard the last, first upload a later step,
@@ -105,7 +108,8 @@ step that takes longer than the limit to recompute, later uploads that need room
 ## Routes
 
 `RUN` stands for `/groups/:group/runs/:run`. Callers send a bearer token. A compute job can use a
-key instead, which works only on the routes marked "or key".
+key instead, which works only on the routes marked "or key". A key acts as the member who made it, so
+it loses a group when they do.
 
 | Route | Who | What it does |
 |-|-|-|
@@ -162,7 +166,7 @@ say nothing of a request that panics, which saves nothing. They share three more
 - A file that's marked as bad is never stored at that step again. Only a lead marks one, as it's
   discarded, and the mark is never removed (8). Files are told apart by their SHA-256.
 
-**Proved of the proposal that a lead sees** (3 and 10, src/proposal_rules.stet):
+**Proved of the proposal that a lead sees** (3, src/proposal_rules.stet):
 - Each stored file is in just one of `retain` and `discard`, and the first, last, pinned and
   branching checkpoints are retained.
 - `retained_bytes` is the size of the retained files. They fit the budget, and no discarded file
@@ -224,7 +228,7 @@ write is also checked against `State.rules`, even where that's proved, except fo
 - That a bad file's mark outlasts a crash (8), that a thinned file gets none, and which refusal an
   upload of a bad file gets.
 - That a download of a bad file is cut off, and one of a thinned file isn't.
-- That a removed member's upload gives back its quota and disk within five seconds (9).
+- That a removed member's upload gives back its quota and disk within five seconds (7).
 - How spare room is spread, including the bound for files of one size.
 - That the largest run fits the server's limits on one thinning.
 - That no reader or crash finds an upload's thinning half done.
