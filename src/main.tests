@@ -9,9 +9,18 @@ import server/scenarios {
 }
 import server/two_worlds
 
-fn with_server(scene: fn()) {
-  scenarios.run(main, settings: ["ADMIN_NAME=root", "ADMIN_PASSWORD=root password"], scene)
+const admin_settings = ["ADMIN_NAME=root", "ADMIN_PASSWORD=root password"]
+
+fn with_server(scene: fn()) { scenarios.run(main, settings: admin_settings, scene) }
+
+// Like `with_server`, but each group may store only this many bytes.
+fn with_quota(bytes: Int, scene: fn()) {
+  quota = "GROUP_QUOTA_BYTES={bytes}"
+  scenarios.run(main, settings: admin_settings + [quota[..]], scene)
 }
+
+// Returns a refusal's status and its code.
+fn refusal_in(reply: Reply) -> (Int, Text) { (reply.status(), reply.text_at("error")) }
 
 fn sign_up(name: Str) -> TestClient {
   as_user(name).with_login(anonymous().post("/join", "name={name}&password={name}+password", :form))
@@ -104,7 +113,7 @@ test "only an admin creates a group, and its name stays taken after a crash" wit
     expect create_group(admin, "aero", "ann").status() == 201
     kill()
     start([])
-    expect create_group(admin, "aero", "root").text_at("error") == "taken"
+    expect refusal_in(create_group(admin, "aero", "root")) == (409, "taken")
   })
 }
 
@@ -115,9 +124,9 @@ test "a lead adds and removes members, but can't leave the group without a lead"
       == `[{"name":"ann","role":"lead"},{"name":"eve","role":"engineer"}]`
     expect log_in("root").get("/groups/aero/members").status() == 404
     expect eve.put("/groups/aero/members/eve", `{"role":"lead"}`).status() == 403
-    expect ann.put("/groups/aero/members/ann", `{"role":"engineer"}`).text_at("error")
-      == "last_lead"
-    expect ann.delete("/groups/aero/members/ann").text_at("error") == "last_lead"
+    expect refusal_in(ann.put("/groups/aero/members/ann", `{"role":"engineer"}`))
+      == (409, "last_lead")
+    expect refusal_in(ann.delete("/groups/aero/members/ann")) == (409, "last_lead")
     expect ann.delete("/groups/aero/members/eve").status() == 204
     expect eve.get("/groups/aero/members").status() == 404
   })
@@ -130,7 +139,7 @@ fn join_as(name: Str) -> Reply {
 
 test "an email address is refused as a name, and gets no account" with scenarios {
   with_server(() => {
-    expect join_as("bo@example.com").text_at("error") == "email_name"
+    expect refusal_in(join_as("bo@example.com")) == (400, "email_name")
     login = `{"name":"bo@example.com","password":"a long password"}`
     expect anonymous().post("/login", login).status() == 401
   })
@@ -176,7 +185,7 @@ test "a member creates runs, and lists them in pages" with scenarios {
     (ann, eve) = set_up_aero()
     expect eve.post("/groups/aero/runs", `{"name":"wing"}`).status() == 201
     expect eve.post("/groups/aero/runs", `{"name":"tail"}`).status() == 201
-    expect ann.post("/groups/aero/runs", `{"name":"wing"}`).text_at("error") == "taken"
+    expect refusal_in(ann.post("/groups/aero/runs", `{"name":"wing"}`)) == (409, "taken")
     expect ann.get("/groups/aero/runs/wing").int_at("stored_bytes") == 0
     expect ann.get("/groups/aero/runs/nose").status() == 404
 
@@ -192,7 +201,7 @@ test "a checkpoint comes back byte for byte after a power failure" with scenario
     (ann, eve) = set_up_wing()
     contents = List.filled_by(70_000, i => u8(i % 256))
     expect upload(eve, wing, 100, 60, contents).int_at("bytes") == 70_000
-    expect upload(eve, wing, 100, 60, "other").text_at("error") == "already_stored"
+    expect refusal_in(upload(eve, wing, 100, 60, "other")) == (409, "already_stored")
 
     power_loss()
     start([])
@@ -207,7 +216,7 @@ test "steps may arrive in any order, but their computing time can't go back" wit
     (_, eve) = set_up_wing()
     for step in [300, 9, 100] { expect upload(eve, wing, step, step, "a").status() == 201 }
     for seconds in [99, 301] {
-      expect upload(eve, wing, 200, seconds, "a").text_at("error") == "out_of_order"
+      expect refusal_in(upload(eve, wing, 200, seconds, "a")) == (409, "out_of_order")
     }
 
     expect upload(eve, wing, 200, -1, "a").status() == 400
@@ -221,21 +230,17 @@ test "steps may arrive in any order, but their computing time can't go back" wit
 test "an empty checkpoint is refused" with scenarios {
   with_server(() => {
     (_, eve) = set_up_wing()
-    expect upload(eve, wing, 1, 1, "").text_at("error") == "empty"
+    expect refusal_in(upload(eve, wing, 1, 1, "")) == (400, "empty")
     expect eve.get("{wing}/checkpoints").int_at("checkpoints.size") == 0
   })
 }
 
 test "a group can't store more than its quota" with scenarios {
-  scenarios.run(
-    main,
-    settings: ["ADMIN_NAME=root", "ADMIN_PASSWORD=root password", "GROUP_QUOTA_BYTES=5"],
-    () => {
-      (_, eve) = set_up_wing()
-      expect upload(eve, wing, 1, 1, "12345").status() == 201
-      expect upload(eve, wing, 2, 2, "6").text_at("error") == "over_quota"
-    },
-  )
+  with_quota(5, () => {
+    (_, eve) = set_up_wing()
+    expect upload(eve, wing, 1, 1, "12345").status() == 201
+    expect refusal_in(upload(eve, wing, 2, 2, "6")) == (403, "over_quota")
+  })
 }
 
 test "of two uploads that contradict each other, only one is stored" with scenarios {
@@ -285,8 +290,8 @@ test "a branch goes on from the step and the time of a stored checkpoint" with s
     expect eve.get("{wing}/checkpoints").json_at("checkpoints.0.is_branch_point") == "true"
 
     flap = "/groups/aero/runs/flap"
-    expect upload(eve, flap, 5, 50, "b").text_at("error") == "out_of_order"
-    expect upload(eve, flap, 6, 49, "b").text_at("error") == "out_of_order"
+    expect refusal_in(upload(eve, flap, 5, 50, "b")) == (409, "out_of_order")
+    expect refusal_in(upload(eve, flap, 6, 49, "b")) == (409, "out_of_order")
     expect upload(eve, flap, 6, 50, "b").status() == 201
   })
 }
@@ -323,7 +328,7 @@ test "a budget too small for the first, last, pinned and branching checkpoints i
     expect set_pin(eve, wing, 100, true).status() == 200
     expect branch(eve, "flap", "wing", 500).status() == 201
     refusal = propose(ann, wing, 39)
-    expect refusal.text_at("error") == "budget_too_small" and refusal.contains("need 40 bytes")
+    expect refusal_in(refusal) == (422, "budget_too_small") and refusal.contains("need 40 bytes")
     expect accept(ann, wing, propose(ann, wing, 40)).status() == 200
     expect stored_steps(eve) == [0, 100, 500, 600]
   })
@@ -342,7 +347,7 @@ test "a proposal can't be accepted once it's replaced or its run has changed" wi
     }
 
     expect changed.status() < 300
-    expect accept(ann, wing, proposal).text_at("error") == "not_open"
+    expect refusal_in(accept(ann, wing, proposal)) == (409, "not_open")
     expect stored_steps(eve).size == 7
   })
 }
@@ -385,7 +390,7 @@ test "uploads never take a run over its budget, even at the same time" with scen
     statuses =
       simulate(only: [], () => tasks.map_index(3, i => upload(eve, wing, i, i, "12345").status()))
     expect statuses.sorted() == [201, 201, 409]
-    expect upload(eve, wing, 3, 3, "a").text_at("error") == "over_budget"
+    expect refusal_in(upload(eve, wing, 3, 3, "a")) == (409, "over_budget")
     expect accept(ann, wing, propose(ann, wing, 11)).status() == 200
     expect upload(eve, wing, 3, 3, "a").status() == 201
   })
@@ -399,7 +404,7 @@ test "a discarded step can be uploaded again, with the time that it had" with sc
       expect accept(ann, wing, propose(ann, wing, budget)).status() == 200
     }
 
-    expect upload(eve, wing, 100, 61, "contents 1").text_at("error") == "time_differs"
+    expect refusal_in(upload(eve, wing, 100, 61, "contents 1")) == (409, "time_differs")
     expect upload(eve, wing, 100, 60, "contents 1").status() == 201
     expect stored_steps(eve) == [0, 100, 600]
   })
@@ -430,31 +435,27 @@ fn serve_scaled_down() -> u8 {
 }
 
 test "the store has room for the largest thinning" with scenarios {
-  scenarios.run(
-    serve_scaled_down,
-    settings: ["ADMIN_NAME=root", "ADMIN_PASSWORD=root password"],
-    () => {
-      (lead, name) = (log_in("root"), "a".repeat(100))
-      expect create_group(lead, name, "root").status() == 201
-      expect lead.post("/groups/{name}/runs", json.object().put("name", name).finish()).status()
-        == 201
-      run = "/groups/{name}/runs/{name}"
-      for i in 0..scaled_count + 2 {
-        large = history.max_number - i
-        expect upload(lead, run, large, large, "a").status() == 201
-      }
+  scenarios.run(serve_scaled_down, settings: admin_settings, () => {
+    (lead, name) = (log_in("root"), "a".repeat(100))
+    expect create_group(lead, name, "root").status() == 201
+    expect lead.post("/groups/{name}/runs", json.object().put("name", name).finish()).status()
+      == 201
+    run = "/groups/{name}/runs/{name}"
+    for i in 0..scaled_count + 2 {
+      large = history.max_number - i
+      expect upload(lead, run, large, large, "a").status() == 201
+    }
 
-      if each(true, false) {
-        expect accept(lead, run, propose(lead, run, 2)).status() == 200
-      } else {
-        expect accept(lead, run, propose(lead, run, scaled_count + 2)).status() == 200
-        expect set_limit(lead, run, history.max_number).status() == 200
-        (job, first) = (lead.with_header("idempotency-key", "first"), history.max_number / 2)
-        expect upload(job, run, first, 0, "a".repeat(scaled_count + 1)).int_at("discarded.size")
-          == scaled_count + 1
-      }
-    },
-  )
+    if each(true, false) {
+      expect accept(lead, run, propose(lead, run, 2)).status() == 200
+    } else {
+      expect accept(lead, run, propose(lead, run, scaled_count + 2)).status() == 200
+      expect set_limit(lead, run, history.max_number).status() == 200
+      (job, first) = (lead.with_header("idempotency-key", "first"), history.max_number / 2)
+      expect upload(job, run, first, 0, "a".repeat(scaled_count + 1)).int_at("discarded.size")
+        == scaled_count + 1
+    }
+  })
 }
 
 // Returns the run and the step of the checkpoint to resume from, and the seconds to catch up.
@@ -561,11 +562,6 @@ fn displaced_by(reply: Reply) -> (List<Int>, Int?) {
   )
 }
 
-fn conflict_in(reply: Reply) -> Text {
-  expect reply.status() == 409
-  reply.text_at("error")
-}
-
 // Returns the steps that one reading of wing's list shows as stored.
 fn listed_files(client: TestClient) -> List<Int> {
   listed = client.get("{wing}/checkpoints")
@@ -610,7 +606,7 @@ test "auto-thin needs a budget, and a limit from 0 to 10^15" with scenarios {
 
     expect ann.post("/groups/aero/runs", `{"name":"tail"}`).json_at("max_recompute_seconds")
       == "null"
-    expect conflict_in(set_limit(ann, "/groups/aero/runs/tail", 100)) == "no_budget"
+    expect refusal_in(set_limit(ann, "/groups/aero/runs/tail", 100)) == (409, "no_budget")
     expect ann.delete("/groups/aero/runs/tail/auto-thin").status() == 200
   })
 }
@@ -639,7 +635,7 @@ test "a run thins itself as its job uploads, within the lead's limit" with scena
   with_server(() => {
     (ann, eve) = set_up_full_wing()
     job = job_with(create_key(eve, "eve"))
-    expect conflict_in(upload_step(job, 40, 400)) == "over_budget"
+    expect refusal_in(upload_step(job, 40, 400)) == (409, "over_budget")
     expect set_limit(ann, wing, 100).status() == 200
     expect displaced_by(upload_step(job, 40, 400)) == ([20], 30)
     expect eve.get(wing).int_at("stored_bytes") == 40
@@ -659,7 +655,7 @@ test "a run thins itself as its job uploads, within the lead's limit" with scena
 
     listed = eve.get("{wing}/checkpoints").body
     refusal = upload_step(job, 60, 600)
-    expect conflict_in(refusal) == "over_recompute_limit"
+    expect refusal_in(refusal) == (409, "over_recompute_limit")
     expect refusal.text_at("message").contains(" 130 seconds")
     expect eve.get("{wing}/checkpoints").body == listed
     expect set_pin(eve, wing, 10, true).json_at("discarded_for") == "null"
@@ -684,7 +680,7 @@ test "an upload never displaces a branch point, and a branch starts with auto-th
     (ann, eve) = set_up_full_wing()
     expect set_limit(ann, wing, 1_000).status() == 200
     expect branch(eve, "flap", "wing", 20).json_at("max_recompute_seconds") == "null"
-    expect conflict_in(upload(eve, wing, 40, 400, "a".repeat(21))) == "over_budget"
+    expect refusal_in(upload(eve, wing, 40, 400, "a".repeat(21))) == (409, "over_budget")
     expect listed_files(eve) == [0, 10, 20, 30]
     expect displaced_by(upload(eve, wing, 40, 400, "a".repeat(20))) == ([10, 30], 170)
   })
@@ -697,7 +693,7 @@ test "an upload that thins closes the proposal, and a proposal's discards name n
     expect set_limit(ann, wing, 30).status() == 200
     proposal = propose(ann, wing, 20)
     expect displaced_by(upload_step(eve, 40, 400)) == ([20], 30)
-    expect conflict_in(accept(ann, wing, proposal)) == "not_open"
+    expect refusal_in(accept(ann, wing, proposal)) == (409, "not_open")
 
     expect accept(ann, wing, propose(ann, wing, 20)).status() == 200
     listed = eve.get("{wing}/checkpoints")
@@ -707,28 +703,27 @@ test "an upload that thins closes the proposal, and a proposal's discards name n
 }
 
 test "the quota counts what's left after an upload's discards" with scenarios {
-  scenarios.run(
-    main,
-    settings: ["ADMIN_NAME=root", "ADMIN_PASSWORD=root password", "GROUP_QUOTA_BYTES=40"],
-    () => {
-      (ann, eve) = set_up_full_wing()
-      expect set_limit(ann, wing, 100).status() == 200
-      expect displaced_by(upload_step(eve, 40, 400)) == ([20], 30)
+  with_quota(40, () => {
+    (ann, eve) = set_up_full_wing()
+    expect set_limit(ann, wing, 100).status() == 200
+    expect displaced_by(upload_step(eve, 40, 400)) == ([20], 30)
 
-      // This would fit the budget once it had thinned the run, but not the quota.
-      expect accept(ann, wing, propose(ann, wing, 41)).status() == 200
-      expect upload(eve, wing, 50, 450, "a".repeat(11)).text_at("error") == "over_quota"
-      expect listed_files(eve) == [0, 10, 30, 40]
-      expect displaced_by(upload_step(eve, 50, 450)) == ([40], 100)
-    },
-  )
+    // This would fit the budget once it had thinned the run, but not the quota.
+    expect accept(ann, wing, propose(ann, wing, 41)).status() == 200
+    expect refusal_in(upload(eve, wing, 50, 450, "a".repeat(11))) == (403, "over_quota")
+    expect listed_files(eve) == [0, 10, 30, 40]
+    expect displaced_by(upload_step(eve, 50, 450)) == ([40], 100)
+  })
 }
 
 // Sends more of the job's request, and returns whatever the server answers within a second.
 fn send(text: Str) -> Text { write_bytes("job", text, 1s).bytes().utf8_lossy() }
 
-fn is_conflict(response: Str, code: Str) -> Bool {
-  response.starts_with("HTTP/1.1 409") and response.contains(json.quote(code))
+// Like `refusal_in`, for what `send` or `begin_upload` returns.
+fn raw_refusal_in(response: Str) -> (Int, Text) {
+  (head, body) = response.cut_text("\r\n\r\n")
+  status = head.strip_prefix("HTTP/1.1 ")?.first_bytes(3).to_int() else panic("it has no status")
+  (status, json.parse(body else panic("it has no body")).at("error").text())
 }
 
 // Sends just the headers of an upload.
@@ -762,10 +757,10 @@ test "an upload goes by the setting as it is when it finishes" with scenarios {
   with_half_an_upload((ann, eve) => {
     if each(true, false) {
       expect ann.delete("{wing}/auto-thin").status() == 200
-      expect is_conflict(send("67890"), "over_budget")
+      expect raw_refusal_in(send("67890")) == (409, "over_budget")
     } else {
       expect set_limit(ann, wing, 29).status() == 200
-      expect is_conflict(send("67890"), "over_recompute_limit")
+      expect raw_refusal_in(send("67890")) == (409, "over_recompute_limit")
     }
 
     expect listed_files(eve) == [0, 10, 20, 30]
@@ -800,10 +795,11 @@ test "a refusal comes before the body if its size is declared, and otherwise aft
     key = create_key(eve, "eve")
     (bytes, code) = each((31, "over_budget"), (10, "over_recompute_limit"))
     if each(true, false) {
-      expect is_conflict(begin_upload(key, "content-length: {bytes}"), code)
+      expect raw_refusal_in(begin_upload(key, "content-length: {bytes}")) == (409, code)
     } else {
       expect begin_upload(key, "transfer-encoding: chunked") == ""
-      expect is_conflict(send("{bytes.hex(2)}\r\n{"a".repeat(bytes)}\r\n0\r\n\r\n"), code)
+      expect raw_refusal_in(send("{bytes.hex(2)}\r\n{"a".repeat(bytes)}\r\n0\r\n\r\n"))
+        == (409, code)
     }
 
     expect listed_files(eve) == [0, 10, 20, 30]
@@ -880,8 +876,6 @@ fn set_up_usual_wing() -> (TestClient, TestClient) {
   (ann, eve)
 }
 
-fn refusal_in(reply: Reply) -> (Int, Text) { (reply.status(), reply.text_at("error")) }
-
 // Returns all that a member is shown of wing.
 fn wing_as_shown(client: TestClient) -> List<Text> {
   ["", "/checkpoints", "/proposal"].map(path => client.get("{wing}{path}").body)
@@ -937,10 +931,15 @@ test "a lead can't discard the first, last, pinned or branching checkpoints" wit
     for step in [31, 32] { expect upload(eve, flap, step, 300, "flap").status() == 201 }
     expect propose(ann, wing, 40).status() == 201
     shown = wing_as_shown(eve)
-    for step in [0, 10, 30, 40] { expect conflict_in(discard(ann, wing, step)) == "must_stay" }
+    for step in [0, 10, 30, 40] {
+      expect refusal_in(discard(ann, wing, step)) == (409, "must_stay")
+    }
 
     // A branch has ends of its own, and none of its parent's files.
-    for step in [31, 32] { expect conflict_in(discard(ann, flap, step)) == "must_stay" }
+    for step in [31, 32] {
+      expect refusal_in(discard(ann, flap, step)) == (409, "must_stay")
+    }
+
     for step in [20, 30] {
       expect refusal_in(discard(ann, flap, step)) == (404, "not_found")
     }
@@ -963,7 +962,7 @@ test "a bad file can be replaced, and a repeat of its discard leaves the new one
     first = discard(retrying, wing, 20)
     expect first.status() == 200
     expect refusal_in(discard(ann, wing, 20)) == (410, "discarded")
-    expect conflict_in(upload(eve, wing, 20, 131, "good airflow")) == "time_differs"
+    expect refusal_in(upload(eve, wing, 20, 131, "good airflow")) == (409, "time_differs")
     expect upload(eve, wing, 20, 130, "good airflow").status() == 201
 
     repeat = discard(retrying, wing, 20)
@@ -982,7 +981,7 @@ test "a discard closes the proposal, and its step counts in the next" with scena
     (ann, _) = set_up_usual_wing()
     closed = propose(ann, wing, 40)
     expect discard(ann, wing, 10).status() == 200
-    expect conflict_in(accept(ann, wing, closed)) == "not_open"
+    expect refusal_in(accept(ann, wing, closed)) == (409, "not_open")
 
     proposal = propose(ann, wing, 30)
     expect proposal.json_at("retain") == "[0,30,40]" and proposal.json_at("discard") == "[20]"
@@ -1002,7 +1001,7 @@ test "auto-thin's limit doesn't bind a discard, but binds later uploads that nee
 
     expect displaced_by(upload_step(eve, 50, 450)) == ([], none)
     refusal = upload_step(eve, 60, 500)
-    expect conflict_in(refusal) == "over_recompute_limit"
+    expect refusal_in(refusal) == (409, "over_recompute_limit")
     expect refusal.text_at("message").contains(" 170 seconds")
 
     // The lead can either raise the limit or restore the step.
@@ -1017,16 +1016,12 @@ test "auto-thin's limit doesn't bind a discard, but binds later uploads that nee
 }
 
 test "a discard frees its bytes from the group's quota" with scenarios {
-  scenarios.run(
-    main,
-    settings: ["ADMIN_NAME=root", "ADMIN_PASSWORD=root password", "GROUP_QUOTA_BYTES=50"],
-    () => {
-      (ann, eve) = set_up_usual_wing()
-      expect refusal_in(upload_step(eve, 50, 450)) == (403, "over_quota")
-      expect discard(ann, wing, 20).status() == 200
-      expect upload_step(eve, 50, 450).status() == 201
-    },
-  )
+  with_quota(50, () => {
+    (ann, eve) = set_up_usual_wing()
+    expect refusal_in(upload_step(eve, 50, 450)) == (403, "over_quota")
+    expect discard(ann, wing, 20).status() == 200
+    expect upload_step(eve, 50, 450).status() == 201
+  })
 }
 
 test "a discard leaves other files that have the same contents" with scenarios {
@@ -1123,8 +1118,7 @@ fn remove_eve(lead: TestClient) {
 }
 
 test "a removed member's open upload gives back the group's quota" with scenarios {
-  settings = ["ADMIN_NAME=root", "ADMIN_PASSWORD=root password", "GROUP_QUOTA_BYTES=100000000"]
-  scenarios.run(main, settings: settings, () => {
+  with_quota(100_000_000, () => {
     (ann, eve) = set_up_usual_wing()
     key = create_key(eve, "eve")
     expect begin_upload(key, "content-length: 100000000", step: 45) == "" and send("a") == ""
@@ -1181,7 +1175,7 @@ test "a removed member's retry of an upload is told that it was done" with scena
     retrying = eve.with_header("idempotency-key", "step-0")
     expect upload_step(retrying, 0, 0).status() == 201
     remove_eve(ann)
-    expect conflict_in(upload_step(retrying, 0, 0)) == "already_done"
+    expect refusal_in(upload_step(retrying, 0, 0)) == (409, "already_done")
   })
 }
 
@@ -1247,23 +1241,23 @@ test "a step refuses every file that a lead has discarded from it" with scenario
     expect begin_upload(create_key(eve, "eve"), "content-length: 10", step: 25, seconds: 200) == ""
     expect upload(eve, wing, 25, 200, a).status() == 201
     expect discard(ann, wing, 25).status() == 200
-    expect is_conflict(send(a), "discarded_file")
+    expect raw_refusal_in(send(a)) == (409, "discarded_file")
     expect ask_for(eve, "wing", 25) == ("wing", 20, 70)
     expect eve.get("{wing}/steps/25").json_at("is_exact") == "true"
 
     kill()
     start([])
-    expect conflict_in(upload(eve, wing, 25, 200, a)) == "discarded_file"
-    expect conflict_in(upload(eve, wing, 25, 201, a)) == "time_differs"
+    expect refusal_in(upload(eve, wing, 25, 200, a)) == (409, "discarded_file")
+    expect refusal_in(upload(eve, wing, 25, 201, a)) == (409, "time_differs")
     expect upload(eve, wing, 26, 210, a).status() == 201
     expect branch(eve, "flap", "wing", 20).status() == 201
     expect upload(eve, "/groups/aero/runs/flap", 25, 200, a).status() == 201
 
     expect upload(eve, wing, 25, 200, b).status() == 201
-    expect conflict_in(upload(eve, wing, 25, 200, a)) == "already_stored"
+    expect refusal_in(upload(eve, wing, 25, 200, a)) == (409, "already_stored")
     expect discard(ann, wing, 25).status() == 200
     for bad in [a, b] {
-      expect conflict_in(upload(ann, wing, 25, 200, bad)) == "discarded_file"
+      expect refusal_in(upload(ann, wing, 25, 200, bad)) == (409, "discarded_file")
     }
 
     expect becomes_true(1m, () => count_files_containing(b) == 0)
@@ -1283,28 +1277,28 @@ test "a thinned file may come back, and a bad one displaces nothing" with scenar
     expect upload_step(eve, 50, 450).status() == 201
     expect propose(ann, wing, 40).status() == 201
     shown = wing_as_shown(eve)
-    expect conflict_in(upload_step(eve, 20, 130)) == "discarded_file"
+    expect refusal_in(upload_step(eve, 20, 130)) == (409, "discarded_file")
     expect wing_as_shown(eve) == shown and listed_files(eve) == [0, 10, 30, 40, 50]
   })
 }
 
 test "a bad file is refused as such even if there's no room for it" with scenarios {
-  settings = ["ADMIN_NAME=root", "ADMIN_PASSWORD=root password", "GROUP_QUOTA_BYTES=50"]
-  scenarios.run(main, settings: settings, () => {
+  with_quota(50, () => {
     (ann, eve) = set_up_usual_wing()
     expect discard(ann, wing, 20).status() == 200
     expect upload_step(eve, 50, 450).status() == 201
-    expect conflict_in(upload_step(eve, 20, 130)) == "discarded_file"
+    expect refusal_in(upload_step(eve, 20, 130)) == (409, "discarded_file")
 
     expect accept(ann, wing, propose(ann, wing, 50)).status() == 200
     code = each("over_budget", "over_recompute_limit")
     if code == "over_recompute_limit" { expect set_limit(ann, wing, 0).status() == 200 }
-    expect conflict_in(upload_step(eve, 20, 130)) == "discarded_file"
-    expect conflict_in(upload(eve, wing, 20, 130, "good bytes")) == code
+    expect refusal_in(upload_step(eve, 20, 130)) == (409, "discarded_file")
+    expect refusal_in(upload(eve, wing, 20, 130, "good bytes")) == (409, code)
 
     // A file of another size is still refused before it's sent.
     key = create_key(eve, "eve")
-    expect is_conflict(begin_upload(key, "content-length: 9", step: 20, seconds: 130), code)
+    expect raw_refusal_in(begin_upload(key, "content-length: 9", step: 20, seconds: 130))
+      == (409, code)
   })
 }
 
@@ -1347,8 +1341,8 @@ test "whatever fails, a bad file stays out once its discard is acknowledged" wit
 
     is_stored = listed_files(eve).has(20)
     expect not (is_stored and replies[0].end is :status(200))
-    expect conflict_in(upload_step(eve, 20, 130))
-      == if is_stored { "already_stored" } else { "discarded_file" }
+    expect refusal_in(upload_step(eve, 20, 130))
+      == (409, if is_stored { "already_stored" } else { "discarded_file" })
   })
 }
 
@@ -1482,7 +1476,7 @@ fn upload_both(
   }
 
   if model[target].bad_files.has((step, contents)) {
-    expect conflict_in(reply) == "discarded_file"
+    expect refusal_in(reply) == (409, "discarded_file")
     return
   }
 
@@ -1506,12 +1500,12 @@ fn judge_discards(run: ModelRun, reply: Reply) -> List<Int>? {
   }
 
   (some(limit), some(best)) = (run.limit, model_best(run, budget)) else {
-    expect conflict_in(reply) == "over_budget"
+    expect refusal_in(reply) == (409, "over_budget")
     return none
   }
 
   if best > limit {
-    expect conflict_in(reply) == "over_recompute_limit" and reply.contains(" {best} seconds")
+    expect refusal_in(reply) == (409, "over_recompute_limit") and reply.contains(" {best} seconds")
     return none
   }
 
@@ -1559,7 +1553,7 @@ fn discard_both(lead: TestClient, edit model: Model, target: Target, step: Int) 
 
   others = model[target].stored().filter(other => other != step)
   if model_outcome(model[target], others) is none {
-    expect conflict_in(reply) == "must_stay"
+    expect refusal_in(reply) == (409, "must_stay")
   } else {
     expect reply.status() == 200
     bytes = model[target].steps[step].bytes.take() else panic("it wasn't refused with 410")
@@ -1603,7 +1597,7 @@ fn act_on_both(lead: TestClient, edit model: Model, target: Target, action: Acti
       if not model.has(target) {
         expect reply.status() == 404
       } else if limit is not none and model[target].budget is none {
-        expect conflict_in(reply) == "no_budget"
+        expect refusal_in(reply) == (409, "no_budget")
       } else {
         expect reply.status() == 200
         model[target].limit = limit
