@@ -35,6 +35,11 @@ fn create_key(client: TestClient, name: Str) -> Reply {
   client.post("/keys", "label={name}&password={name}+password", :form)
 }
 
+// Revokes this member's only key.
+fn revoke_key(client: TestClient) {
+  expect client.delete("/keys/{client.get("/keys").text_at("keys.0.id")}").status() == 204
+}
+
 fn job_with(key: Reply) -> TestClient {
   as_user("job").with_header("authorization", "Bearer {key.text_at("key")}")
 }
@@ -43,21 +48,54 @@ fn create_group(client: TestClient, name: Str, lead: Str) -> Reply {
   client.post("/groups", json.object().put("name", name).put("lead", lead).finish())
 }
 
+fn set_role(lead: TestClient, name: Str, role: Str) {
+  body = json.object().put("role", role).finish()
+  expect lead.put("/groups/aero/members/{name}", body).status() == 204
+}
+
+fn remove_member(lead: TestClient, name: Str) {
+  expect lead.delete("/groups/aero/members/{name}").status() == 204
+}
+
+fn create_run(client: TestClient, group: Str, name: Str) -> Reply {
+  client.post("/groups/{group}/runs", json.object().put("name", name).finish())
+}
+
 // Makes the group aero, and returns its lead Ann and its engineer Eve.
 fn set_up_aero() -> (TestClient, TestClient) {
   (ann, eve) = (sign_up("ann"), sign_up("eve"))
   expect create_group(log_in("root"), "aero", "ann").status() == 201
-  expect ann.put("/groups/aero/members/eve", `{"role":"engineer"}`).status() == 204
+  set_role(ann, "eve", "engineer")
   (ann, eve)
 }
 
 const wing = "/groups/aero/runs/wing"
 
-// Makes the group aero with an empty run, and returns its lead and its engineer.
-fn set_up_wing() -> (TestClient, TestClient) {
+// Sample runs, as each checkpoint's step and computing time.
+const four_steps = [(0, 0), (10, 100), (20, 130), (30, 300)]
+const five_steps = [(0, 0), (10, 100), (20, 130), (30, 300), (40, 400)]
+const seven_even_steps = List.filled_by(7, i => (100 * i, 60 * i))
+
+// Like `set_up_aero`, but Eve also makes the run wing, and uploads these steps to it. If there's a
+// budget, Ann then sets it.
+fn set_up_wing(steps: [(Int, Int)] = [], budget: Int? = none) -> (TestClient, TestClient) {
   (ann, eve) = set_up_aero()
-  expect eve.post("/groups/aero/runs", `{"name":"wing"}`).status() == 201
+  expect create_run(eve, "aero", "wing").status() == 201
+  fill_wing(eve, steps)
+  if budget is some(bytes) { set_budget(ann, wing, bytes) }
   (ann, eve)
+}
+
+fn fill_wing(client: TestClient, steps: [(Int, Int)]) {
+  for (step, seconds) in steps { expect upload_step(client, step, seconds).status() == 201 }
+}
+
+// The sample file for a step below 1,000.
+fn ten_bytes(step: Int) -> Text { "airflow{step.zero_pad(3)}" }
+
+// Uploads the step's sample file to wing.
+fn upload_step(client: TestClient, step: Int, seconds: Int) -> Reply {
+  upload(client, wing, step, seconds, ten_bytes(step))
 }
 
 fn upload(client: TestClient, run: Str, step: Int, seconds: Int, contents: [u8]) -> Reply {
@@ -76,13 +114,6 @@ fn set_pin(client: TestClient, run: Str, step: Int, is_pinned: Bool) -> Reply {
   client.patch("{run}/checkpoints/{step}", json.object().put("is_pinned", is_pinned).finish())
 }
 
-// Fills the run with steps 0, 100 and so on up to 600, of ten bytes each and a minute apart.
-fn fill_wing(client: TestClient) {
-  for i in 0..=6 {
-    expect upload(client, wing, 100 * i, 60 * i, "contents {i}").status() == 201
-  }
-}
-
 fn propose(client: TestClient, run: Str, budget_bytes: Int) -> Reply {
   client.post("{run}/proposal", json.object().put("budget_bytes", budget_bytes).finish())
 }
@@ -91,12 +122,18 @@ fn accept(client: TestClient, run: Str, proposal: Reply) -> Reply {
   client.post("{run}/proposal/{proposal.text_at("id")}/accept", "")
 }
 
-// Returns the steps of `fill_wing` that can be downloaded, and checks what they hold.
-fn stored_steps(client: TestClient) -> List<Int> {
-  List.filled_by(7, i => 100 * i).filter(step => {
+// Proposes a budget, and accepts the proposal.
+fn set_budget(lead: TestClient, run: Str, budget_bytes: Int) {
+  expect accept(lead, run, propose(lead, run, budget_bytes)).status() == 200
+}
+
+// Returns those of a sample's steps that can be downloaded from wing, and checks what they hold.
+// The others have to get 410.
+fn downloadable(client: TestClient, steps: [(Int, Int)]) -> List<Int> {
+  steps.map(((step, _)) => step).filter(step => {
     reply = client.get("{wing}/checkpoints/{step}")
     if reply.status() == 410 { return false }
-    expect reply.body == "contents {step / 100}"
+    expect reply.body == ten_bytes(step)
     true
   })
 }
@@ -127,7 +164,7 @@ test "a lead adds and removes members, but can't leave the group without a lead"
     expect refusal_in(ann.put("/groups/aero/members/ann", `{"role":"engineer"}`))
       == (409, "last_lead")
     expect refusal_in(ann.delete("/groups/aero/members/ann")) == (409, "last_lead")
-    expect ann.delete("/groups/aero/members/eve").status() == 204
+    remove_member(ann, "eve")
     expect eve.get("/groups/aero/members").status() == 404
   })
 }
@@ -170,7 +207,7 @@ test "any name that gets an account can be added to a group and removed" with sc
 test "when two leads remove each other at once, one stays" with scenarios {
   with_server(() => {
     (ann, eve) = set_up_aero()
-    expect ann.put("/groups/aero/members/eve", `{"role":"lead"}`).status() == 204
+    set_role(ann, "eve", "lead")
     statuses = simulate(only: [], () => tasks.map_index(2, i => {
       (lead, other) = if i == 0 { (ann, "eve") } else { (eve, "ann") }
       lead.delete("/groups/aero/members/{other}").status()
@@ -183,9 +220,9 @@ test "when two leads remove each other at once, one stays" with scenarios {
 test "a member creates runs, and lists them in pages" with scenarios {
   with_server(() => {
     (ann, eve) = set_up_aero()
-    expect eve.post("/groups/aero/runs", `{"name":"wing"}`).status() == 201
-    expect eve.post("/groups/aero/runs", `{"name":"tail"}`).status() == 201
-    expect refusal_in(ann.post("/groups/aero/runs", `{"name":"wing"}`)) == (409, "taken")
+    expect create_run(eve, "aero", "wing").status() == 201
+    expect create_run(eve, "aero", "tail").status() == 201
+    expect refusal_in(create_run(ann, "aero", "wing")) == (409, "taken")
     expect ann.get("/groups/aero/runs/wing").int_at("stored_bytes") == 0
     expect ann.get("/groups/aero/runs/nose").status() == 404
 
@@ -298,8 +335,7 @@ test "a branch goes on from the step and the time of a stored checkpoint" with s
 
 test "files are deleted only once a lead accepts the proposal" with scenarios {
   with_server(() => {
-    (ann, eve) = set_up_wing()
-    fill_wing(eve)
+    (ann, eve) = set_up_wing(seven_even_steps)
     expect propose(eve, wing, 35).status() == 403
     proposal = propose(ann, wing, 35)
     expect proposal.json_at("retain") == "[0,300,600]"
@@ -308,12 +344,13 @@ test "files are deleted only once a lead accepts the proposal" with scenarios {
     expect proposal.int_at("worst_recompute_seconds") == 120
     expect eve.get("{wing}/proposal").body == proposal.body
     expect accept(eve, wing, proposal).status() == 403
-    expect stored_steps(eve).size == 7 and eve.get(wing).json_at("budget_bytes") == "null"
+    expect downloadable(eve, seven_even_steps).size == 7
+      and eve.get(wing).json_at("budget_bytes") == "null"
 
     run = accept(ann, wing, proposal)
     expect run.int_at("budget_bytes") == 35 and run.int_at("stored_bytes") == 30
-    expect stored_steps(eve) == [0, 300, 600]
-    expect becomes_true(1m, () => count_files_containing("contents ") == 3)
+    expect downloadable(eve, seven_even_steps) == [0, 300, 600]
+    expect becomes_true(1m, () => count_files_containing("airflow") == 3)
     expect eve.get("{wing}/proposal").status() == 404
     expect set_pin(eve, wing, 100, true).status() == 410
     expect branch(eve, "flap", "wing", 100).status() == 410
@@ -323,21 +360,19 @@ test "files are deleted only once a lead accepts the proposal" with scenarios {
 test "a budget too small for the first, last, pinned and branching checkpoints is refused"
     with scenarios {
   with_server(() => {
-    (ann, eve) = set_up_wing()
-    fill_wing(eve)
+    (ann, eve) = set_up_wing(seven_even_steps)
     expect set_pin(eve, wing, 100, true).status() == 200
     expect branch(eve, "flap", "wing", 500).status() == 201
     refusal = propose(ann, wing, 39)
     expect refusal_in(refusal) == (422, "budget_too_small") and refusal.contains("need 40 bytes")
-    expect accept(ann, wing, propose(ann, wing, 40)).status() == 200
-    expect stored_steps(eve) == [0, 100, 500, 600]
+    set_budget(ann, wing, 40)
+    expect downloadable(eve, seven_even_steps) == [0, 100, 500, 600]
   })
 }
 
 test "a proposal can't be accepted once it's replaced or its run has changed" with scenarios {
   with_server(() => {
-    (ann, eve) = set_up_wing()
-    fill_wing(eve)
+    (ann, eve) = set_up_wing(seven_even_steps)
     proposal = propose(ann, wing, 30)
     changed = match each(0..4) {
       0 => propose(ann, wing, 20)
@@ -348,15 +383,14 @@ test "a proposal can't be accepted once it's replaced or its run has changed" wi
 
     expect changed.status() < 300
     expect refusal_in(accept(ann, wing, proposal)) == (409, "not_open")
-    expect stored_steps(eve).size == 7
+    expect downloadable(eve, seven_even_steps).size == 7
   })
 }
 
 test "a pin or a branch that races with a thinning either keeps its file or is refused"
     with scenarios {
   with_server(() => {
-    (ann, eve) = set_up_wing()
-    fill_wing(eve)
+    (ann, eve) = set_up_wing(seven_even_steps)
     proposal = propose(ann, wing, 30)
     statuses = simulate(only: [], () => tasks.map_index(3, i => match i {
       0 => accept(ann, wing, proposal).status()
@@ -364,62 +398,58 @@ test "a pin or a branch that races with a thinning either keeps its file or is r
       else => branch(eve, "flap", "wing", 200).status()
     }))
 
-    expect (statuses, stored_steps(eve).size) is ([200, 410, 410], 3) | ([409, 200, 201], 7)
+    expect (statuses, downloadable(eve, seven_even_steps).size) is ([200, 410, 410], 3)
+      | ([409, 200, 201], 7)
   })
 }
 
 test "a download that races with a thinning gets the whole file, or is told that it's gone"
     with scenarios {
   with_server(() => {
-    (ann, eve) = set_up_wing()
-    fill_wing(eve)
+    (ann, eve) = set_up_wing(seven_even_steps)
     proposal = propose(ann, wing, 30)
     replies = simulate(only: [], () => tasks.map_index(2, i => {
       if i == 0 { accept(ann, wing, proposal) } else { eve.get("{wing}/checkpoints/100") }
     }))
 
     expect replies[0].status() == 200
-    expect replies[1].status() == 410 or replies[1].body == "contents 1"
+    expect replies[1].status() == 410 or replies[1].body == ten_bytes(100)
   })
 }
 
 test "uploads never take a run over its budget, even at the same time" with scenarios {
   with_server(() => {
     (ann, eve) = set_up_wing()
-    expect accept(ann, wing, propose(ann, wing, 10)).status() == 200
+    set_budget(ann, wing, 10)
     statuses =
       simulate(only: [], () => tasks.map_index(3, i => upload(eve, wing, i, i, "12345").status()))
     expect statuses.sorted() == [201, 201, 409]
     expect refusal_in(upload(eve, wing, 3, 3, "a")) == (409, "over_budget")
-    expect accept(ann, wing, propose(ann, wing, 11)).status() == 200
+    set_budget(ann, wing, 11)
     expect upload(eve, wing, 3, 3, "a").status() == 201
   })
 }
 
 test "a discarded step can be uploaded again, with the time that it had" with scenarios {
   with_server(() => {
-    (ann, eve) = set_up_wing()
-    fill_wing(eve)
-    for budget in [20, 30] {
-      expect accept(ann, wing, propose(ann, wing, budget)).status() == 200
-    }
+    (ann, eve) = set_up_wing(seven_even_steps)
+    for budget in [20, 30] { set_budget(ann, wing, budget) }
 
-    expect refusal_in(upload(eve, wing, 100, 61, "contents 1")) == (409, "time_differs")
-    expect upload(eve, wing, 100, 60, "contents 1").status() == 201
-    expect stored_steps(eve) == [0, 100, 600]
+    expect refusal_in(upload_step(eve, 100, 61)) == (409, "time_differs")
+    expect upload_step(eve, 100, 60).status() == 201
+    expect downloadable(eve, seven_even_steps) == [0, 100, 600]
   })
 }
 
 test "whatever fails, a thinning is done whole or not at all" with scenarios {
   with_server(() => {
-    (ann, eve) = set_up_wing()
-    fill_wing(eve)
+    (ann, eve) = set_up_wing(seven_even_steps)
     proposal = propose(ann, wing, 30)
     reply = simulate(() => accept(ann, wing, proposal))
     if reply.end is :status(200) or eve.get(wing).json_at("budget_bytes") != "null" {
-      expect stored_steps(eve) == [0, 300, 600]
+      expect downloadable(eve, seven_even_steps) == [0, 300, 600]
     } else {
-      expect stored_steps(eve).size == 7
+      expect downloadable(eve, seven_even_steps).size == 7
     }
   })
 }
@@ -438,8 +468,7 @@ test "the store has room for the largest thinning" with scenarios {
   scenarios.run(serve_scaled_down, settings: admin_settings, () => {
     (lead, name) = (log_in("root"), "a".repeat(100))
     expect create_group(lead, name, "root").status() == 201
-    expect lead.post("/groups/{name}/runs", json.object().put("name", name).finish()).status()
-      == 201
+    expect create_run(lead, name, name).status() == 201
     run = "/groups/{name}/runs/{name}"
     for i in 0..scaled_count + 2 {
       large = history.max_number - i
@@ -447,9 +476,9 @@ test "the store has room for the largest thinning" with scenarios {
     }
 
     if each(true, false) {
-      expect accept(lead, run, propose(lead, run, 2)).status() == 200
+      set_budget(lead, run, 2)
     } else {
-      expect accept(lead, run, propose(lead, run, scaled_count + 2)).status() == 200
+      set_budget(lead, run, scaled_count + 2)
       expect set_limit(lead, run, history.max_number).status() == 200
       (job, first) = (lead.with_header("idempotency-key", "first"), history.max_number / 2)
       expect upload(job, run, first, 0, "a".repeat(scaled_count + 1)).int_at("discarded.size")
@@ -473,9 +502,9 @@ test "any step leads to the nearest earlier checkpoint, with the cost of catchin
   with_server(() => {
     (ann, eve) = set_up_wing()
     expect eve.get("{wing}/steps/0").status() == 404
-    fill_wing(eve)
+    fill_wing(eve, seven_even_steps)
     expect ask_for(eve, "wing", 500) == ("wing", 500, 0)
-    expect accept(ann, wing, propose(ann, wing, 30)).status() == 200
+    set_budget(ann, wing, 30)
     expect ask_for(eve, "wing", 500) == ("wing", 300, 120)
     expect eve.get("{wing}/steps/500").json_at("is_exact") == "true"
     expect ask_for(eve, "wing", 700) == ("wing", 600, 60)
@@ -483,14 +512,13 @@ test "any step leads to the nearest earlier checkpoint, with the cost of catchin
     between = eve.get("{wing}/steps/550")
     expect between.int_at("recompute_steps") == 250 and between.int_at("recompute_seconds") == 150
     expect between.json_at("is_exact") == "false"
-    expect eve.get(between.text_at("checkpoint.path")).body == "contents 3"
+    expect eve.get(between.text_at("checkpoint.path")).body == ten_bytes(300)
   })
 }
 
 test "a branch resumes from its ancestors, but never from past where it left them" with scenarios {
   with_server(() => {
-    (_, eve) = set_up_wing()
-    fill_wing(eve)
+    (_, eve) = set_up_wing(seven_even_steps)
     expect branch(eve, "flap", "wing", 200).status() == 201
     expect eve.get("/groups/aero/runs/flap/steps/350").json_at("recompute_seconds") == "null"
     expect upload(eve, "/groups/aero/runs/flap", 400, 520, "flap").status() == 201
@@ -509,9 +537,9 @@ test "a job's key uploads and resumes, but can't pin or thin" with scenarios {
     (ann, _) = set_up_wing()
     expect ann.post("/keys", `{"label":"solver","password":"a wrong one"}`).status() == 403
     job = job_with(create_key(ann, "ann"))
-    fill_wing(job)
+    fill_wing(job, seven_even_steps)
     expect ask_for(job, "wing", 150) == ("wing", 100, 30)
-    expect stored_steps(job).size == 7
+    expect downloadable(job, seven_even_steps).size == 7
     expect set_pin(job, wing, 100, false).status() == 401
     expect propose(job, wing, 20).status() == 401
     expect accept(job, wing, propose(ann, wing, 20)).status() == 401
@@ -523,9 +551,9 @@ test "a key stops working once it's revoked, or its maker leaves the group" with
     (ann, eve) = set_up_wing()
     job = job_with(create_key(eve, "eve"))
     expect upload(job, wing, 1, 1, "a").status() == 201
-    expect ann.delete("/groups/aero/members/eve").status() == 204
+    remove_member(ann, "eve")
     expect upload(job, wing, 2, 2, "a").status() == 404
-    expect eve.delete("/keys/{eve.get("/keys").text_at("keys.0.id")}").status() == 204
+    revoke_key(eve)
     expect upload(job, wing, 2, 2, "a").status() == 401
   })
 }
@@ -534,23 +562,6 @@ test "a key stops working once it's revoked, or its maker leaves the group" with
 
 fn set_limit(client: TestClient, run: Str, seconds: Int) -> Reply {
   client.put("{run}/auto-thin", json.object().put("max_recompute_seconds", seconds).finish())
-}
-
-fn ten_bytes(step: Int) -> Text { "airflow {step.zero_pad(2)}" }
-
-fn upload_step(client: TestClient, step: Int, seconds: Int) -> Reply {
-  upload(client, wing, step, seconds, ten_bytes(step))
-}
-
-// Like `set_up_wing`, but the run has four files, which fill its budget.
-fn set_up_full_wing() -> (TestClient, TestClient) {
-  (ann, eve) = set_up_wing()
-  for (step, seconds) in [(0, 0), (10, 100), (20, 130), (30, 300)] {
-    expect upload_step(eve, step, seconds).status() == 201
-  }
-
-  expect accept(ann, wing, propose(ann, wing, 40)).status() == 200
-  (ann, eve)
 }
 
 // Returns the steps that a stored upload discarded, and the longest recomputation that it left.
@@ -573,7 +584,7 @@ fn listed_files(client: TestClient) -> List<Int> {
 
 test "only a lead turns auto-thin on or off, and never with a key" with scenarios {
   with_server(() => {
-    (ann, eve) = set_up_full_wing()
+    (ann, eve) = set_up_wing(four_steps, budget: 40)
     expect set_limit(ann, wing, 100).int_at("max_recompute_seconds") == 100
     for (client, status) in [
       (eve, 403),
@@ -594,7 +605,7 @@ test "only a lead turns auto-thin on or off, and never with a key" with scenario
 
 test "auto-thin needs a budget, and a limit from 0 to 10^15" with scenarios {
   with_server(() => {
-    (ann, _) = set_up_full_wing()
+    (ann, _) = set_up_wing(four_steps, budget: 40)
     for seconds in [0, history.max_number] { expect set_limit(ann, wing, seconds).status() == 200 }
     for seconds in [-1, history.max_number + 1] {
       expect set_limit(ann, wing, seconds).status() == 400
@@ -604,8 +615,7 @@ test "auto-thin needs a budget, and a limit from 0 to 10^15" with scenarios {
       expect ann.put("{wing}/auto-thin", body).status() == 400
     }
 
-    expect ann.post("/groups/aero/runs", `{"name":"tail"}`).json_at("max_recompute_seconds")
-      == "null"
+    expect create_run(ann, "aero", "tail").json_at("max_recompute_seconds") == "null"
     expect refusal_in(set_limit(ann, "/groups/aero/runs/tail", 100)) == (409, "no_budget")
     expect ann.delete("/groups/aero/runs/tail/auto-thin").status() == 200
   })
@@ -613,15 +623,15 @@ test "auto-thin needs a budget, and a limit from 0 to 10^15" with scenarios {
 
 test "auto-thin leaves a proposal open, and outlasts it, its lead and a restart" with scenarios {
   with_server(() => {
-    (ann, eve) = set_up_full_wing()
+    (ann, eve) = set_up_wing(four_steps, budget: 40)
     proposal = propose(ann, wing, 50)
     expect set_limit(ann, wing, 7).status() == 200
     expect ann.delete("{wing}/auto-thin").status() == 200
     expect set_limit(ann, wing, 0).int_at("stored_bytes") == 40
     expect accept(ann, wing, proposal).int_at("max_recompute_seconds") == 0
 
-    expect ann.put("/groups/aero/members/eve", `{"role":"lead"}`).status() == 204
-    expect eve.delete("/groups/aero/members/ann").status() == 204
+    set_role(ann, "eve", "lead")
+    remove_member(eve, "ann")
     power_loss()
     start([])
     expect eve.get(wing).int_at("max_recompute_seconds") == 0
@@ -633,7 +643,7 @@ test "auto-thin leaves a proposal open, and outlasts it, its lead and a restart"
 
 test "a run thins itself as its job uploads, within the lead's limit" with scenarios {
   with_server(() => {
-    (ann, eve) = set_up_full_wing()
+    (ann, eve) = set_up_wing(four_steps, budget: 40)
     job = job_with(create_key(eve, "eve"))
     expect refusal_in(upload_step(job, 40, 400)) == (409, "over_budget")
     expect set_limit(ann, wing, 100).status() == 200
@@ -677,7 +687,7 @@ test "a run thins itself as its job uploads, within the lead's limit" with scena
 test "an upload never displaces a branch point, and a branch starts with auto-thin off"
     with scenarios {
   with_server(() => {
-    (ann, eve) = set_up_full_wing()
+    (ann, eve) = set_up_wing(four_steps, budget: 40)
     expect set_limit(ann, wing, 1_000).status() == 200
     expect branch(eve, "flap", "wing", 20).json_at("max_recompute_seconds") == "null"
     expect refusal_in(upload(eve, wing, 40, 400, "a".repeat(21))) == (409, "over_budget")
@@ -689,13 +699,13 @@ test "an upload never displaces a branch point, and a branch starts with auto-th
 test "an upload that thins closes the proposal, and a proposal's discards name no upload"
     with scenarios {
   with_server(() => {
-    (ann, eve) = set_up_full_wing()
+    (ann, eve) = set_up_wing(four_steps, budget: 40)
     expect set_limit(ann, wing, 30).status() == 200
     proposal = propose(ann, wing, 20)
     expect displaced_by(upload_step(eve, 40, 400)) == ([20], 30)
     expect refusal_in(accept(ann, wing, proposal)) == (409, "not_open")
 
-    expect accept(ann, wing, propose(ann, wing, 20)).status() == 200
+    set_budget(ann, wing, 20)
     listed = eve.get("{wing}/checkpoints")
     expect List.filled_by(5, at => listed.json_at("checkpoints.{at}.discarded_for"))
       == ["null", "null", "40", "null", "null"]
@@ -704,12 +714,12 @@ test "an upload that thins closes the proposal, and a proposal's discards name n
 
 test "the quota counts what's left after an upload's discards" with scenarios {
   with_quota(40, () => {
-    (ann, eve) = set_up_full_wing()
+    (ann, eve) = set_up_wing(four_steps, budget: 40)
     expect set_limit(ann, wing, 100).status() == 200
     expect displaced_by(upload_step(eve, 40, 400)) == ([20], 30)
 
     // This would fit the budget once it had thinned the run, but not the quota.
-    expect accept(ann, wing, propose(ann, wing, 41)).status() == 200
+    set_budget(ann, wing, 41)
     expect refusal_in(upload(eve, wing, 50, 450, "a".repeat(11))) == (403, "over_quota")
     expect listed_files(eve) == [0, 10, 30, 40]
     expect displaced_by(upload_step(eve, 50, 450)) == ([40], 100)
@@ -737,7 +747,7 @@ fn begin_upload(key: Reply, size_header: Str, step: Int = 40, seconds: Int = 400
 // Runs the scene with Ann and Eve, once half of step 40 has been sent to a run that thins itself.
 fn with_half_an_upload(scene: fn(TestClient, TestClient)) {
   with_server(() => {
-    (ann, eve) = set_up_full_wing()
+    (ann, eve) = set_up_wing(four_steps, budget: 40)
     expect set_limit(ann, wing, 1_000).status() == 200
     expect begin_upload(create_key(eve, "eve"), "content-length: 10") == ""
     expect send("12345") == ""
@@ -770,10 +780,10 @@ test "an upload goes by the setting as it is when it finishes" with scenarios {
 test "an upload whose job loses access partway discards nothing" with scenarios {
   with_half_an_upload((ann, eve) => {
     if each(true, false) {
-      expect ann.delete("/groups/aero/members/eve").status() == 204
+      remove_member(ann, "eve")
       expect send("67890").starts_with("HTTP/1.1 404")
     } else {
-      expect eve.delete("/keys/{eve.get("/keys").text_at("keys.0.id")}").status() == 204
+      revoke_key(eve)
       expect send("67890").starts_with("HTTP/1.1 401")
     }
 
@@ -790,7 +800,7 @@ test "an upload that's cut off discards nothing" with scenarios {
 
 test "a refusal comes before the body if its size is declared, and otherwise after" with scenarios {
   with_server(() => {
-    (ann, eve) = set_up_full_wing()
+    (ann, eve) = set_up_wing(four_steps, budget: 40)
     expect set_limit(ann, wing, 29).status() == 200
     key = create_key(eve, "eve")
     (bytes, code) = each((31, "over_budget"), (10, "over_recompute_limit"))
@@ -809,7 +819,7 @@ test "a refusal comes before the body if its size is declared, and otherwise aft
 test "uploads that race with each other and a pin keep the budget and what must stay"
     with scenarios {
   with_server(() => {
-    (ann, eve) = set_up_full_wing()
+    (ann, eve) = set_up_wing(four_steps, budget: 40)
     expect set_limit(ann, wing, 1_000).status() == 200
     replies = simulate(only: [], () => tasks.map_index(3, i => match i {
       0 => upload_step(eve, 40, 400)
@@ -827,7 +837,7 @@ test "uploads that race with each other and a pin keep the budget and what must 
 
 test "a reader never finds an upload's thinning half done" with scenarios {
   with_server(() => {
-    (ann, eve) = set_up_full_wing()
+    (ann, eve) = set_up_wing(four_steps, budget: 40)
     expect set_limit(ann, wing, 1_000).status() == 200
     seen = simulate(only: [], () => tasks.map_index(2, i => {
       if i == 0 { expect upload_step(eve, 40, 400).status() == 201 }
@@ -840,7 +850,7 @@ test "a reader never finds an upload's thinning half done" with scenarios {
 
 test "whatever fails, an upload and its discards are saved together, and just once" with scenarios {
   with_server(() => {
-    (ann, eve) = set_up_full_wing()
+    (ann, eve) = set_up_wing(four_steps, budget: 40)
     expect set_limit(ann, wing, 1_000).status() == 200
     job = eve.with_header("idempotency-key", "step-40")
     reply = simulate(() => {
@@ -866,16 +876,6 @@ fn discard(client: TestClient, run: Str, step: Int) -> Reply {
   client.delete("{run}/checkpoints/{step}")
 }
 
-// Like `set_up_wing`, but the run has five files and no budget.
-fn set_up_usual_wing() -> (TestClient, TestClient) {
-  (ann, eve) = set_up_wing()
-  for (step, seconds) in [(0, 0), (10, 100), (20, 130), (30, 300), (40, 400)] {
-    expect upload_step(eve, step, seconds).status() == 201
-  }
-
-  (ann, eve)
-}
-
 // Returns all that a member is shown of wing.
 fn wing_as_shown(client: TestClient) -> List<Text> {
   ["", "/checkpoints", "/proposal"].map(path => client.get("{wing}{path}").body)
@@ -883,7 +883,7 @@ fn wing_as_shown(client: TestClient) -> List<Text> {
 
 test "a lead discards a file, and nobody is sent to it again" with scenarios {
   with_server(() => {
-    (ann, eve) = set_up_usual_wing()
+    (ann, eve) = set_up_wing(five_steps)
     reply = discard(ann, wing, 20)
     expect reply.status() == 200
     expect reply.int_at("step") == 20 and reply.int_at("compute_seconds") == 130
@@ -910,7 +910,7 @@ test "a lead discards a file, and nobody is sent to it again" with scenarios {
 
 test "only a lead discards a file, never with a key, and a refusal changes nothing" with scenarios {
   with_server(() => {
-    (ann, eve) = set_up_usual_wing()
+    (ann, eve) = set_up_wing(five_steps)
     expect propose(ann, wing, 40).status() == 201
     shown = wing_as_shown(eve)
     expect discard(eve, wing, 20).status() == 403
@@ -924,7 +924,7 @@ test "only a lead discards a file, never with a key, and a refusal changes nothi
 
 test "a lead can't discard the first, last, pinned or branching checkpoints" with scenarios {
   with_server(() => {
-    (ann, eve) = set_up_usual_wing()
+    (ann, eve) = set_up_wing(five_steps)
     expect set_pin(eve, wing, 10, true).status() == 200
     expect branch(eve, "flap", "wing", 30).status() == 201
     flap = "/groups/aero/runs/flap"
@@ -956,7 +956,7 @@ test "a lead can't discard the first, last, pinned or branching checkpoints" wit
 
 test "a bad file can be replaced, and a repeat of its discard leaves the new one" with scenarios {
   with_server(() => {
-    (ann, eve) = set_up_usual_wing()
+    (ann, eve) = set_up_wing(five_steps)
     etag = eve.get("{wing}/checkpoints/20").header("etag")
     retrying = ann.with_header("idempotency-key", "discard-20")
     first = discard(retrying, wing, 20)
@@ -978,7 +978,7 @@ test "a bad file can be replaced, and a repeat of its discard leaves the new one
 
 test "a discard closes the proposal, and its step counts in the next" with scenarios {
   with_server(() => {
-    (ann, _) = set_up_usual_wing()
+    (ann, _) = set_up_wing(five_steps)
     closed = propose(ann, wing, 40)
     expect discard(ann, wing, 10).status() == 200
     expect refusal_in(accept(ann, wing, closed)) == (409, "not_open")
@@ -992,8 +992,8 @@ test "a discard closes the proposal, and its step counts in the next" with scena
 test "auto-thin's limit doesn't bind a discard, but binds later uploads that need room"
     with scenarios {
   with_server(() => {
-    (ann, eve) = set_up_usual_wing()
-    expect accept(ann, wing, propose(ann, wing, 50)).status() == 200
+    (ann, eve) = set_up_wing(five_steps)
+    set_budget(ann, wing, 50)
     expect set_limit(ann, wing, 60).status() == 200
     expect discard(ann, wing, 30).status() == 200
     run = eve.get(wing)
@@ -1017,7 +1017,7 @@ test "auto-thin's limit doesn't bind a discard, but binds later uploads that nee
 
 test "a discard frees its bytes from the group's quota" with scenarios {
   with_quota(50, () => {
-    (ann, eve) = set_up_usual_wing()
+    (ann, eve) = set_up_wing(five_steps)
     expect refusal_in(upload_step(eve, 50, 450)) == (403, "over_quota")
     expect discard(ann, wing, 20).status() == 200
     expect upload_step(eve, 50, 450).status() == 201
@@ -1026,7 +1026,7 @@ test "a discard frees its bytes from the group's quota" with scenarios {
 
 test "a discard leaves other files that have the same contents" with scenarios {
   with_server(() => {
-    (ann, eve) = set_up_usual_wing()
+    (ann, eve) = set_up_wing(five_steps)
     expect upload(eve, wing, 25, 200, ten_bytes(20)).status() == 201
     expect discard(ann, wing, 20).status() == 200
     wait(1m)
@@ -1036,7 +1036,7 @@ test "a discard leaves other files that have the same contents" with scenarios {
 
 test "a discard that races with a pin or a branch either wins or is refused" with scenarios {
   with_server(() => {
-    (ann, eve) = set_up_usual_wing()
+    (ann, eve) = set_up_wing(five_steps)
     statuses = simulate(only: [], () => tasks.map_index(3, i => match i {
       0 => discard(ann, wing, 20).status()
       1 => set_pin(eve, wing, 20, true).status()
@@ -1050,7 +1050,7 @@ test "a discard that races with a pin or a branch either wins or is refused" wit
 
 test "of two discards and a thinning that race for a file, just one gets it" with scenarios {
   with_server(() => {
-    (ann, eve) = set_up_usual_wing()
+    (ann, eve) = set_up_wing(five_steps)
     proposal = propose(ann, wing, 40)
     statuses = simulate(only: [], () => tasks.map_index(3, i => {
       if i == 0 { accept(ann, wing, proposal).status() } else { discard(ann, wing, 20).status() }
@@ -1064,7 +1064,7 @@ test "of two discards and a thinning that race for a file, just one gets it" wit
 test "a download that races with a discard is whole or refused, and a later one is refused"
     with scenarios {
   with_server(() => {
-    (ann, eve) = set_up_usual_wing()
+    (ann, eve) = set_up_wing(five_steps)
     replies = simulate(only: [], () => tasks.map_index(2, i => {
       if i == 0 { expect discard(ann, wing, 20).status() == 200 }
       eve.get("{wing}/checkpoints/20")
@@ -1077,7 +1077,7 @@ test "a download that races with a discard is whole or refused, and a later one 
 
 test "a discard that's refused for a full disk changes nothing" with scenarios {
   with_server(() => {
-    (ann, eve) = set_up_usual_wing()
+    (ann, eve) = set_up_wing(five_steps)
     expect propose(ann, wing, 40).status() == 201
     shown = wing_as_shown(eve)
     set_disk_fault(:full)
@@ -1090,7 +1090,7 @@ test "a discard that's refused for a full disk changes nothing" with scenarios {
 
 test "whatever fails, an acknowledged discard lasts, and no other file goes" with scenarios {
   with_server(() => {
-    (ann, eve) = set_up_usual_wing()
+    (ann, eve) = set_up_wing(five_steps)
     retrying = ann.with_header("idempotency-key", "discard-20")
     reply = simulate(() => {
       sent = discard(retrying, wing, 20)
@@ -1113,16 +1113,12 @@ test "whatever fails, an acknowledged discard lasts, and no other file goes" wit
 
 // ## A removed member's uploads
 
-fn remove_eve(lead: TestClient) {
-  expect lead.delete("/groups/aero/members/eve").status() == 204
-}
-
 test "a removed member's open upload gives back the group's quota" with scenarios {
   with_quota(100_000_000, () => {
-    (ann, eve) = set_up_usual_wing()
+    (ann, eve) = set_up_wing(five_steps)
     key = create_key(eve, "eve")
     expect begin_upload(key, "content-length: 100000000", step: 45) == "" and send("a") == ""
-    remove_eve(ann)
+    remove_member(ann, "eve")
     wait(5s)
     expect upload_step(ann, 50, 450).status() == 201
     expect send("").starts_with("HTTP/1.1 404")
@@ -1148,7 +1144,7 @@ fn goes_on(seconds: Int, piece: Str) -> Bool {
 test "any upload goes on while its sender is a member, and ends once they're removed"
     with scenarios {
   with_server(() => {
-    (ann, eve) = set_up_usual_wing()
+    (ann, eve) = set_up_wing(five_steps)
     key = create_key(eve, "eve")
     (size_header, piece) =
       each(("content-length: 1000", "a"), ("transfer-encoding: chunked", "1\r\na\r\n"))
@@ -1161,9 +1157,9 @@ test "any upload goes on while its sender is a member, and ends once they're rem
 
     shown = wing_as_shown(ann)
     expect begin_upload(key, "idempotency-key: step-45\r\n{size_header}", step: 45) == ""
-    expect ann.put("/groups/aero/members/eve", `{"role":"lead"}`).status() == 204
+    set_role(ann, "eve", "lead")
     expect goes_on(each(1, 40), piece)
-    remove_eve(ann)
+    remove_member(ann, "eve")
     expect not goes_on(4, each(piece, ""))
     expect wing_as_shown(ann) == shown
   })
@@ -1174,34 +1170,25 @@ test "a removed member's retry of an upload is told that it was done" with scena
     (ann, eve) = set_up_wing()
     retrying = eve.with_header("idempotency-key", "step-0")
     expect upload_step(retrying, 0, 0).status() == 201
-    remove_eve(ann)
+    remove_member(ann, "eve")
     expect refusal_in(upload_step(retrying, 0, 0)) == (409, "already_done")
   })
 }
 
 // ## Spare room
 
-// Uploads steps `first` to `last`, a minute apart.
-fn upload_each_minute(client: TestClient, first: Int, last: Int, first_seconds: Int) {
-  for step in first..=last {
-    seconds = first_seconds + 60 * (step - first)
-    expect upload(client, wing, step, seconds, "ten bytes.").status() == 201
-  }
-}
-
 test "a proposal and an upload both spread spare room over the run" with scenarios {
   set_time_limit(120s)
 
   with_server(() => {
-    (ann, eve) = set_up_wing()
-    upload_each_minute(eve, 0, 100, 0)
+    (ann, eve) = set_up_wing(List.filled_by(101, step => (step, 60 * step)))
     (discarded, worst) = if each(true, false) {
       proposal = propose(ann, wing, 610)
       steps = json.decode<List<Int>>(proposal.json_at("discard"))
       expect steps.all(step => step % 2 == 1)
       (steps, some(proposal.int_at("worst_recompute_seconds")))
     } else {
-      expect accept(ann, wing, propose(ann, wing, 1_010)).status() == 200
+      set_budget(ann, wing, 1_010)
       expect set_limit(ann, wing, 60).status() == 200
       displaced_by(upload(eve, wing, 101, 6_060, "a".repeat(400)))
     }
@@ -1217,10 +1204,9 @@ test "one costly step doesn't leave the rest of a run without files" with scenar
   set_time_limit(120s)
 
   with_server(() => {
-    (ann, eve) = set_up_wing()
-    expect upload_step(eve, 0, 0).status() == 201
-    upload_each_minute(eve, 1, 601, 36_000)
-    expect accept(ann, wing, propose(ann, wing, 3_020)).status() == 200
+    (ann, eve) = set_up_wing([(0, 0)])
+    fill_wing(eve, List.filled_by(601, i => (1 + i, 36_000 + 60 * i)))
+    set_budget(ann, wing, 3_020)
     expect discard(ann, wing, 1).status() == 200
 
     proposal = propose(ann, wing, 1_520)
@@ -1236,7 +1222,7 @@ test "one costly step doesn't leave the rest of a run without files" with scenar
 
 test "a step refuses every file that a lead has discarded from it" with scenarios {
   with_server(() => {
-    (ann, eve) = set_up_usual_wing()
+    (ann, eve) = set_up_wing(five_steps)
     (a, b) = ("bad file A", "bad file B")
     expect begin_upload(create_key(eve, "eve"), "content-length: 10", step: 25, seconds: 200) == ""
     expect upload(eve, wing, 25, 200, a).status() == 201
@@ -1266,10 +1252,8 @@ test "a step refuses every file that a lead has discarded from it" with scenario
 
 test "a thinned file may come back, and a bad one displaces nothing" with scenarios {
   with_server(() => {
-    (ann, eve) = set_up_usual_wing()
-    for budget in [30, 50] {
-      expect accept(ann, wing, propose(ann, wing, budget)).status() == 200
-    }
+    (ann, eve) = set_up_wing(five_steps)
+    for budget in [30, 50] { set_budget(ann, wing, budget) }
 
     expect set_limit(ann, wing, 1_000).status() == 200
     expect upload_step(eve, 10, 100).status() == 201 and upload_step(eve, 20, 130).status() == 201
@@ -1284,12 +1268,12 @@ test "a thinned file may come back, and a bad one displaces nothing" with scenar
 
 test "a bad file is refused as such even if there's no room for it" with scenarios {
   with_quota(50, () => {
-    (ann, eve) = set_up_usual_wing()
+    (ann, eve) = set_up_wing(five_steps)
     expect discard(ann, wing, 20).status() == 200
     expect upload_step(eve, 50, 450).status() == 201
     expect refusal_in(upload_step(eve, 20, 130)) == (409, "discarded_file")
 
-    expect accept(ann, wing, propose(ann, wing, 50)).status() == 200
+    set_budget(ann, wing, 50)
     code = each("over_budget", "over_recompute_limit")
     if code == "over_recompute_limit" { expect set_limit(ann, wing, 0).status() == 200 }
     expect refusal_in(upload_step(eve, 20, 130)) == (409, "discarded_file")
@@ -1304,7 +1288,7 @@ test "a bad file is refused as such even if there's no room for it" with scenari
 
 test "a repeat of a bad file's upload gets its first reply, and stores nothing" with scenarios {
   with_server(() => {
-    (ann, eve) = set_up_usual_wing()
+    (ann, eve) = set_up_wing(five_steps)
     retrying = eve.with_header("idempotency-key", "step-25")
     first = upload_step(retrying, 25, 200)
     expect discard(ann, wing, 25).status() == 200
@@ -1317,7 +1301,7 @@ test "a repeat of a bad file's upload gets its first reply, and stores nothing" 
 test "a download that races with a bad file's replacement gets one whole file, or 410"
     with scenarios {
   with_server(() => {
-    (ann, eve) = set_up_usual_wing()
+    (ann, eve) = set_up_wing(five_steps)
     replies = simulate(only: [], () => tasks.map_index(2, i => {
       if i == 0 {
         expect discard(ann, wing, 20).status() == 200
@@ -1328,13 +1312,15 @@ test "a download that races with a bad file's replacement gets one whole file, o
     }))
 
     expect replies[0].body == "good bytes"
-    expect replies[1].status() == 410 or replies[1].body is "airflow 20" | "good bytes"
+    expect replies[1].status() == 410
+      or replies[1].body == ten_bytes(20)
+      or replies[1].body == "good bytes"
   })
 }
 
 test "whatever fails, a bad file stays out once its discard is acknowledged" with scenarios {
   with_server(() => {
-    (ann, eve) = set_up_usual_wing()
+    (ann, eve) = set_up_wing(five_steps)
     replies = simulate(() => tasks.map_index(2, i => {
       if i == 0 { discard(ann, wing, 20) } else { upload_step(eve, 20, 130) }
     }))
@@ -1650,7 +1636,7 @@ fn compare_with_model(actions: [(Target, Action)]) {
   for group in Group.all {
     (lead, first) = (leads[Int(group)], Target { group, name: :wing })
     expect create_group(admin, group.name, group.name).status() == 201
-    expect lead.post("/groups/{group.name}/runs", `{"name":"wing"}`).status() == 201
+    expect create_run(lead, group.name, "wing").status() == 201
     model[first] = ModelRun {}
 
     // Generated actions would seldom build this much to work on.
@@ -1764,8 +1750,7 @@ fn set_up_customer(name: Str) -> Customer {
   (engineer, spare) = (sign_up("{name}-engineer"), sign_up("{name}-spare"))
   expect lead.put("{group}/members/{name}-engineer", `{"role":"engineer"}`).status() == 204
   expect lead.put("{group}/members/{name}-spare", `{"role":"lead"}`).status() == 204
-  expect engineer.post("{group}/runs", json.object().put("name", "{name}-wing").finish()).status()
-    == 201
+  expect create_run(engineer, name, "{name}-wing").status() == 201
   run = "{group}/runs/{name}-wing"
   for step in 1..=4 {
     expect upload(engineer, run, step, step, "{name}'s airflow").status() == 201
@@ -1777,7 +1762,7 @@ fn set_up_customer(name: Str) -> Customer {
   origin = json.object().put("run", "{name}-wing").put("step", 2)
   flap = json.object().put("name", "{name}-flap").object("origin", origin)
   expect engineer.post("{group}/runs", flap.finish()).status() == 201
-  expect accept(lead, run, propose(lead, run, 1_000)).status() == 200
+  set_budget(lead, run, 1_000)
   expect set_limit(lead, run, 2).status() == 200
   expect propose(lead, run, 3 * "{name}'s airflow".size).status() == 201
   job = job_with(create_key(lead, name))
@@ -1815,12 +1800,12 @@ test "nobody outside a group can tell that it has a run" with scenarios {
     expect create_group(admin, "aero", "ann").status() == 201
     expect create_group(admin, "hydro", "bo").status() == 201
     own_wing = "/groups/hydro/runs/wing"
-    expect bo.post("/groups/hydro/runs", `{"name":"wing"}`).status() == 201
+    expect create_run(bo, "hydro", "wing").status() == 201
 
     // A new server's first upload takes longer, which would shift the date on later replies.
     expect upload(bo, own_wing, 0, 0, "a").status() == 201
     _ = worlds.secretly(owner: ann, outsiders: [bo, admin], () => {
-      expect ann.post("/groups/aero/runs", `{"name":"wing"}`).status() == 201
+      expect create_run(ann, "aero", "wing").status() == 201
       expect upload(ann, wing, 1, 1, "a").status() == 201
       propose(ann, wing, 1)
     })
@@ -1832,7 +1817,7 @@ test "nobody outside a group can tell that it has a run" with scenarios {
     expect bo.put("/groups/hydro/members/ann", `{"role":"engineer"}`).status() == 204
     expect bo.delete("/groups/hydro/members/ann").status() == 204
     expect create_key(bo, "bo").status() == 201
-    expect bo.delete("/keys/{bo.get("/keys").text_at("keys.0.id")}").status() == 204
+    revoke_key(bo)
   })
 }
 
