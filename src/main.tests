@@ -8,134 +8,22 @@ import server/scenarios {
   kill, power_loss, set_disk_fault, start, wait, write_bytes,
 }
 import server/two_worlds
+import ./scenes/helpers {
+  accept, ask_for, begin_upload, branch, create_group, create_key, create_run, discard,
+  displaced_by, downloadable, fill_wing, five_steps, four_steps, job_with, listed_files, log_in,
+  propose, raw_refusal_in, refusal_in, remove_member, revoke_key, send, set_budget, set_limit,
+  set_pin, set_role, set_up_aero, set_up_wing, seven_even_steps, sign_up, ten_bytes, upload,
+  upload_step, wing, wing_as_shown, with_half_an_upload,
+}
 
 const admin_settings = ["ADMIN_NAME=root", "ADMIN_PASSWORD=root password"]
 
-fn with_server(scene: fn()) { scenarios.run(main, settings: admin_settings, scene) }
+pub fn with_server(scene: fn()) { scenarios.run(main, settings: admin_settings, scene) }
 
 // Like `with_server`, but each group may store only this many bytes.
-fn with_quota(bytes: Int, scene: fn()) {
+pub fn with_quota(bytes: Int, scene: fn()) {
   quota = "GROUP_QUOTA_BYTES={bytes}"
   scenarios.run(main, settings: admin_settings + [quota[..]], scene)
-}
-
-// Returns a refusal's status and its code.
-fn refusal_in(reply: Reply) -> (Int, Text) { (reply.status(), reply.text_at("error")) }
-
-fn sign_up(name: Str) -> TestClient {
-  as_user(name).with_login(anonymous().post("/join", "name={name}&password={name}+password", :form))
-}
-
-fn log_in(name: Str) -> TestClient {
-  as_user(name)
-    .with_login(anonymous().post("/login", "name={name}&password={name}+password", :form))
-}
-
-fn create_key(client: TestClient, name: Str) -> Reply {
-  client.post("/keys", "label={name}&password={name}+password", :form)
-}
-
-// Revokes this member's only key.
-fn revoke_key(client: TestClient) {
-  expect client.delete("/keys/{client.get("/keys").text_at("keys.0.id")}").status() == 204
-}
-
-fn job_with(key: Reply) -> TestClient {
-  as_user("job").with_header("authorization", "Bearer {key.text_at("key")}")
-}
-
-fn create_group(client: TestClient, name: Str, lead: Str) -> Reply {
-  client.post("/groups", json.object().put("name", name).put("lead", lead).finish())
-}
-
-fn set_role(lead: TestClient, name: Str, role: Str) {
-  body = json.object().put("role", role).finish()
-  expect lead.put("/groups/aero/members/{name}", body).status() == 204
-}
-
-fn remove_member(lead: TestClient, name: Str) {
-  expect lead.delete("/groups/aero/members/{name}").status() == 204
-}
-
-fn create_run(client: TestClient, group: Str, name: Str) -> Reply {
-  client.post("/groups/{group}/runs", json.object().put("name", name).finish())
-}
-
-// Makes the group aero, and returns its lead Ann and its engineer Eve.
-fn set_up_aero() -> (TestClient, TestClient) {
-  (ann, eve) = (sign_up("ann"), sign_up("eve"))
-  expect create_group(log_in("root"), "aero", "ann").status() == 201
-  set_role(ann, "eve", "engineer")
-  (ann, eve)
-}
-
-const wing = "/groups/aero/runs/wing"
-
-// Sample runs, as each checkpoint's step and computing time.
-const four_steps = [(0, 0), (10, 100), (20, 130), (30, 300)]
-const five_steps = [(0, 0), (10, 100), (20, 130), (30, 300), (40, 400)]
-const seven_even_steps = List.filled_by(7, i => (100 * i, 60 * i))
-
-// Like `set_up_aero`, but Eve also makes the run wing, and uploads these steps to it. If there's a
-// budget, Ann then sets it.
-fn set_up_wing(steps: [(Int, Int)] = [], budget: Int? = none) -> (TestClient, TestClient) {
-  (ann, eve) = set_up_aero()
-  expect create_run(eve, "aero", "wing").status() == 201
-  fill_wing(eve, steps)
-  if budget is some(bytes) { set_budget(ann, wing, bytes) }
-  (ann, eve)
-}
-
-fn fill_wing(client: TestClient, steps: [(Int, Int)]) {
-  for (step, seconds) in steps { expect upload_step(client, step, seconds).status() == 201 }
-}
-
-// The sample file for a step below 1,000.
-fn ten_bytes(step: Int) -> Text { "airflow{step.zero_pad(3)}" }
-
-// Uploads the step's sample file to wing.
-fn upload_step(client: TestClient, step: Int, seconds: Int) -> Reply {
-  upload(client, wing, step, seconds, ten_bytes(step))
-}
-
-fn upload(client: TestClient, run: Str, step: Int, seconds: Int, contents: [u8]) -> Reply {
-  client.call_with_bytes("PUT", "{run}/checkpoints/{step}?compute_seconds={seconds}", contents)
-}
-
-fn branch(client: TestClient, name: Str, parent: Str, step: Int) -> Reply {
-  origin = json.object().put("run", parent).put("step", step)
-  client.post(
-    "/groups/aero/runs",
-    json.object().put("name", name).object("origin", origin).finish(),
-  )
-}
-
-fn set_pin(client: TestClient, run: Str, step: Int, is_pinned: Bool) -> Reply {
-  client.patch("{run}/checkpoints/{step}", json.object().put("is_pinned", is_pinned).finish())
-}
-
-fn propose(client: TestClient, run: Str, budget_bytes: Int) -> Reply {
-  client.post("{run}/proposal", json.object().put("budget_bytes", budget_bytes).finish())
-}
-
-fn accept(client: TestClient, run: Str, proposal: Reply) -> Reply {
-  client.post("{run}/proposal/{proposal.text_at("id")}/accept", "")
-}
-
-// Proposes a budget, and accepts the proposal.
-fn set_budget(lead: TestClient, run: Str, budget_bytes: Int) {
-  expect accept(lead, run, propose(lead, run, budget_bytes)).status() == 200
-}
-
-// Returns those of a sample's steps that can be downloaded from wing, and checks what they hold.
-// The others have to get 410.
-fn downloadable(client: TestClient, steps: [(Int, Int)]) -> List<Int> {
-  steps.map(((step, _)) => step).filter(step => {
-    reply = client.get("{wing}/checkpoints/{step}")
-    if reply.status() == 410 { return false }
-    expect reply.body == ten_bytes(step)
-    true
-  })
 }
 
 test "only an admin creates a group, and its name stays taken after a crash" with scenarios {
@@ -487,16 +375,6 @@ test "the store has room for the largest thinning" with scenarios {
   })
 }
 
-// Returns the run and the step of the checkpoint to resume from, and the seconds to catch up.
-fn ask_for(client: TestClient, run: Str, step: Int) -> (Text, Int, Int) {
-  reply = client.get("/groups/aero/runs/{run}/steps/{step}")
-  (
-    reply.text_at("checkpoint.run"),
-    reply.int_at("checkpoint.step"),
-    reply.int_at("recompute_seconds"),
-  )
-}
-
 test "any step leads to the nearest earlier checkpoint, with the cost of catching up"
     with scenarios {
   with_server(() => {
@@ -559,28 +437,6 @@ test "a key stops working once it's revoked, or its maker leaves the group" with
 }
 
 // ## A run that thins itself
-
-fn set_limit(client: TestClient, run: Str, seconds: Int) -> Reply {
-  client.put("{run}/auto-thin", json.object().put("max_recompute_seconds", seconds).finish())
-}
-
-// Returns the steps that a stored upload discarded, and the longest recomputation that it left.
-fn displaced_by(reply: Reply) -> (List<Int>, Int?) {
-  expect reply.status() == 201
-  (
-    json.decode<List<Int>>(reply.json_at("discarded")),
-    json.decode<Int?>(reply.json_at("worst_recompute_seconds")),
-  )
-}
-
-// Returns the steps that one reading of wing's list shows as stored.
-fn listed_files(client: TestClient) -> List<Int> {
-  listed = client.get("{wing}/checkpoints")
-  List
-    .filled_by(listed.int_at("checkpoints.size"), at => "checkpoints.{at}")
-    .filter(item => listed.json_at("{item}.bytes") != "null")
-    .map(item => listed.int_at("{item}.step"))
-}
 
 test "only a lead turns auto-thin on or off, and never with a key" with scenarios {
   with_server(() => {
@@ -726,35 +582,6 @@ test "the quota counts what's left after an upload's discards" with scenarios {
   })
 }
 
-// Sends more of the job's request, and returns whatever the server answers within a second.
-fn send(text: Str) -> Text { write_bytes("job", text, 1s).bytes().utf8_lossy() }
-
-// Like `refusal_in`, for what `send` or `begin_upload` returns.
-fn raw_refusal_in(response: Str) -> (Int, Text) {
-  (head, body) = response.cut_text("\r\n\r\n")
-  status = head.strip_prefix("HTTP/1.1 ")?.first_bytes(3).to_int() else panic("it has no status")
-  (status, json.parse(body else panic("it has no body")).at("error").text())
-}
-
-// Sends just the headers of an upload.
-fn begin_upload(key: Reply, size_header: Str, step: Int = 40, seconds: Int = 400) -> Text {
-  send(
-    "PUT {wing}/checkpoints/{step}?compute_seconds={seconds} HTTP/1.1\r\nhost: 127.0.0.1\r\n"
-      + "authorization: Bearer {key.text_at("key")}\r\n{size_header}\r\n\r\n"
-  )
-}
-
-// Runs the scene with Ann and Eve, once half of step 40 has been sent to a run that thins itself.
-fn with_half_an_upload(scene: fn(TestClient, TestClient)) {
-  with_server(() => {
-    (ann, eve) = set_up_wing(four_steps, budget: 40)
-    expect set_limit(ann, wing, 1_000).status() == 200
-    expect begin_upload(create_key(eve, "eve"), "content-length: 10") == ""
-    expect send("12345") == ""
-    scene(ann, eve)
-  })
-}
-
 test "a pin that's set during an upload changes what it displaces" with scenarios {
   with_half_an_upload((_, eve) => {
     expect set_pin(eve, wing, 20, true).status() == 200
@@ -871,15 +698,6 @@ test "whatever fails, an upload and its discards are saved together, and just on
 }
 
 // ## A lead discards a bad checkpoint
-
-fn discard(client: TestClient, run: Str, step: Int) -> Reply {
-  client.delete("{run}/checkpoints/{step}")
-}
-
-// Returns all that a member is shown of wing.
-fn wing_as_shown(client: TestClient) -> List<Text> {
-  ["", "/checkpoints", "/proposal"].map(path => client.get("{wing}{path}").body)
-}
 
 test "a lead discards a file, and nobody is sent to it again" with scenarios {
   with_server(() => {
