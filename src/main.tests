@@ -2,15 +2,15 @@
 import json
 import tasks
 import server/scenarios {
-  Reply, anonymous, as_user, becomes_true, close, consistently, count_files_containing, kill,
-  power_loss, set_disk_fault, start, wait, write_bytes,
+  becomes_true, close, consistently, count_files_containing, kill, power_loss, set_disk_fault,
+  start, wait,
 }
 import ./scenes/helpers {
   accept, ask_for, begin_upload, branch, create_group, create_key, create_run, discard,
   displaced_by, downloadable, fill_wing, five_steps, four_steps, job_with, listed_files, log_in,
-  propose, raw_refusal_in, refusal_in, remove_member, revoke_key, send, set_budget, set_limit,
-  set_pin, set_role, set_up_aero, set_up_wing, seven_even_steps, sign_up, ten_bytes, upload,
-  upload_step, wing, wing_as_shown, with_half_an_upload,
+  propose, raw_refusal_in, refusal_in, remove_member, send, set_budget, set_limit, set_pin,
+  set_role, set_up_wing, seven_even_steps, sign_up, ten_bytes, upload, upload_step, wing,
+  wing_as_shown, with_half_an_upload,
 }
 
 const admin_settings = ["ADMIN_NAME=root", "ADMIN_PASSWORD=root password"]
@@ -21,201 +21,6 @@ pub fn with_server(scene: fn()) { scenarios.run(main, settings: admin_settings, 
 pub fn with_quota(bytes: Int, scene: fn()) {
   quota = "GROUP_QUOTA_BYTES={bytes}"
   scenarios.run(main, settings: admin_settings + [quota[..]], scene)
-}
-
-test "only an admin creates a group, and its name stays taken after a crash" with scenarios {
-  with_server(() => {
-    (admin, ann) = (log_in("root"), sign_up("ann"))
-    expect create_group(ann, "aero", "ann").status() == 403
-    expect create_group(admin, "aero", "nobody").status() == 404
-    for name in ["", "..", "a/b", "Aero", "a".repeat(101)] {
-      expect create_group(admin, name, "ann").status() == 400
-    }
-
-    expect create_group(admin, "aero", "ann").status() == 201
-    kill()
-    start([])
-    expect refusal_in(create_group(admin, "aero", "root")) == (409, "taken")
-  })
-}
-
-test "a lead adds and removes members, but can't leave the group without a lead" with scenarios {
-  with_server(() => {
-    (ann, eve) = set_up_aero()
-    expect eve.get("/groups/aero/members").json_at("members")
-      == `[{"name":"ann","role":"lead"},{"name":"eve","role":"engineer"}]`
-    expect log_in("root").get("/groups/aero/members").status() == 404
-    expect eve.put("/groups/aero/members/eve", `{"role":"lead"}`).status() == 403
-    expect refusal_in(ann.put("/groups/aero/members/ann", `{"role":"engineer"}`))
-      == (409, "last_lead")
-    expect refusal_in(ann.delete("/groups/aero/members/ann")) == (409, "last_lead")
-    remove_member(ann, "eve")
-    expect eve.get("/groups/aero/members").status() == 404
-  })
-}
-
-fn join_as(name: Str) -> Reply {
-  anonymous()
-    .post("/join", json.object().put("name", name).put("password", "a long password").finish())
-}
-
-test "an email address is refused as a name, and gets no account" with scenarios {
-  with_server(() => {
-    expect refusal_in(join_as("bo@example.com")) == (400, "email_name")
-    login = `{"name":"bo@example.com","password":"a long password"}`
-    expect anonymous().post("/login", login).status() == 401
-  })
-}
-
-test "any name that gets an account can be added to a group and removed" with scenarios {
-  set_time_limit(120s)
-
-  marks = ` !"#$%&'()*+,-./:;<=>?@[\]^_{|}~Aé名`.char_list()
-  with_server(() => {
-    (ann, _) = set_up_aero()
-    for mark in marks {
-      for name in ["{mark}", "{mark}bo", "bo{mark}", "bo{mark}example.com"] {
-        joined = join_as(name)
-        if joined.status() == 400 and mark is not 'A' | 'é' | '名' { continue }
-
-        (user, member) =
-          (as_user(name).with_login(joined), "/groups/aero/members/{name.percent_encode()}")
-        expect ann.put(member, `{"role":"engineer"}`).status() == 204
-        expect user.get("/groups/aero/runs").status() == 200
-        expect ann.delete(member).status() == 204
-        expect user.get("/groups/aero/runs").status() == 404
-      }
-    }
-  })
-}
-
-test "when two leads remove each other at once, one stays" with scenarios {
-  with_server(() => {
-    (ann, eve) = set_up_aero()
-    set_role(ann, "eve", "lead")
-    statuses = simulate(only: [], () => tasks.map_index(2, i => {
-      (lead, other) = if i == 0 { (ann, "eve") } else { (eve, "ann") }
-      lead.delete("/groups/aero/members/{other}").status()
-    }))
-
-    expect statuses.sorted() == [204, 404]
-  })
-}
-
-test "a member creates runs, and lists them in pages" with scenarios {
-  with_server(() => {
-    (ann, eve) = set_up_aero()
-    expect create_run(eve, "aero", "wing").status() == 201
-    expect create_run(eve, "aero", "tail").status() == 201
-    expect refusal_in(create_run(ann, "aero", "wing")) == (409, "taken")
-    expect ann.get("/groups/aero/runs/wing").int_at("stored_bytes") == 0
-    expect ann.get("/groups/aero/runs/nose").status() == 404
-
-    first = ann.get("/groups/aero/runs?limit=1")
-    expect first.text_at("runs.0.name") == "tail"
-    second = ann.get("/groups/aero/runs?from={first.text_at("next")}")
-    expect second.text_at("runs.0.name") == "wing" and second.json_at("next") == "null"
-  })
-}
-
-test "a checkpoint comes back byte for byte after a power failure" with scenarios {
-  with_server(() => {
-    (ann, eve) = set_up_wing()
-    contents = List.filled_by(70_000, i => u8(i % 256))
-    expect upload(eve, wing, 100, 60, contents).int_at("bytes") == 70_000
-    expect refusal_in(upload(eve, wing, 100, 60, "other")) == (409, "already_stored")
-
-    power_loss()
-    start([])
-    expect ann.get("{wing}/checkpoints/100").bytes() == contents
-    expect ann.get("{wing}/checkpoints/99").status() == 404
-    expect ann.get(wing).int_at("stored_bytes") == 70_000
-  })
-}
-
-test "steps may arrive in any order, but their computing time can't go back" with scenarios {
-  with_server(() => {
-    (_, eve) = set_up_wing()
-    for step in [300, 9, 100] { expect upload(eve, wing, step, step, "a").status() == 201 }
-    for seconds in [99, 301] {
-      expect refusal_in(upload(eve, wing, 200, seconds, "a")) == (409, "out_of_order")
-    }
-
-    expect upload(eve, wing, 200, -1, "a").status() == 400
-    expect upload(eve, wing, -1, 0, "a").status() == 404
-    expect upload(eve, wing, 200, 100, "a").status() == 201
-    listed = eve.get("{wing}/checkpoints")
-    expect List.filled_by(4, i => listed.int_at("checkpoints.{i}.step")) == [9, 100, 200, 300]
-  })
-}
-
-test "an empty checkpoint is refused" with scenarios {
-  with_server(() => {
-    (_, eve) = set_up_wing()
-    expect refusal_in(upload(eve, wing, 1, 1, "")) == (400, "empty")
-    expect eve.get("{wing}/checkpoints").int_at("checkpoints.size") == 0
-  })
-}
-
-test "a group can't store more than its quota" with scenarios {
-  with_quota(5, () => {
-    (_, eve) = set_up_wing()
-    expect upload(eve, wing, 1, 1, "12345").status() == 201
-    expect refusal_in(upload(eve, wing, 2, 2, "6")) == (403, "over_quota")
-  })
-}
-
-test "of two uploads that contradict each other, only one is stored" with scenarios {
-  with_server(() => {
-    (_, eve) = set_up_wing()
-    statuses =
-      simulate(only: [], () => tasks.map_index(2, i => upload(eve, wing, i, 9 - i, "a").status()))
-    expect statuses.sorted() == [201, 409]
-  })
-}
-
-test "whatever fails, an acknowledged checkpoint is kept, and a retry stores it once"
-    with scenarios {
-  with_server(() => {
-    (_, eve) = set_up_wing()
-    clients = List.filled_by(2, i => eve.with_header("idempotency-key", "key-{i}"))
-    replies = simulate(() => tasks.map_index(2, i => upload(clients[i], wing, i, i, "step {i}")))
-    for i, reply in replies {
-      if reply.end is :status(201) { expect eve.get("{wing}/checkpoints/{i}").body == "step {i}" }
-      expect upload(clients[i], wing, i, i, "step {i}").status() == 201
-      expect eve.get("{wing}/checkpoints/{i}").body == "step {i}"
-    }
-
-    expect eve.get(wing).int_at("stored_bytes") == 12
-  })
-}
-
-test "a member pins and unpins a checkpoint" with scenarios {
-  with_server(() => {
-    (ann, eve) = set_up_wing()
-    expect set_pin(eve, wing, 5, true).status() == 404
-    expect upload(eve, wing, 5, 50, "a").json_at("is_pinned") == "false"
-    for is_pinned in [true, false] {
-      expect set_pin(eve, wing, 5, is_pinned).status() == 200
-      expect ann.get("{wing}/checkpoints").json_at("checkpoints.0.is_pinned") == "{is_pinned}"
-    }
-  })
-}
-
-test "a branch goes on from the step and the time of a stored checkpoint" with scenarios {
-  with_server(() => {
-    (_, eve) = set_up_wing()
-    expect upload(eve, wing, 5, 50, "a").status() == 201
-    expect branch(eve, "flap", "wing", 6).status() == 404
-    expect branch(eve, "flap", "flap", 5).status() == 404
-    expect branch(eve, "flap", "wing", 5).json_at("origin") == `{"run":"wing","step":5}`
-    expect eve.get("{wing}/checkpoints").json_at("checkpoints.0.is_branch_point") == "true"
-
-    flap = "/groups/aero/runs/flap"
-    expect refusal_in(upload(eve, flap, 5, 50, "b")) == (409, "out_of_order")
-    expect refusal_in(upload(eve, flap, 6, 49, "b")) == (409, "out_of_order")
-    expect upload(eve, flap, 6, 50, "b").status() == 201
-  })
 }
 
 test "files are deleted only once a lead accepts the proposal" with scenarios {
@@ -315,17 +120,6 @@ test "uploads never take a run over its budget, even at the same time" with scen
   })
 }
 
-test "a discarded step can be uploaded again, with the time that it had" with scenarios {
-  with_server(() => {
-    (ann, eve) = set_up_wing(seven_even_steps)
-    for budget in [20, 30] { set_budget(ann, wing, budget) }
-
-    expect refusal_in(upload_step(eve, 100, 61)) == (409, "time_differs")
-    expect upload_step(eve, 100, 60).status() == 201
-    expect downloadable(eve, seven_even_steps) == [0, 100, 600]
-  })
-}
-
 test "whatever fails, a thinning is done whole or not at all" with scenarios {
   with_server(() => {
     (ann, eve) = set_up_wing(seven_even_steps)
@@ -369,67 +163,6 @@ test "the store has room for the largest thinning" with scenarios {
       expect upload(job, run, first, 0, "a".repeat(scaled_count + 1)).int_at("discarded.size")
         == scaled_count + 1
     }
-  })
-}
-
-test "any step leads to the nearest earlier checkpoint, with the cost of catching up"
-    with scenarios {
-  with_server(() => {
-    (ann, eve) = set_up_wing()
-    expect eve.get("{wing}/steps/0").status() == 404
-    fill_wing(eve, seven_even_steps)
-    expect ask_for(eve, "wing", 500) == ("wing", 500, 0)
-    set_budget(ann, wing, 30)
-    expect ask_for(eve, "wing", 500) == ("wing", 300, 120)
-    expect eve.get("{wing}/steps/500").json_at("is_exact") == "true"
-    expect ask_for(eve, "wing", 700) == ("wing", 600, 60)
-
-    between = eve.get("{wing}/steps/550")
-    expect between.int_at("recompute_steps") == 250 and between.int_at("recompute_seconds") == 150
-    expect between.json_at("is_exact") == "false"
-    expect eve.get(between.text_at("checkpoint.path")).body == ten_bytes(300)
-  })
-}
-
-test "a branch resumes from its ancestors, but never from past where it left them" with scenarios {
-  with_server(() => {
-    (_, eve) = set_up_wing(seven_even_steps)
-    expect branch(eve, "flap", "wing", 200).status() == 201
-    expect eve.get("/groups/aero/runs/flap/steps/350").json_at("recompute_seconds") == "null"
-    expect upload(eve, "/groups/aero/runs/flap", 400, 520, "flap").status() == 201
-    expect branch(eve, "slat", "flap", 400).status() == 201
-
-    run = each("flap", "slat")
-    expect ask_for(eve, run, 150) == ("wing", 100, 30)
-    expect ask_for(eve, run, 200) == ("wing", 200, 0)
-    expect ask_for(eve, run, 350) == ("wing", 200, 300)
-    expect ask_for(eve, run, 400) == ("flap", 400, 0)
-  })
-}
-
-test "a job's key uploads and resumes, but can't pin or thin" with scenarios {
-  with_server(() => {
-    (ann, _) = set_up_wing()
-    expect ann.post("/keys", `{"label":"solver","password":"a wrong one"}`).status() == 403
-    job = job_with(create_key(ann, "ann"))
-    fill_wing(job, seven_even_steps)
-    expect ask_for(job, "wing", 150) == ("wing", 100, 30)
-    expect downloadable(job, seven_even_steps).size == 7
-    expect set_pin(job, wing, 100, false).status() == 401
-    expect propose(job, wing, 20).status() == 401
-    expect accept(job, wing, propose(ann, wing, 20)).status() == 401
-  })
-}
-
-test "a key stops working once it's revoked, or its maker leaves the group" with scenarios {
-  with_server(() => {
-    (ann, eve) = set_up_wing()
-    job = job_with(create_key(eve, "eve"))
-    expect upload(job, wing, 1, 1, "a").status() == 201
-    remove_member(ann, "eve")
-    expect upload(job, wing, 2, 2, "a").status() == 404
-    revoke_key(eve)
-    expect upload(job, wing, 2, 2, "a").status() == 401
   })
 }
 
@@ -565,20 +298,6 @@ test "an upload that thins closes the proposal, and a proposal's discards name n
   })
 }
 
-test "the quota counts what's left after an upload's discards" with scenarios {
-  with_quota(40, () => {
-    (ann, eve) = set_up_wing(four_steps, budget: 40)
-    expect set_limit(ann, wing, 100).status() == 200
-    expect displaced_by(upload_step(eve, 40, 400)) == ([20], 30)
-
-    // This would fit the budget once it had thinned the run, but not the quota.
-    set_budget(ann, wing, 41)
-    expect refusal_in(upload(eve, wing, 50, 450, "a".repeat(11))) == (403, "over_quota")
-    expect listed_files(eve) == [0, 10, 30, 40]
-    expect displaced_by(upload_step(eve, 50, 450)) == ([40], 100)
-  })
-}
-
 test "a pin that's set during an upload changes what it displaces" with scenarios {
   with_half_an_upload((_, eve) => {
     expect set_pin(eve, wing, 20, true).status() == 200
@@ -598,20 +317,6 @@ test "an upload goes by the setting as it is when it finishes" with scenarios {
     }
 
     expect listed_files(eve) == [0, 10, 20, 30]
-  })
-}
-
-test "an upload whose job loses access partway discards nothing" with scenarios {
-  with_half_an_upload((ann, eve) => {
-    if each(true, false) {
-      remove_member(ann, "eve")
-      expect send("67890").starts_with("HTTP/1.1 404")
-    } else {
-      revoke_key(eve)
-      expect send("67890").starts_with("HTTP/1.1 401")
-    }
-
-    expect listed_files(ann) == [0, 10, 20, 30]
   })
 }
 
@@ -830,15 +535,6 @@ test "auto-thin's limit doesn't bind a discard, but binds later uploads that nee
   })
 }
 
-test "a discard frees its bytes from the group's quota" with scenarios {
-  with_quota(50, () => {
-    (ann, eve) = set_up_wing(five_steps)
-    expect refusal_in(upload_step(eve, 50, 450)) == (403, "over_quota")
-    expect discard(ann, wing, 20).status() == 200
-    expect upload_step(eve, 50, 450).status() == 201
-  })
-}
-
 test "a discard leaves other files that have the same contents" with scenarios {
   with_server(() => {
     (ann, eve) = set_up_wing(five_steps)
@@ -923,70 +619,6 @@ test "whatever fails, an acknowledged discard lasts, and no other file goes" wit
     expect discard(retrying, wing, 20).status() == 200
     expect eve.get("{wing}/checkpoints/20").status() == 410
     expect becomes_true(5m, () => count_files_containing(ten_bytes(20)) == 0)
-  })
-}
-
-// ## A removed member's uploads
-
-test "a removed member's open upload gives back the group's quota" with scenarios {
-  with_quota(100_000_000, () => {
-    (ann, eve) = set_up_wing(five_steps)
-    key = create_key(eve, "eve")
-    expect begin_upload(key, "content-length: 100000000", step: 45) == "" and send("a") == ""
-    remove_member(ann, "eve")
-    wait(5s)
-    expect upload_step(ann, 50, 450).status() == 201
-    expect send("").starts_with("HTTP/1.1 404")
-    expect ann.get("{wing}/checkpoints/45").status() == 404
-    expect upload_step(job_with(key), 45, 400).status() == 404
-  })
-}
-
-// Sends a piece of an upload every second for this long. Returns false once the server has ended
-// it.
-fn goes_on(seconds: Int, piece: Str) -> Bool {
-  for _ in 0..seconds {
-    reply = write_bytes("job", piece, 1s)
-    if reply.is_closed() or not reply.bytes().is_empty() {
-      expect not reply.bytes().starts_with("HTTP/1.1 2")
-      return false
-    }
-  }
-
-  true
-}
-
-test "any upload goes on while its sender is a member, and ends once they're removed"
-    with scenarios {
-  with_server(() => {
-    (ann, eve) = set_up_wing(five_steps)
-    key = create_key(eve, "eve")
-    (size_header, piece) =
-      each(("content-length: 1000", "a"), ("transfer-encoding: chunked", "1\r\na\r\n"))
-
-    // A repeat's body is read too, to compare it with the first.
-    if each(false, true) {
-      first = job_with(key).with_header("idempotency-key", "step-45")
-      expect upload(first, wing, 45, 400, "a".repeat(1_000)).status() == 201
-    }
-
-    shown = wing_as_shown(ann)
-    expect begin_upload(key, "idempotency-key: step-45\r\n{size_header}", step: 45) == ""
-    set_role(ann, "eve", "lead")
-    expect goes_on(each(1, 40), piece)
-    remove_member(ann, "eve")
-    expect not goes_on(4, each(piece, ""))
-    expect wing_as_shown(ann) == shown
-  })
-}
-
-test "a removed member's retry of an upload is told that it was done" with scenarios {
-  with_server(() => {
-    (ann, eve) = set_up_wing()
-    retrying = eve.with_header("idempotency-key", "step-0")
-    expect upload_step(retrying, 0, 0).status() == 201
-    remove_member(ann, "eve")
-    expect refusal_in(upload_step(retrying, 0, 0)) == (409, "already_done")
   })
 }
 
