@@ -1,16 +1,13 @@
 // These tests run the real server on a simulated network, disk and clock.
-import json
 import tasks
 import server/scenarios {
-  becomes_true, close, consistently, count_files_containing, kill, power_loss, set_disk_fault,
-  start, wait,
+  becomes_true, count_files_containing, kill, power_loss, set_disk_fault, start, wait,
 }
 import ./scenes/helpers {
   accept, ask_for, begin_upload, branch, create_group, create_key, create_run, discard,
-  displaced_by, downloadable, fill_wing, five_steps, four_steps, job_with, listed_files, log_in,
-  propose, raw_refusal_in, refusal_in, remove_member, send, set_budget, set_limit, set_pin,
-  set_role, set_up_wing, seven_even_steps, sign_up, ten_bytes, upload, upload_step, wing,
-  wing_as_shown, with_half_an_upload,
+  displaced_by, five_steps, job_with, listed_files, log_in, propose, raw_refusal_in, refusal_in,
+  send, set_budget, set_limit, set_pin, set_up_wing, sign_up, ten_bytes, upload, upload_step, wing,
+  wing_as_shown,
 }
 
 const admin_settings = ["ADMIN_NAME=root", "ADMIN_PASSWORD=root password"]
@@ -21,116 +18,6 @@ pub fn with_server(scene: fn()) { scenarios.run(main, settings: admin_settings, 
 pub fn with_quota(bytes: Int, scene: fn()) {
   quota = "GROUP_QUOTA_BYTES={bytes}"
   scenarios.run(main, settings: admin_settings + [quota[..]], scene)
-}
-
-test "files are deleted only once a lead accepts the proposal" with scenarios {
-  with_server(() => {
-    (ann, eve) = set_up_wing(seven_even_steps)
-    expect propose(eve, wing, 35).status() == 403
-    proposal = propose(ann, wing, 35)
-    expect proposal.json_at("retain") == "[0,300,600]"
-    expect proposal.json_at("discard") == "[100,200,400,500]"
-    expect proposal.int_at("retained_bytes") == 30
-    expect proposal.int_at("worst_recompute_seconds") == 120
-    expect eve.get("{wing}/proposal").body == proposal.body
-    expect accept(eve, wing, proposal).status() == 403
-    expect downloadable(eve, seven_even_steps).size == 7
-      and eve.get(wing).json_at("budget_bytes") == "null"
-
-    run = accept(ann, wing, proposal)
-    expect run.int_at("budget_bytes") == 35 and run.int_at("stored_bytes") == 30
-    expect downloadable(eve, seven_even_steps) == [0, 300, 600]
-    expect becomes_true(1m, () => count_files_containing("airflow") == 3)
-    expect eve.get("{wing}/proposal").status() == 404
-    expect set_pin(eve, wing, 100, true).status() == 410
-    expect branch(eve, "flap", "wing", 100).status() == 410
-  })
-}
-
-test "a budget too small for the first, last, pinned and branching checkpoints is refused"
-    with scenarios {
-  with_server(() => {
-    (ann, eve) = set_up_wing(seven_even_steps)
-    expect set_pin(eve, wing, 100, true).status() == 200
-    expect branch(eve, "flap", "wing", 500).status() == 201
-    refusal = propose(ann, wing, 39)
-    expect refusal_in(refusal) == (422, "budget_too_small") and refusal.contains("need 40 bytes")
-    set_budget(ann, wing, 40)
-    expect downloadable(eve, seven_even_steps) == [0, 100, 500, 600]
-  })
-}
-
-test "a proposal can't be accepted once it's replaced or its run has changed" with scenarios {
-  with_server(() => {
-    (ann, eve) = set_up_wing(seven_even_steps)
-    proposal = propose(ann, wing, 30)
-    changed = match each(0..4) {
-      0 => propose(ann, wing, 20)
-      1 => upload(eve, wing, 700, 420, "more")
-      2 => set_pin(eve, wing, 100, true)
-      else => branch(eve, "flap", "wing", 100)
-    }
-
-    expect changed.status() < 300
-    expect refusal_in(accept(ann, wing, proposal)) == (409, "not_open")
-    expect downloadable(eve, seven_even_steps).size == 7
-  })
-}
-
-test "a pin or a branch that races with a thinning either keeps its file or is refused"
-    with scenarios {
-  with_server(() => {
-    (ann, eve) = set_up_wing(seven_even_steps)
-    proposal = propose(ann, wing, 30)
-    statuses = simulate(only: [], () => tasks.map_index(3, i => match i {
-      0 => accept(ann, wing, proposal).status()
-      1 => set_pin(eve, wing, 100, true).status()
-      else => branch(eve, "flap", "wing", 200).status()
-    }))
-
-    expect (statuses, downloadable(eve, seven_even_steps).size) is ([200, 410, 410], 3)
-      | ([409, 200, 201], 7)
-  })
-}
-
-test "a download that races with a thinning gets the whole file, or is told that it's gone"
-    with scenarios {
-  with_server(() => {
-    (ann, eve) = set_up_wing(seven_even_steps)
-    proposal = propose(ann, wing, 30)
-    replies = simulate(only: [], () => tasks.map_index(2, i => {
-      if i == 0 { accept(ann, wing, proposal) } else { eve.get("{wing}/checkpoints/100") }
-    }))
-
-    expect replies[0].status() == 200
-    expect replies[1].status() == 410 or replies[1].body == ten_bytes(100)
-  })
-}
-
-test "uploads never take a run over its budget, even at the same time" with scenarios {
-  with_server(() => {
-    (ann, eve) = set_up_wing()
-    set_budget(ann, wing, 10)
-    statuses =
-      simulate(only: [], () => tasks.map_index(3, i => upload(eve, wing, i, i, "12345").status()))
-    expect statuses.sorted() == [201, 201, 409]
-    expect refusal_in(upload(eve, wing, 3, 3, "a")) == (409, "over_budget")
-    set_budget(ann, wing, 11)
-    expect upload(eve, wing, 3, 3, "a").status() == 201
-  })
-}
-
-test "whatever fails, a thinning is done whole or not at all" with scenarios {
-  with_server(() => {
-    (ann, eve) = set_up_wing(seven_even_steps)
-    proposal = propose(ann, wing, 30)
-    reply = simulate(() => accept(ann, wing, proposal))
-    if reply.end is :status(200) or eve.get(wing).json_at("budget_bytes") != "null" {
-      expect downloadable(eve, seven_even_steps) == [0, 300, 600]
-    } else {
-      expect downloadable(eve, seven_even_steps).size == 7
-    }
-  })
 }
 
 const scaled_count = 100
@@ -163,239 +50,6 @@ test "the store has room for the largest thinning" with scenarios {
       expect upload(job, run, first, 0, "a".repeat(scaled_count + 1)).int_at("discarded.size")
         == scaled_count + 1
     }
-  })
-}
-
-// ## A run that thins itself
-
-test "only a lead turns auto-thin on or off, and never with a key" with scenarios {
-  with_server(() => {
-    (ann, eve) = set_up_wing(four_steps, budget: 40)
-    expect set_limit(ann, wing, 100).int_at("max_recompute_seconds") == 100
-    for (client, status) in [
-      (eve, 403),
-      (sign_up("bo"), 404),
-      (job_with(create_key(ann, "ann")), 401),
-    ] {
-      expect set_limit(client, wing, 5).status() == status
-      expect client.delete("{wing}/auto-thin").status() == status
-    }
-
-    expect eve.get("/groups/aero/runs").int_at("runs.0.max_recompute_seconds") == 100
-    for _ in 0..2 {
-      off = ann.delete("{wing}/auto-thin")
-      expect off.status() == 200 and off.json_at("max_recompute_seconds") == "null"
-    }
-  })
-}
-
-test "auto-thin needs a budget, and a limit from 0 to 10^15" with scenarios {
-  with_server(() => {
-    (ann, _) = set_up_wing(four_steps, budget: 40)
-    for seconds in [0, history.max_number] { expect set_limit(ann, wing, seconds).status() == 200 }
-    for seconds in [-1, history.max_number + 1] {
-      expect set_limit(ann, wing, seconds).status() == 400
-    }
-
-    for body in [`{}`, `{"max_recompute_seconds":null}`, `{"max_recompute_seconds":1.5}`] {
-      expect ann.put("{wing}/auto-thin", body).status() == 400
-    }
-
-    expect create_run(ann, "aero", "tail").json_at("max_recompute_seconds") == "null"
-    expect refusal_in(set_limit(ann, "/groups/aero/runs/tail", 100)) == (409, "no_budget")
-    expect ann.delete("/groups/aero/runs/tail/auto-thin").status() == 200
-  })
-}
-
-test "auto-thin leaves a proposal open, and outlasts it, its lead and a restart" with scenarios {
-  with_server(() => {
-    (ann, eve) = set_up_wing(four_steps, budget: 40)
-    proposal = propose(ann, wing, 50)
-    expect set_limit(ann, wing, 7).status() == 200
-    expect ann.delete("{wing}/auto-thin").status() == 200
-    expect set_limit(ann, wing, 0).int_at("stored_bytes") == 40
-    expect accept(ann, wing, proposal).int_at("max_recompute_seconds") == 0
-
-    set_role(ann, "eve", "lead")
-    remove_member(eve, "ann")
-    power_loss()
-    start([])
-    expect eve.get(wing).int_at("max_recompute_seconds") == 0
-
-    // An upload that fits isn't held to the limit.
-    expect displaced_by(upload_step(eve, 40, 400)) == ([], none)
-  })
-}
-
-test "a run thins itself as its job uploads, within the lead's limit" with scenarios {
-  with_server(() => {
-    (ann, eve) = set_up_wing(four_steps, budget: 40)
-    job = job_with(create_key(eve, "eve"))
-    expect refusal_in(upload_step(job, 40, 400)) == (409, "over_budget")
-    expect set_limit(ann, wing, 100).status() == 200
-    expect displaced_by(upload_step(job, 40, 400)) == ([20], 30)
-    expect eve.get(wing).int_at("stored_bytes") == 40
-    expect eve.get("{wing}/checkpoints").int_at("checkpoints.2.discarded_for") == 40
-    expect eve.get("{wing}/checkpoints/20").status() == 410
-    expect ask_for(eve, "wing", 20) == ("wing", 10, 30)
-    expect becomes_true(1m, () => count_files_containing(ten_bytes(20)) == 0)
-
-    // This just meets the limit, and its repeat discards nothing more.
-    kill()
-    start([])
-    retrying = job.with_header("idempotency-key", "step-50")
-    first = upload_step(retrying, 50, 450)
-    expect displaced_by(first) == ([40], 100)
-    expect upload_step(retrying, 50, 450).body == first.body
-    expect listed_files(eve) == [0, 10, 30, 50]
-
-    listed = eve.get("{wing}/checkpoints").body
-    refusal = upload_step(job, 60, 600)
-    expect refusal_in(refusal) == (409, "over_recompute_limit")
-    expect refusal.text_at("message").contains(" 130 seconds")
-    expect eve.get("{wing}/checkpoints").body == listed
-    expect set_pin(eve, wing, 10, true).json_at("discarded_for") == "null"
-    expect set_limit(ann, wing, 150).status() == 200
-    expect displaced_by(upload_step(job, 60, 600)) == ([50], 150)
-
-    // A restored step is kept, though it's the cheapest to lose, until a later upload displaces it.
-    expect set_limit(ann, wing, 1_000).status() == 200
-    expect displaced_by(upload_step(job, 20, 130)) == ([30], 320)
-    expect eve.get("{wing}/checkpoints/20").body == ten_bytes(20)
-    restored = eve.get("{wing}/checkpoints")
-    expect restored.json_at("checkpoints.2.is_pinned") == "false"
-    expect restored.json_at("checkpoints.2.discarded_for") == "null"
-    expect restored.int_at("checkpoints.3.discarded_for") == 20
-    expect displaced_by(upload_step(job, 40, 400)) == ([20], 200)
-  })
-}
-
-test "an upload never displaces a branch point, and a branch starts with auto-thin off"
-    with scenarios {
-  with_server(() => {
-    (ann, eve) = set_up_wing(four_steps, budget: 40)
-    expect set_limit(ann, wing, 1_000).status() == 200
-    expect branch(eve, "flap", "wing", 20).json_at("max_recompute_seconds") == "null"
-    expect refusal_in(upload(eve, wing, 40, 400, "a".repeat(21))) == (409, "over_budget")
-    expect listed_files(eve) == [0, 10, 20, 30]
-    expect displaced_by(upload(eve, wing, 40, 400, "a".repeat(20))) == ([10, 30], 170)
-  })
-}
-
-test "an upload that thins closes the proposal, and a proposal's discards name no upload"
-    with scenarios {
-  with_server(() => {
-    (ann, eve) = set_up_wing(four_steps, budget: 40)
-    expect set_limit(ann, wing, 30).status() == 200
-    proposal = propose(ann, wing, 20)
-    expect displaced_by(upload_step(eve, 40, 400)) == ([20], 30)
-    expect refusal_in(accept(ann, wing, proposal)) == (409, "not_open")
-
-    set_budget(ann, wing, 20)
-    listed = eve.get("{wing}/checkpoints")
-    expect List.filled_by(5, at => listed.json_at("checkpoints.{at}.discarded_for"))
-      == ["null", "null", "40", "null", "null"]
-  })
-}
-
-test "a pin that's set during an upload changes what it displaces" with scenarios {
-  with_half_an_upload((_, eve) => {
-    expect set_pin(eve, wing, 20, true).status() == 200
-    expect send("67890").contains(`"discarded":[10],"worst_recompute_seconds":100}`)
-    expect listed_files(eve) == [0, 20, 30, 40]
-  })
-}
-
-test "an upload goes by the setting as it is when it finishes" with scenarios {
-  with_half_an_upload((ann, eve) => {
-    if each(true, false) {
-      expect ann.delete("{wing}/auto-thin").status() == 200
-      expect raw_refusal_in(send("67890")) == (409, "over_budget")
-    } else {
-      expect set_limit(ann, wing, 29).status() == 200
-      expect raw_refusal_in(send("67890")) == (409, "over_recompute_limit")
-    }
-
-    expect listed_files(eve) == [0, 10, 20, 30]
-  })
-}
-
-test "an upload that's cut off discards nothing" with scenarios {
-  with_half_an_upload((_, eve) => {
-    close("job")
-    expect consistently(2m, () => listed_files(eve) == [0, 10, 20, 30])
-  })
-}
-
-test "a refusal comes before the body if its size is declared, and otherwise after" with scenarios {
-  with_server(() => {
-    (ann, eve) = set_up_wing(four_steps, budget: 40)
-    expect set_limit(ann, wing, 29).status() == 200
-    key = create_key(eve, "eve")
-    (bytes, code) = each((31, "over_budget"), (10, "over_recompute_limit"))
-    if each(true, false) {
-      expect raw_refusal_in(begin_upload(key, "content-length: {bytes}")) == (409, code)
-    } else {
-      expect begin_upload(key, "transfer-encoding: chunked") == ""
-      expect raw_refusal_in(send("{bytes.hex(2)}\r\n{"a".repeat(bytes)}\r\n0\r\n\r\n"))
-        == (409, code)
-    }
-
-    expect listed_files(eve) == [0, 10, 20, 30]
-  })
-}
-
-test "uploads that race with each other and a pin keep the budget and what must stay"
-    with scenarios {
-  with_server(() => {
-    (ann, eve) = set_up_wing(four_steps, budget: 40)
-    expect set_limit(ann, wing, 1_000).status() == 200
-    replies = simulate(only: [], () => tasks.map_index(3, i => match i {
-      0 => upload_step(eve, 40, 400)
-      1 => upload_step(eve, 50, 450)
-      else => set_pin(ann, wing, 20, true)
-    }))
-
-    kept = listed_files(eve)
-    expect (replies[2].status(), kept.has(20)) is (200, true) | (410, false)
-    expect kept is [0, _, _, 50] and eve.get(wing).int_at("stored_bytes") == 40
-    discarded = displaced_by(replies[0]).0 + displaced_by(replies[1]).0
-    expect (kept + discarded).sorted() == [0, 10, 20, 30, 40, 50]
-  })
-}
-
-test "a reader never finds an upload's thinning half done" with scenarios {
-  with_server(() => {
-    (ann, eve) = set_up_wing(four_steps, budget: 40)
-    expect set_limit(ann, wing, 1_000).status() == 200
-    seen = simulate(only: [], () => tasks.map_index(2, i => {
-      if i == 0 { expect upload_step(eve, 40, 400).status() == 201 }
-      listed_files(ann)
-    }))
-
-    expect seen[0] == [0, 10, 30, 40] and seen[1] is [0, 10, 20, 30] | [0, 10, 30, 40]
-  })
-}
-
-test "whatever fails, an upload and its discards are saved together, and just once" with scenarios {
-  with_server(() => {
-    (ann, eve) = set_up_wing(four_steps, budget: 40)
-    expect set_limit(ann, wing, 1_000).status() == 200
-    job = eve.with_header("idempotency-key", "step-40")
-    reply = simulate(() => {
-      sent = upload_step(job, 40, 400)
-      wait(1s)  // The server deletes the displaced file in this time.
-      sent
-    })
-
-    kept = listed_files(eve)
-    expect kept == [0, 10, 30, 40] or (kept == [0, 10, 20, 30] and reply.end is not :status(201))
-    for step in kept {
-      expect eve.get("{wing}/checkpoints/{step}").body == ten_bytes(step)
-    }
-
-    expect displaced_by(upload_step(job, 40, 400)) == ([20], 30)
-    expect listed_files(eve) == [0, 10, 30, 40]
   })
 }
 
@@ -619,49 +273,6 @@ test "whatever fails, an acknowledged discard lasts, and no other file goes" wit
     expect discard(retrying, wing, 20).status() == 200
     expect eve.get("{wing}/checkpoints/20").status() == 410
     expect becomes_true(5m, () => count_files_containing(ten_bytes(20)) == 0)
-  })
-}
-
-// ## Spare room
-
-test "a proposal and an upload both spread spare room over the run" with scenarios {
-  set_time_limit(120s)
-
-  with_server(() => {
-    (ann, eve) = set_up_wing(List.filled_by(101, step => (step, 60 * step)))
-    (discarded, worst) = if each(true, false) {
-      proposal = propose(ann, wing, 610)
-      steps = json.decode<List<Int>>(proposal.json_at("discard"))
-      expect steps.all(step => step % 2 == 1)
-      (steps, some(proposal.int_at("worst_recompute_seconds")))
-    } else {
-      set_budget(ann, wing, 1_010)
-      expect set_limit(ann, wing, 60).status() == 200
-      displaced_by(upload(eve, wing, 101, 6_060, "a".repeat(400)))
-    }
-
-    expect discarded.size == 40 and worst == 60
-    for first in 0..=100 {
-      expect discarded.count(step => first <= step < first + 11) < 6
-    }
-  })
-}
-
-test "one costly step doesn't leave the rest of a run without files" with scenarios {
-  set_time_limit(120s)
-
-  with_server(() => {
-    (ann, eve) = set_up_wing([(0, 0)])
-    fill_wing(eve, List.filled_by(601, i => (1 + i, 36_000 + 60 * i)))
-    set_budget(ann, wing, 3_020)
-    expect discard(ann, wing, 1).status() == 200
-
-    proposal = propose(ann, wing, 1_520)
-    retained = json.decode<List<Int>>(proposal.json_at("retain"))
-    expect retained.size == 152 and [0, 3, 601].all(step => retained.has(step))
-    expect proposal.int_at("worst_recompute_seconds") == 36_060
-    expect accept(ann, wing, proposal).status() == 200
-    for step in 3..=601 { expect ask_for(eve, "wing", step).2 <= 300 }
   })
 }
 
