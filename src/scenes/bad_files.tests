@@ -3,7 +3,7 @@ import tasks
 import server/scenarios { becomes_true, count_files_containing, kill, start }
 import ../main { with_quota, with_server }
 import ./helpers {
-  ask_for, begin_upload, branch, create_key, discard, five_steps, listed_files, propose,
+  ask_for, begin_upload, branch, create_key, discard, five_steps, flap, listed_files, propose,
   raw_refusal_in, refusal_in, send, set_budget, set_limit, set_up_wing, ten_bytes, upload,
   upload_step, wing, wing_as_shown,
 }
@@ -47,7 +47,7 @@ test "a step refuses every file that a lead has discarded from it" with scenario
     expect refusal_in(upload(eve, wing, 25, 201, a)) == (409, "time_differs")
     expect upload(eve, wing, 26, 210, a).status() == 201
     expect branch(eve, "flap", "wing", 20).status() == 201
-    expect upload(eve, "/groups/aero/runs/flap", 25, 200, a).status() == 201
+    expect upload(eve, flap, 25, 200, a).status() == 201
 
     expect upload(eve, wing, 25, 200, b).status() == 201
     expect refusal_in(upload(eve, wing, 25, 200, a)) == (409, "already_stored")

@@ -1,10 +1,15 @@
 // Scenes about runs, and about uploading, listing, pinning and branching from their checkpoints.
 import tasks
-import server/scenarios { power_loss, start }
+import server/scenarios { Reply, power_loss, start }
 import ../main { with_server }
 import ./helpers {
-  branch, create_run, downloadable, refusal_in, set_budget, set_pin, set_up_aero, set_up_wing,
-  seven_even_steps, upload, upload_step, wing,
+  branch, create_run, discard, downloadable, five_steps, flap, refusal_in, set_budget, set_pin,
+  set_up_aero, set_up_wing, seven_even_steps, upload, upload_step, wing,
+}
+
+// Returns the steps on a page of checkpoints.
+fn steps_in(page: Reply) -> List<Int> {
+  List.filled_by(page.int_at("checkpoints.size"), at => page.int_at("checkpoints.{at}.step"))
 }
 
 // ## Runs and branches
@@ -34,7 +39,6 @@ test "a branch goes on from the step and the time of a stored checkpoint" with s
     expect branch(eve, "flap", "wing", 5).json_at("origin") == `{"run":"wing","step":5}`
     expect eve.get("{wing}/checkpoints").json_at("checkpoints.0.is_branch_point") == "true"
 
-    flap = "/groups/aero/runs/flap"
     expect refusal_in(upload(eve, flap, 5, 50, "b")) == (409, "out_of_order")
     expect refusal_in(upload(eve, flap, 6, 49, "b")) == (409, "out_of_order")
     expect upload(eve, flap, 6, 50, "b").status() == 201
@@ -69,8 +73,7 @@ test "steps may arrive in any order, but their computing time can't go back" wit
     expect upload(eve, wing, 200, -1, "a").status() == 400
     expect upload(eve, wing, -1, 0, "a").status() == 404
     expect upload(eve, wing, 200, 100, "a").status() == 201
-    listed = eve.get("{wing}/checkpoints")
-    expect List.filled_by(4, i => listed.int_at("checkpoints.{i}.step")) == [9, 100, 200, 300]
+    expect steps_in(eve.get("{wing}/checkpoints")) == [9, 100, 200, 300]
   })
 }
 
@@ -128,6 +131,22 @@ test "a member pins and unpins a checkpoint" with scenarios {
     for is_pinned in [true, false] {
       expect set_pin(eve, wing, 5, is_pinned).status() == 200
       expect ann.get("{wing}/checkpoints").json_at("checkpoints.0.is_pinned") == "{is_pinned}"
+    }
+  })
+}
+
+test "checkpoints are listed in pages, with the discarded ones among them" with scenarios {
+  with_server(() => {
+    (ann, eve) = set_up_wing(five_steps)
+    expect discard(ann, wing, 20).status() == 200
+    first = eve.get("{wing}/checkpoints?limit=2")
+    second = eve.get("{wing}/checkpoints?limit=2&from={first.text_at("next")}")
+    third = eve.get("{wing}/checkpoints?limit=2&from={second.text_at("next")}")
+    expect steps_in(first) == [0, 10] and steps_in(second) == [20, 30] and steps_in(third) == [40]
+    expect second.json_at("checkpoints.0.bytes") == "null" and third.json_at("next") == "null"
+
+    for (limit, status) in [(1_000, 200), (0, 400), (1_001, 400)] {
+      expect eve.get("{wing}/checkpoints?limit={limit}").status() == status
     }
   })
 }

@@ -6,9 +6,9 @@ import server/scenarios {
 }
 import ../main { with_server }
 import ./helpers {
-  accept, ask_for, branch, create_key, discard, displaced_by, five_steps, job_with, listed_files,
-  log_in, propose, refusal_in, set_budget, set_limit, set_pin, set_up_wing, sign_up, ten_bytes,
-  upload, upload_step, wing, wing_as_shown,
+  accept, ask_for, branch, create_key, discard, displaced_by, five_steps, flap, job_with,
+  listed_files, log_in, propose, refusal_in, set_budget, set_limit, set_pin, set_up_wing, sign_up,
+  ten_bytes, upload, upload_step, wing, wing_as_shown,
 }
 
 test "a lead discards a file, and nobody is sent to it again" with scenarios {
@@ -57,7 +57,6 @@ test "a lead can't discard the first, last, pinned or branching checkpoints" wit
     (ann, eve) = set_up_wing(five_steps)
     expect set_pin(eve, wing, 10, true).status() == 200
     expect branch(eve, "flap", "wing", 30).status() == 201
-    flap = "/groups/aero/runs/flap"
     for step in [31, 32] { expect upload(eve, flap, step, 300, "flap").status() == 201 }
     expect propose(ann, wing, 40).status() == 201
     shown = wing_as_shown(eve)

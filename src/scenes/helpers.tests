@@ -111,6 +111,7 @@ pub fn displaced_by(reply: Reply) -> (List<Int>, Int?) {
 // ## The group aero and its run wing
 
 pub const wing = "/groups/aero/runs/wing"
+pub const flap = "/groups/aero/runs/flap"  // for the scenes that branch from wing
 
 // Sample runs, as each checkpoint's step and computing time.
 pub const four_steps = [(0, 0), (10, 100), (20, 130), (30, 300)]

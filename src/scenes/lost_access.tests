@@ -4,7 +4,7 @@ import server/scenarios { wait, write_bytes }
 import ../main { with_quota, with_server }
 import ./helpers {
   begin_upload, create_key, five_steps, job_with, listed_files, refusal_in, remove_member,
-  revoke_key, send, set_role, set_up_wing, upload, upload_step, wing, wing_as_shown,
+  revoke_key, send, set_role, set_up_wing, sign_up, upload, upload_step, wing, wing_as_shown,
   with_half_an_upload,
 }
 
@@ -17,6 +17,19 @@ test "a key stops working once it's revoked, or its maker leaves the group" with
     expect upload(job, wing, 2, 2, "a").status() == 404
     revoke_key(eve)
     expect upload(job, wing, 2, 2, "a").status() == 401
+  })
+}
+
+test "a key works again once its maker is added back" with scenarios {
+  with_server(() => {
+    (ann, _) = set_up_wing(five_steps)
+    bo = sign_up("bo")
+    set_role(ann, "bo", "engineer")
+    job = job_with(create_key(bo, "bo"))
+    remove_member(ann, "bo")
+    expect upload_step(job, 50, 450).status() == 404
+    set_role(ann, "bo", "engineer")
+    expect upload_step(job, 50, 450).status() == 201
   })
 }
 

@@ -3,8 +3,8 @@ import tasks
 import server/scenarios { becomes_true, count_files_containing }
 import ../main { with_server }
 import ./helpers {
-  accept, branch, downloadable, propose, refusal_in, set_budget, set_pin, set_up_wing,
-  seven_even_steps, ten_bytes, upload, wing,
+  accept, branch, downloadable, five_steps, flap, propose, refusal_in, set_budget, set_pin,
+  set_role, set_up_wing, seven_even_steps, sign_up, ten_bytes, upload, wing,
 }
 
 test "files are deleted only once a lead accepts the proposal" with scenarios {
@@ -58,6 +58,52 @@ test "a proposal can't be accepted once it's replaced or its run has changed" wi
     expect changed.status() < 300
     expect refusal_in(accept(ann, wing, proposal)) == (409, "not_open")
     expect downloadable(eve, seven_even_steps).size == 7
+  })
+}
+
+test "requests that change none of its run's checkpoints leave a proposal open" with scenarios {
+  with_server(() => {
+    (ann, eve) = set_up_wing(five_steps)
+    expect branch(eve, "flap", "wing", 20).status() == 201
+    proposal = propose(ann, wing, 40)
+    expect proposal.json_at("retain") == "[0,20,30,40]"
+    expect proposal.int_at("worst_recompute_seconds") == 100
+
+    expect branch(eve, "slat", "wing", 20).status() == 201
+    expect set_pin(eve, wing, 10, false).status() == 200
+    expect upload(eve, flap, 25, 200, ten_bytes(25)).status() == 201
+    expect accept(ann, wing, proposal).status() == 200
+    expect refusal_in(accept(ann, wing, proposal)) == (409, "not_open")
+  })
+}
+
+test "a branch's budget counts only its own files" with scenarios {
+  with_server(() => {
+    (ann, eve) = set_up_wing(five_steps)
+    expect branch(eve, "flap", "wing", 20).status() == 201
+    for (step, seconds) in [(30, 200), (40, 260), (50, 330)] {
+      expect upload(eve, flap, step, seconds, ten_bytes(step)).status() == 201
+    }
+
+    expect refusal_in(propose(ann, flap, 19)) == (422, "budget_too_small")
+    proposal = propose(ann, flap, 20)
+    expect proposal.json_at("retain") == "[30,50]"
+    expect proposal.int_at("worst_recompute_seconds") == 60
+    expect accept(ann, flap, proposal).status() == 200
+    expect eve.get(wing).int_at("stored_bytes") == 50
+  })
+}
+
+test "a proposal outlasts its maker's role, and only a lead can then accept it" with scenarios {
+  with_server(() => {
+    (ann, eve) = set_up_wing(five_steps)
+    cy = sign_up("cy")
+    set_role(ann, "cy", "lead")
+    proposal = propose(cy, wing, 30)
+    set_role(ann, "cy", "engineer")
+    expect refusal_in(accept(cy, wing, proposal)) == (403, "not_a_lead")
+    expect accept(ann, wing, proposal).status() == 200
+    expect downloadable(eve, five_steps) == [0, 30, 40]
   })
 }
 

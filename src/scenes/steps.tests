@@ -2,7 +2,8 @@
 import server/scenarios
 import ../main { with_server }
 import ./helpers {
-  ask_for, branch, fill_wing, set_budget, set_up_wing, seven_even_steps, ten_bytes, upload, wing,
+  ask_for, branch, fill_wing, flap, set_budget, set_up_wing, seven_even_steps, ten_bytes, upload,
+  wing,
 }
 
 test "any step leads to the nearest earlier checkpoint, with the cost of catching up"
@@ -29,7 +30,7 @@ test "a branch resumes from its ancestors, but never from past where it left the
     (_, eve) = set_up_wing(seven_even_steps)
     expect branch(eve, "flap", "wing", 200).status() == 201
     expect eve.get("/groups/aero/runs/flap/steps/350").json_at("recompute_seconds") == "null"
-    expect upload(eve, "/groups/aero/runs/flap", 400, 520, "flap").status() == 201
+    expect upload(eve, flap, 400, 520, "flap").status() == 201
     expect branch(eve, "slat", "flap", 400).status() == 201
 
     run = each("flap", "slat")
