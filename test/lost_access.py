@@ -3,76 +3,37 @@
 
 This needs real sockets, since a scene's client reads a whole file at once.
 """
-import http.client
 import time
 
-from built_server import LOGIN, call, connect, headers, start
+from built_server import (
+    MIB, Download, Server, add_member, create_group, create_job, create_run, upload,
+)
 
-FILE = b"airflow " * (8 << 20)  # far more than a socket's buffers hold
-RUN = "/groups/aero/runs/wing"
-PASSWORD = "her own password"
+FILE = b"airflow " * (8 * MIB)  # far more than a socket's buffers hold
 
+with Server():
+    lead = create_group()
+    wing = create_run(lead, "wing")
+    upload(lead, wing, 1, 1, FILE)
 
-def act_as(token):
-    headers["authorization"] = f"Bearer {token}"
+    eve, bo, cy = add_member(lead, "eve"), add_member(lead, "bo"), add_member(lead, "cy", "lead")
+    eves_job, bos_job = create_job(eve), create_job(bo)
+    removed, removed_job = Download(eve, wing, 1, FILE), Download(eves_job, wing, 1, FILE)
+    logged_out, revoked_job = Download(bo, wing, 1, FILE), Download(bos_job, wing, 1, FILE)
+    demoted, untouched = Download(cy, wing, 1, FILE), Download(lead, wing, 1, FILE)
 
-
-def add_member(name, role="engineer"):
-    token = call("POST", "/join", {"name": name, "password": PASSWORD})["token"]
-    call("PUT", f"/groups/aero/members/{name}", {"role": role}, 204)
-    return token
-
-
-def create_key(token):
-    act_as(token)
-    return call("POST", "/keys", {"label": "job", "password": PASSWORD}, 201)
-
-
-def begin_download(token):
-    connection = connect()
-    connection.request("GET", f"{RUN}/checkpoints/1", headers={"authorization": f"Bearer {token}"})
-    response = connection.getresponse()
-    assert response.status == 200
-    return response
-
-
-def finishes(download):
-    try:
-        assert download.read() == FILE
-    except (http.client.IncompleteRead, ConnectionResetError):
-        return False
-    return True
-
-
-server = start()
-try:
-    lead = call("POST", "/login", LOGIN)["token"]
-    act_as(lead)
-    call("POST", "/groups", {"name": "aero", "lead": "root"}, 201)
-    call("POST", "/groups/aero/runs", {"name": "wing"}, 201)
-    call("PUT", f"{RUN}/checkpoints/1?compute_seconds=1", FILE, 201)
-
-    eve, bo, cy = add_member("eve"), add_member("bo"), add_member("cy", "lead")
-    eves_key, bos_key = create_key(eve), create_key(bo)
-    removed, removed_job = begin_download(eve), begin_download(eves_key["key"])
-    logged_out, revoked_job = begin_download(bo), begin_download(bos_key["key"])
-    demoted, untouched = begin_download(cy), begin_download(lead)
-
-    act_as(bo)
-    call("DELETE", f"/keys/{bos_key['id']}", status=204)
-    call("POST", "/logout", status=204)
-    act_as(lead)
-    call("PUT", "/groups/aero/members/cy", {"role": "engineer"}, 204)
-    call("DELETE", "/groups/aero/members/eve", status=204)
+    [bos_key] = bo.call("GET", "/keys")["keys"]
+    bo.call("DELETE", f"/keys/{bos_key['id']}", status=204)
+    bo.call("POST", "/logout", status=204)
+    lead.call("PUT", "/groups/aero/members/cy", {"role": "engineer"}, 204)
+    lead.call("DELETE", "/groups/aero/members/eve", status=204)
 
     time.sleep(5)
-    assert not finishes(removed), "a removed member got the rest of the file"
-    assert not finishes(removed_job), "a removed member's job got the rest of the file"
+    assert not removed.finishes(), "a removed member got the rest of the file"
+    assert not removed_job.finishes(), "a removed member's job got the rest of the file"
 
     # The library checks a stream's sign-in every 30 s.
     time.sleep(30)
-    assert not finishes(logged_out), "an ended session got the rest of the file"
-    assert not finishes(revoked_job), "a revoked key got the rest of the file"
-    assert finishes(demoted) and finishes(untouched), "a member's download was cut off"
-finally:
-    server.kill()
+    assert not logged_out.finishes(), "an ended session got the rest of the file"
+    assert not revoked_job.finishes(), "a revoked key got the rest of the file"
+    assert demoted.finishes() and untouched.finishes(), "a member's download was cut off"

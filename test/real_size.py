@@ -12,7 +12,9 @@ import sys
 import time
 from concurrent.futures import ThreadPoolExecutor
 
-from built_server import LOGIN, call, connect, headers, start
+from built_server import (
+    MIB, Server, connect, create_group, create_run, set_budget, upload, upload_path,
+)
 
 FILE_MIB, COUNT = map(int, sys.argv[1:] or [300, 2000])
 MAX_COUNT = 100_000
@@ -21,7 +23,6 @@ MAX_NUMBER = 10**15
 # The names and the step are in every row's key, so the longest ones make the most work.
 GROUP, LONG, LIVE = "g" * 100, "r" * 100, "s" * 100
 STEPS = range(MAX_NUMBER - COUNT, MAX_NUMBER)
-RUNS = f"/groups/{GROUP}/runs"
 
 
 def timed(label, work):
@@ -31,9 +32,9 @@ def timed(label, work):
     return result
 
 
-def upload_large_file():
+def upload_large_file(client, run):
     """Sends a file of unstated length, and returns its hash."""
-    digest, block = hashlib.sha256(), random.Random(1).randbytes((1 << 20) - 8)
+    digest, block = hashlib.sha256(), random.Random(1).randbytes(MIB - 8)
 
     def chunks():
         for number in range(FILE_MIB):
@@ -41,115 +42,111 @@ def upload_large_file():
             digest.update(chunk)
             yield chunk
 
-    call("POST", RUNS, {"name": "large"}, 201)
-    saved = call("PUT", f"{RUNS}/large/checkpoints/0?compute_seconds=0", chunks(), 201)
-    assert (saved["bytes"], saved["sha256"]) == (FILE_MIB << 20, digest.hexdigest())
+    saved = upload(client, run, 0, 0, chunks())
+    assert (saved["bytes"], saved["sha256"]) == (FILE_MIB * MIB, digest.hexdigest())
     return digest.hexdigest()
 
 
-def upload_half_a_file():
-    connection = connect()
-    path = f"{RUNS}/large/checkpoints/1?compute_seconds=1"
-    connection.request("PUT", path, b"half", {**headers, "content-length": "8"})
+def upload_half_a_file(client, run):
+    connection = client.send("PUT", upload_path(run, 1, 1), b"half", {"content-length": "8"})
     connection.sock.shutdown(socket.SHUT_WR)
     while connection.sock.recv(4096):
         pass
-    call("GET", f"{RUNS}/large/checkpoints/1", status=404)
+    client.call("GET", f"{run}/checkpoints/1", status=404)
 
 
-def download_large_file():
-    connection, digest = connect(), hashlib.sha256()
-    connection.request("GET", f"{RUNS}/large/checkpoints/0", headers=headers)
-    response = connection.getresponse()
-    while chunk := response.read(1 << 20):
+def download_large_file(client, run):
+    """Returns its hash."""
+    response, digest = client.send("GET", f"{run}/checkpoints/0").getresponse(), hashlib.sha256()
+    while chunk := response.read(MIB):
         digest.update(chunk)
     return digest.hexdigest()
 
 
-def upload_steps(run, steps, times, sizes, byte=b"x", jobs=16):
+def upload_steps(client, run, steps, times, sizes, byte=b"x", jobs=16):
     """Returns the steps that these uploads displaced."""
 
     def job(first):
         connection, displaced = connect(), []
         for step in steps[first::jobs]:
-            path = f"{RUNS}/{run}/checkpoints/{step}?compute_seconds={times[step]}"
-            displaced += call("PUT", path, byte * sizes[step], 201, connection)["discarded"]
+            contents = byte * sizes[step]
+            reply = upload(client, run, step, times[step], contents, connection=connection)
+            displaced += reply["discarded"]
         return displaced
 
     with ThreadPoolExecutor(jobs) as pool:
         return sum(pool.map(job, range(jobs)), [])
 
 
-def upload_long_run(times, sizes):
-    call("POST", RUNS, {"name": LONG}, 201)
-    assert upload_steps(LONG, STEPS, times, sizes) == []
+def upload_long_run(lead, run, times, sizes):
+    assert upload_steps(lead, run, STEPS, times, sizes) == []
     if COUNT == MAX_COUNT:
-        path = f"{RUNS}/{LONG}/checkpoints/{MAX_NUMBER}?compute_seconds={MAX_NUMBER}"
-        assert call("PUT", path, b"x", 409)["error"] == "too_many_checkpoints"
+        refusal = upload(lead, run, MAX_NUMBER, MAX_NUMBER, b"x", status=409)
+        assert refusal["error"] == "too_many_checkpoints"
 
 
-def thin_long_run(times, sizes):
+def thin_long_run(lead, run, times, sizes):
     budget = 20_000  # which discards nearly all of them
-    path = f"{RUNS}/{LONG}/proposal"
-    proposal = timed("propose", lambda: call("POST", path, {"budget_bytes": budget}, 201))
+    path = f"{run}/proposal"
+    proposal = timed("propose", lambda: lead.call("POST", path, {"budget_bytes": budget}, 201))
     retained = set(proposal["retain"])
     assert sorted(proposal["retain"] + proposal["discard"]) == list(STEPS)
     assert {STEPS[0], STEPS[-1]} <= retained
     assert sum(sizes[step] for step in retained) == proposal["retained_bytes"] <= budget
 
-    run = timed("accept", lambda: call("POST", f"{path}/{proposal['id']}/accept"))
-    assert run["stored_bytes"] == proposal["retained_bytes"]
-    check_worst(LONG, retained, times, proposal["worst_recompute_seconds"])
+    thinned = timed("accept", lambda: lead.call("POST", f"{path}/{proposal['id']}/accept"))
+    assert thinned["stored_bytes"] == proposal["retained_bytes"]
+    check_worst(lead, run, retained, times, proposal["worst_recompute_seconds"])
     return len(retained)
 
 
-def replace_bad_files(times, sizes):
+def replace_bad_files(lead, run, times, sizes):
     """Discards files from the middle of the full run, all at once, and uploads good copies."""
-    run, bad = f"{RUNS}/{LONG}", STEPS[COUNT // 2 :][:200]
+    bad = STEPS[COUNT // 2 :][:200]
 
     def discard_all():
         with ThreadPoolExecutor(16) as pool:
-            list(pool.map(lambda step: call("DELETE", f"{run}/checkpoints/{step}"), bad))
+            list(pool.map(lambda step: lead.call("DELETE", f"{run}/checkpoints/{step}"), bad))
 
     timed("200 discards", discard_all)
-    assert call("GET", f"{run}/steps/{bad[-1]}")["checkpoint"]["step"] == bad[0] - 1
-    path = f"{run}/checkpoints/{bad[0]}?compute_seconds={times[bad[0]]}"
-    assert call("PUT", path, b"x" * sizes[bad[0]], 409)["error"] == "discarded_file"
-    assert upload_steps(LONG, bad, times, sizes, b"y") == []
+    assert lead.call("GET", f"{run}/steps/{bad[-1]}")["checkpoint"]["step"] == bad[0] - 1
+    refusal = upload(lead, run, bad[0], times[bad[0]], b"x" * sizes[bad[0]], status=409)
+    assert refusal["error"] == "discarded_file"
+    assert upload_steps(lead, run, bad, times, sizes, b"y") == []
 
 
-def check_worst(run, retained, times, worst):
+def check_worst(client, run, retained, times, worst):
     costs, source = [], STEPS[0]
     for step in STEPS:
         source = step if step in retained else source
         costs.append(times[step] - times[source])
     worst_step = STEPS[costs.index(max(costs))]
-    answer = timed("ask for a step", lambda: call("GET", f"{RUNS}/{run}/steps/{worst_step}"))
+    answer = timed("ask for a step", lambda: client.call("GET", f"{run}/steps/{worst_step}"))
     assert answer["recompute_seconds"] == max(costs) == worst
 
 
-def auto_thin_long_run(times, sizes):
+def auto_thin_long_run(lead, run, times, sizes):
     """Fills a run, overfills it from many jobs at once, and then displaces nearly every file."""
-    run, (early, late, last) = f"{RUNS}/{LIVE}", (STEPS[:-33], STEPS[-33:-1], STEPS[-1])
-    call("POST", RUNS, {"name": LIVE}, 201)
-    upload_steps(LIVE, early, times, sizes)
+    early, late, last = STEPS[:-33], STEPS[-33:-1], STEPS[-1]
+    upload_steps(lead, run, early, times, sizes)
     budget = sum(sizes[step] for step in early)
-    proposal = call("POST", f"{run}/proposal", {"budget_bytes": budget}, 201)
-    call("POST", f"{run}/proposal/{proposal['id']}/accept")
-    call("PUT", f"{run}/auto-thin", {"max_recompute_seconds": MAX_NUMBER})
-    displaced = timed("32 uploads that thin", lambda: upload_steps(LIVE, late, times, sizes))
+    set_budget(lead, run, budget)
+    lead.call("PUT", f"{run}/auto-thin", {"max_recompute_seconds": MAX_NUMBER})
+    displaced = timed("32 uploads that thin", lambda: upload_steps(lead, run, late, times, sizes))
 
     sizes = {**sizes, last: budget - 20_000}
-    path, body = f"{run}/checkpoints/{last}?compute_seconds={times[last]}", b"x" * sizes[last]
-    headers["idempotency-key"] = "last"
-    reply = timed("displace nearly every file", lambda: call("PUT", path, body, 201))
-    assert timed("repeat that upload", lambda: call("PUT", path, body, 201)) == reply
-    del headers["idempotency-key"]
+
+    def upload_last():
+        headers = {"idempotency-key": "last"}
+        return upload(lead, run, last, times[last], b"x" * sizes[last], headers=headers)
+
+    reply = timed("displace nearly every file", upload_last)
+    assert timed("repeat that upload", upload_last) == reply
 
     retained = set(STEPS) - set(displaced + reply["discarded"])
     assert {STEPS[0], last} <= retained and len(reply["discarded"]) > COUNT * 0.8
-    assert sum(sizes[step] for step in retained) == call("GET", run)["stored_bytes"] <= budget
-    check_worst(LIVE, retained, times, reply["worst_recompute_seconds"])
+    assert sum(sizes[step] for step in retained) == lead.call("GET", run)["stored_bytes"] <= budget
+    check_worst(lead, run, retained, times, reply["worst_recompute_seconds"])
     return len(retained)
 
 
@@ -160,31 +157,26 @@ def wait_for_files(count):
         time.sleep(0.5)
 
 
-server = start()
-try:
-    headers["authorization"] = "Bearer " + call("POST", "/login", LOGIN)["token"]
-    call("POST", "/groups", {"name": GROUP, "lead": "root"}, 201)
-    digest = timed("upload a large file", upload_large_file)
-    upload_half_a_file()
+with Server() as server:
+    lead = create_group(GROUP)
+    large, long, live = (create_run(lead, name, GROUP) for name in ["large", LONG, LIVE])
+    digest = timed("upload a large file", lambda: upload_large_file(lead, large))
+    upload_half_a_file(lead, large)
 
     # The widest range of times makes for the longest search.
     rng = random.Random(2)
     times = dict(zip(STEPS, sorted(rng.randrange(MAX_NUMBER) for _ in STEPS)))
     sizes = {step: rng.randrange(1, 1000) for step in STEPS}
-    timed("upload a long run", lambda: upload_long_run(times, sizes))
-    replace_bad_files(times, sizes)
-    retained_count = thin_long_run(times, sizes)
+    timed("upload a long run", lambda: upload_long_run(lead, long, times, sizes))
+    replace_bad_files(lead, long, times, sizes)
+    retained_count = thin_long_run(lead, long, times, sizes)
 
     server.kill()
-    server.wait()
-    server = timed("restart", start)
-    assert timed("download the large file", download_large_file) == digest
+    timed("restart", server.start)
+    assert timed("download the large file", lambda: download_large_file(lead, large)) == digest
     timed("free the disk", lambda: wait_for_files(retained_count + 1))
 
-    retained_count += auto_thin_long_run(times, sizes)
+    retained_count += auto_thin_long_run(lead, live, times, sizes)
     timed("free the disk", lambda: wait_for_files(retained_count + 1))
 
-    server.terminate()
-    assert server.wait(30) == 0
-finally:
-    server.kill()
+    assert server.stop() == 0

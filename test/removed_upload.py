@@ -4,27 +4,11 @@ import pathlib
 import threading
 import time
 
-from built_server import LOGIN, call, connect, headers, start
+from built_server import (
+    MIB, Server, add_member, create_five_step_run, create_group, create_job, upload_path,
+)
 
-MIB = 1 << 20
-RUN = "/groups/aero/runs/wing"
-PASSWORD = "his own password"
-
-
-def add_job(name):
-    """Adds an engineer, and returns the headers that their job sends."""
-    token = call("POST", "/join", {"name": name, "password": PASSWORD})["token"]
-    call("PUT", f"/groups/aero/members/{name}", {"role": "engineer"}, 204)
-    lead, headers["authorization"] = headers["authorization"], f"Bearer {token}"
-    key = call("POST", "/keys", {"label": "job", "password": PASSWORD}, 201)["key"]
-    headers["authorization"] = lead
-    return {"authorization": f"Bearer {key}"}
-
-
-def begin_upload(step, seconds, sent_headers):
-    connection = connect()
-    connection.request("PUT", f"{RUN}/checkpoints/{step}?compute_seconds={seconds}", None, sent_headers)
-    return connection
+CHUNKED = {"transfer-encoding": "chunked"}
 
 
 def send_chunk(connection, size):
@@ -51,21 +35,19 @@ def has_failed(connection):
 
 
 def bytes_on_disk():
-    return sum(path.stat().st_size for path in pathlib.Path("data/blobs").rglob("*") if path.is_file())
+    paths = pathlib.Path("data/blobs").rglob("*")
+    return sum(path.stat().st_size for path in paths if path.is_file())
 
 
-server = start()
-try:
-    headers["authorization"] = "Bearer " + call("POST", "/login", LOGIN)["token"]
-    call("POST", "/groups", {"name": "aero", "lead": "root"}, 201)
-    call("POST", "/groups/aero/runs", {"name": "wing"}, 201)
-    for step, seconds in [(0, 0), (10, 100), (20, 130), (30, 300), (40, 400)]:
-        call("PUT", f"{RUN}/checkpoints/{step}?compute_seconds={seconds}", b"x" * 10, 201)
+with Server():
+    lead = create_group()
+    wing = create_five_step_run(lead, "wing")
+    bos_job, cys_job = create_job(add_member(lead, "bo")), create_job(add_member(lead, "cy"))
 
-    bos_job = {**add_job("bo"), "transfer-encoding": "chunked"}
-    slow = begin_upload(50, 450, {**add_job("cy"), "content-length": "10"})
+    slow = cys_job.send("PUT", upload_path(wing, 50, 450), headers={"content-length": "10"})
     slow.send(b"12345")
-    silent, busy = begin_upload(45, 400, bos_job), begin_upload(46, 400, bos_job)
+    silent = bos_job.send("PUT", upload_path(wing, 45, 400), headers=CHUNKED)
+    busy = bos_job.send("PUT", upload_path(wing, 46, 400), headers=CHUNKED)
     send_chunk(silent, 50 * MIB)
     threading.Thread(target=keep_sending, args=[busy], daemon=True).start()
     deadline = time.monotonic() + 60
@@ -73,13 +55,11 @@ try:
         assert time.monotonic() < deadline, "the uploads didn't reach the disk"
         time.sleep(0.1)
 
-    call("DELETE", "/groups/aero/members/bo", status=204)
+    lead.call("DELETE", "/groups/aero/members/bo", status=204)
     time.sleep(5)
     assert has_failed(silent) and has_failed(busy), "a removed member's upload is still open"
     assert bytes_on_disk() < 1000, "a removed member's upload is still on the disk"
 
     slow.send(b"67890")
     assert slow.getresponse().status == 201, "a member's slow upload was cut off"
-    assert call("GET", RUN)["stored_bytes"] == 60
-finally:
-    server.kill()
+    assert lead.call("GET", wing)["stored_bytes"] == 60
