@@ -166,7 +166,7 @@ say nothing of a request that panics, which saves nothing. They share three more
 - A file that's marked as bad is never stored at that step again. Only a lead marks one, as it's
   discarded, and the mark is never removed (8). Files are told apart by their SHA-256.
 
-**Proved of the proposal that a lead sees** (3, src/proposal_rules.stet):
+**Proved of the proposal that a lead sees** (3, src/choice_rules.stet):
 - Each stored file is in just one of `retain` and `discard`, and the first, last, pinned and
   branching checkpoints are retained.
 - `retained_bytes` is the size of the retained files. They fit the budget, and no discarded file

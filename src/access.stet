@@ -244,7 +244,7 @@ pub fn FoundRun.put_and_thin(
   edit state: State,
   step: Step,
   checkpoint: Checkpoint,
-  choice: Proposal,
+  choice: Choice,
 ) {
   require checkpoint.run == @key
   spec upload = upload_entry(step, checkpoint.compute_seconds, checkpoint.bytes())
@@ -358,7 +358,7 @@ fn FoundRun.discard(self, edit state: State, steps: [Step], discarded_for: Step?
 
 pub fn FoundRun.put_proposal(self, edit state: State, take proposal: Proposal) {
   proved require any history: [Entry] {
-    state.has_history(@key, history) and is_right(proposal, history)
+    state.has_history(@key, history) and is_right(proposal.choice(), history)
   }
 
   claim if (old state).is_valid() { state.is_valid() }

@@ -7,13 +7,12 @@ import server/http { Created, Reply, Request, Response, SignedIn }
 import server/rules
 import server/verbs { Verbs }
 import ./accounts
+import ./choice { Choice }
 import ./history { Seconds, Step, upload_entry }
 import ./proposals
 import ./room
 import ./runs { Paging }
-import ./state {
-  Checkpoint, database, FoundRun, Name, not_in_group, Proposal, State, was_discarded,
-}
+import ./state { Checkpoint, database, FoundRun, Name, not_in_group, State, was_discarded }
 
 const max_file_bytes = 1 << 40
 pub const max_checkpoints_per_run = 100_000
@@ -133,7 +132,7 @@ fn store(edit state: State, run: FoundRun, step: Step, checkpoint: Checkpoint) -
   }
 
   claim if succeeds and not result.discarded.is_empty() {
-    any chosen: Proposal {
+    any chosen: Choice {
       (old state).may_thin_for(
         run.key,
         upload_entry(step, checkpoint.compute_seconds, checkpoint.bytes()),

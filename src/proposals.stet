@@ -4,11 +4,10 @@ import error
 import json { Json }
 import server/http { Created, Reply, Request, Response, SignedIn }
 import server/verbs { Verbs }
-import ./history { ByteCount, Entry, is_ascending, Step }
-import ./proposal_rules { choice_of, is_right }
+import ./choice { best_choice }
+import ./history { ByteCount }
 import ./runs
 import ./state { database, Name, Proposal }
-import ./thinning { fits }
 
 // A thinning is one change, so that nothing can be pinned or uploaded partway through. For the
 // longest run allowed, that holds up other writers for about ten seconds. A thinning that's stopped
@@ -34,7 +33,7 @@ fn propose(
 ) -> Response {
   database.write(request, caller, (state, tx) => {
     found = state.as_lead(tx, group).find_run(state, run)
-    proposal = proposal_for(found.history(state), new.budget_bytes, tx.new_id()) catch e {
+    choice = best_choice(found.history(state), new.budget_bytes) catch e {
       fail error.new(
         422,
         "The first, last, pinned and branching checkpoints need {e.needed_bytes} bytes.",
@@ -42,56 +41,10 @@ fn propose(
       )
     }
 
+    proposal = Proposal(tx.new_id(), choice)
     found.put_proposal(edit state, proposal)
     Created(proposal).respond()
   })
-}
-
-pub fn proposal_for(history: [Entry], budget_bytes: ByteCount, id: Str) -> Proposal {
-  claim if succeeds {
-    is_right(result, history) and result.budget_bytes == budget_bytes
-  }
-
-  // A budget is refused only if no allowed choice fits it.
-  claim if fails {
-    every other: [Bool] { not fits(history, other, budget_bytes) }
-  }
-
-  plan = thinning.plan(history, budget_bytes)
-  var retain = List<Step>(), discard = List<Step>()
-  for at, entry in history {
-    invariant every i in 0..history.size {
-      retain.has(history[i].step) == (i < at and plan.retains[i])
-        and discard.has(history[i].step)
-          == (i < at and not plan.retains[i] and history[i].is_stored)
-    }
-
-    invariant every step in retain + discard {
-      any i in 0..at { history[i].step == step and history[i].is_stored }
-    }
-
-    invariant is_ascending(retain) and is_ascending(discard)
-
-    if plan.retains[at] {
-      retain.push(entry.step)
-    } else if entry.is_stored {
-      discard.push(entry.step)
-    }
-  }
-
-  prove every count in 0..=history.size {
-    thinning.bytes_before(history, plan.retains, count)
-      == history[..count].sum(entry => if retain.has(entry.step) { entry.bytes } else { 0 })
-  }
-
-  Proposal {
-    id,
-    budget_bytes,
-    retained_bytes: thinning.total_bytes(history, plan.retains),
-    worst_recompute_seconds: plan.worst_seconds,
-    retain,
-    discard,
-  }
 }
 
 fn show(caller: SignedIn<Text>, request: Request, group: Name, run: Name) -> Proposal {

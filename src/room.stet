@@ -1,19 +1,18 @@
 // Decides whether a run has room for an upload, and what to discard if a lead lets it thin itself.
 import error
+import ./choice { best_choice, Choice }
 import ./history { ByteCount, Entry, max_number, Seconds, Step, upload_entry, with_entry }
-import ./proposals { proposal_for }
-import ./state { FoundRun, Proposal, State }
+import ./state { FoundRun, State }
 import ./thinning { fits, recovers_within }
 
-// Returns the thinning that makes room for this file, or none if it fits as it is. It's a proposal
-// that's never saved, so it needs no id.
+// Returns the thinning that makes room for this file, or none if it fits as it is.
 pub fn thinning_for(
   state: State,
   run: FoundRun,
   step: Step,
   compute_seconds: Seconds,
   bytes: ByteCount,
-) -> Proposal? {
+) -> Choice? {
   // A file that fits is never refused, and discards nothing.
   claim if state.run_at(run.key) is some(saved) {
     (succeeds and result is none)
@@ -48,7 +47,7 @@ pub fn thinning_for(
   history = with_entry(run.history(state), upload)
   prove state.has_history_with(run.key, upload, history)
   budget = row.budget_bytes else max_number
-  choice = proposal_for(history, budget, id: "") catch e {
+  choice = best_choice(history, budget) catch e {
     fail error.conflict(
       "This file and those that must stay need {e.needed_bytes} bytes, and the budget is {budget}.",
       code: "over_budget",

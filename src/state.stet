@@ -8,10 +8,10 @@ import server/attachments
 import server/http { SignedIn, Staff }
 import server/saved_state { Tx }
 import server/store
+import ./choice { Choice, is_right }
 import ./history {
   ByteCount, Entry, has_ascending_steps, is_ascending, max_number, Seconds, Step, upload_entry,
 }
-import ./proposal_rules { is_right }
 
 const name_characters = ascii_set_where(c => c is 'a'..='z' | '0'..='9' | '-' | '_')
 
@@ -74,7 +74,8 @@ pub fn Checkpoint.entry(self, step: Step) -> Entry {
   }
 }
 
-// A new budget that waits for a lead to accept it, with the steps whose files would stay and go.
+// A choice that waits for a lead to accept it. It repeats Choice's fields, since that's how it's
+// both saved and sent.
 pub data Proposal is Json {
   id: Text,
   budget_bytes: ByteCount,
@@ -82,6 +83,18 @@ pub data Proposal is Json {
   worst_recompute_seconds: Seconds,
   retain: List<Step>,
   discard: List<Step>,
+}
+
+pub fn Proposal.new(id: Str, take choice: Choice) -> Proposal {
+  claim identical(result.choice(), old choice)
+
+  Choice { budget_bytes, retained_bytes, worst_recompute_seconds, retain, discard } = take choice
+  Proposal { id, budget_bytes, retained_bytes, worst_recompute_seconds, retain, discard }
+}
+
+pub spec fn Proposal.choice(self) -> Choice {
+  Proposal { budget_bytes, retained_bytes, worst_recompute_seconds, retain, discard, .. } = self
+  Choice { budget_bytes, retained_bytes, worst_recompute_seconds, retain, discard }
 }
 
 // A group has no row of its own. It exists once it has a member. `bad_files` has the size of each

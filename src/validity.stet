@@ -64,7 +64,9 @@ spec fn bytes_at(rows: store.Table<StepKey, Checkpoint>, key: RunKey, step: Step
 // An open proposal is right for the run as it is now.
 spec fn State.has_right_proposal(self, key: RunKey) -> Bool {
   if @proposals.row(key) is some(proposal) {
-    any history: [Entry] { @has_history(key, history) and is_right(proposal, history) }
+    any history: [Entry] {
+      @has_history(key, history) and is_right(proposal.choice(), history)
+    }
   }
 }
 
@@ -82,9 +84,9 @@ spec fn State.may_put(self, key: RunKey, step: Step, checkpoint: Checkpoint) -> 
     and (previous is not none or step > (run.origin?.step else -1))
 }
 
-// The choice is a right proposal at the run's budget, for the run with this upload stored and
+// The choice is right at the run's budget, for the run with this upload stored and
 // pinned. It's also within the limit that a lead has set.
-pub spec fn State.may_thin_for(self, key: RunKey, upload: Entry, choice: Proposal) -> Bool {
+pub spec fn State.may_thin_for(self, key: RunKey, upload: Entry, choice: Choice) -> Bool {
   run = @runs.row(key) else return false
   limit = run.max_recompute_seconds else return false
   upload.is_pinned
@@ -214,7 +216,7 @@ proof fn open_proposal_is_safe(state: State, key: RunKey, proposal: Proposal) {
   claim state.may_discard(key, proposal.discard)
 
   prove every history: [Entry] {
-    if state.has_history(key, history) and is_right(proposal, history) {
+    if state.has_history(key, history) and is_right(proposal.choice(), history) {
       state.may_discard(key, proposal.discard)
     }
   } by {
@@ -236,7 +238,7 @@ proof fn retained_bytes_are_left(before: State, after: State, key: RunKey, propo
     <= proposal.budget_bytes
 
   prove every history: [Entry] {
-    if before.has_history(key, history) and is_right(proposal, history) {
+    if before.has_history(key, history) and is_right(proposal.choice(), history) {
       bytes_before(after.checkpoints, key, max_number + 1)
         == proposal.retained_bytes
         <= proposal.budget_bytes
@@ -252,7 +254,7 @@ proof fn retained_bytes_are_left(before: State, after: State, key: RunKey, propo
   }
 }
 
-proof fn thinning_for_upload_is_safe(state: State, key: RunKey, upload: Entry, choice: Proposal) {
+proof fn thinning_for_upload_is_safe(state: State, key: RunKey, upload: Entry, choice: Choice) {
   require state.may_thin_for(key, upload, choice)
   claim state.may_displace(key, choice.discard, upload.step)
 
@@ -276,7 +278,7 @@ proof fn discards_make_room(
   after: State,
   key: RunKey,
   upload: Entry,
-  choice: Proposal,
+  choice: Choice,
 ) {
   require before.may_thin_for(key, upload, choice)
   require before.checkpoint_at(key, upload.step)?.file is none
@@ -311,7 +313,7 @@ proof fn thinning_keeps_limit(
   after: State,
   checkpoint: Checkpoint,
   upload: Entry,
-  choice: Proposal,
+  choice: Choice,
 ) {
   require before.may_thin_for(checkpoint.run, upload, choice)
   require checkpoint.file is not none and checkpoint.compute_seconds == upload.compute_seconds
