@@ -1,5 +1,5 @@
-// Proves that what access.stet tells a route never depends on a group that the caller isn't in.
-// Nothing calls this code. When you add a function there that reads the tables, add it here too.
+// Proves that what access.stet and lookups.stet tell a route never depends on a group that the
+// caller isn't in. Nothing calls this code. When you add a lookup, add it here too.
 part of state
 
 // The two states may differ in any way, as long as this group's rows are the same in both.

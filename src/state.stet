@@ -1,6 +1,6 @@
 // The stored data, and the rules that it follows. Rows are kept in memory, and each change is
 // synced to a log on disk before its response is sent.
-part access, privacy, validity
+part access, changes, lookups, privacy, validity
 
 import error
 import json { Json }
@@ -187,24 +187,6 @@ pub spec fn Checkpoint.is_described_by(self, entry: Entry) -> Bool {
 
 fn State.branch_point(self, group: Str, origin: Origin) -> Checkpoint {
   @checkpoints.get((group, origin.run, origin.step)) else panic("checkpoints are never forgotten")
-}
-
-// Saves a checkpoint, and keeps its run's total right. A proposal is only right for the
-// checkpoints that it was made from, so any change to one closes it.
-fn State.put_checkpoint(edit self, step: Step, take checkpoint: Checkpoint) {
-  claim if (old self).has_right_total(checkpoint.run) { @has_right_total(checkpoint.run) }
-
-  key = checkpoint.run
-  spec rows = @checkpoints
-  previous = @checkpoints.get(step_key(key, step))
-  if previous == checkpoint { return }
-
-  var run = @run(key)
-  run.stored_bytes += checkpoint.bytes() - (previous?.bytes() else 0)
-  @runs.put(key, run)
-  @checkpoints.put(step_key(key, step), checkpoint)
-  @proposals.remove(key)
-  proof total_follows(rows, @checkpoints, key, step, max_number + 1)
 }
 
 // Whether this computing time is between those of the step's neighbors. Uploads may finish in any
