@@ -185,7 +185,7 @@ say nothing of a request that panics, which saves nothing. They share three more
 - If it discards any, its choice and `worst_recompute_seconds` meet the rules for a proposal above,
   at the run's budget and with the upload counted as pinned.
 
-**Proved of a lead's discard** (4, `discard_one` in src/access.stet):
+**Proved of a lead's discard** (4, `discard_as_bad` in src/changes.stet):
 - Just the named file goes, and it's marked as bad (8). The step keeps its computing time, and the
   run its budget and limit.
 - It refuses a step only if that has no file, or is first, last, pinned or branched from. It then

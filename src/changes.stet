@@ -84,20 +84,20 @@ pub fn FoundRun.put_and_thin(
   }
 
   spec before = state
-  proof thinning_for_upload_is_safe(before, @key, upload, choice)
+  proof upload_spares_what_must_stay(before, @key, upload, choice)
 
   // The discards come first, since a Run can't be over its budget even for a moment.
-  @discard(edit state, choice.discard, discarded_for: step)
+  @discard_files(edit state, choice.discard, discarded_for: step)
 
   // So Run's `where` never has to step in.
   prove if before.is_valid() {
     (state.runs.row(@key)?.stored_bytes else 0) + upload.bytes <= choice.budget_bytes
   } by {
-    discards_make_room(before, state, @key, upload, choice)
+    upload_leaves_retained_bytes(before, state, @key, upload, choice)
   }
 
   state.put_checkpoint(step, checkpoint)
-  proof thinning_keeps_limit(before, state, checkpoint, upload, choice)
+  proof upload_keeps_limit(before, state, checkpoint, upload, choice)
   prove if before.is_valid() { state.is_valid() } by {
     prove before.has_its_ends(@key) and before.has_its_origin(@key) and before.has_right_total(@key)
     prove every other: Step {
@@ -130,7 +130,7 @@ fn State.put_checkpoint(edit self, step: Step, take checkpoint: Checkpoint) {
 
 // Discards the file that a lead has named, marks it as bad, and returns what's left of its
 // checkpoint.
-pub fn FoundRun.discard_one(self, edit state: State, step: Step) -> Checkpoint {
+pub fn FoundRun.discard_as_bad(self, edit state: State, step: Step) -> Checkpoint {
   // It's refused only if there's no such file or it must stay, and then nothing changes.
   claim succeeds == (old state).may_discard(@key, [step])
   claim if fails { identical(state, old state) }
@@ -157,7 +157,7 @@ pub fn FoundRun.discard_one(self, edit state: State, step: Step) -> Checkpoint {
   if checkpoint.is_pinned { fail must_stay("That checkpoint is pinned. Unpin it first.") }
 
   spec before = state
-  @discard(edit state, [step], discarded_for: none)
+  @discard_files(edit state, [step], discarded_for: none)
   bad_file = checkpoint.file else panic("a stored checkpoint has a file")
   state.bad_files.put(file_key(@key, step, bad_file), bad_file.blob.size)
   prove if before.is_valid() { state.is_valid() } by {
@@ -174,7 +174,8 @@ pub fn FoundRun.discard_one(self, edit state: State, step: Step) -> Checkpoint {
 
 fn must_stay(why: error.Sentence) -> error.Error { error.conflict(why, code: "must_stay") }
 
-fn FoundRun.discard(self, edit state: State, steps: [Step], discarded_for: Step?) {
+// Every way to lose a file ends here. This marks none as bad, so a thinned one may come back.
+fn FoundRun.discard_files(self, edit state: State, steps: [Step], discarded_for: Step?) {
   claim if (old state).has_right_total(@key) { state.has_right_total(@key) }
   claim state.differs_only_in_run(old state, @key)
   claim identical(state.bad_files, (old state).bad_files)
@@ -234,16 +235,16 @@ pub fn FoundRun.accept(self, edit state: State, id: Str) {
 
   spec before = state
   prove if before.is_valid() { before.may_discard(@key, proposal.discard) } by {
-    open_proposal_is_safe(before, @key, proposal)
+    proposal_spares_what_must_stay(before, @key, proposal)
   }
 
-  @discard(edit state, proposal.discard, discarded_for: none)
+  @discard_files(edit state, proposal.discard, discarded_for: none)
 
   // So Run's `where` never has to step in.
   prove if before.is_valid() {
     (state.runs.row(@key)?.stored_bytes else 0) == proposal.retained_bytes <= proposal.budget_bytes
   } by {
-    retained_bytes_are_left(before, state, @key, proposal)
+    proposal_leaves_retained_bytes(before, state, @key, proposal)
   }
 
   state.runs.put(@key, Run { ..state.run(@key), budget_bytes: proposal.budget_bytes })

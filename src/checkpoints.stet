@@ -313,6 +313,6 @@ fn discard(
 ) -> Response {
   database.write(request, caller, (state, tx) => {
     found = state.as_lead(tx, group).find_run(state, run)
-    http.json_of(200, view_of(step, found.discard_one(edit state, step)))
+    http.json_of(200, view_of(step, found.discard_as_bad(edit state, step)))
   })
 }

@@ -209,9 +209,12 @@ spec fn State.differs_only_in_run(self, before: State, key: RunKey) -> Bool {
     }
 }
 
-// ## Lemmas
+// ## Lemmas about a thinning
+//
+// A lemma about an accepted proposal has a twin about an upload that thins its run, whose history
+// also has the new file. Only an upload is held to auto-thin's limit.
 
-proof fn open_proposal_is_safe(state: State, key: RunKey, proposal: Proposal) {
+proof fn proposal_spares_what_must_stay(state: State, key: RunKey, proposal: Proposal) {
   require state.is_valid() and state.proposals.row(key) == proposal
   claim state.may_discard(key, proposal.discard)
 
@@ -230,7 +233,31 @@ proof fn open_proposal_is_safe(state: State, key: RunKey, proposal: Proposal) {
   }
 }
 
-proof fn retained_bytes_are_left(before: State, after: State, key: RunKey, proposal: Proposal) {
+proof fn upload_spares_what_must_stay(state: State, key: RunKey, upload: Entry, choice: Choice) {
+  require state.may_thin_for(key, upload, choice)
+  claim state.may_displace(key, choice.discard, upload.step)
+
+  prove every history: [Entry] {
+    if state.has_history_with(key, upload, history) and is_right(choice, history) {
+      state.may_displace(key, choice.discard, upload.step)
+    }
+  } by {
+    prove every at, entry in history {
+      if choice.discard.has(entry.step) {
+        0 < at < history.size - 1
+          and history[0].step < entry.step < history[history.size - 1].step
+          and state.is_inside_with(key, entry.step, upload.step)
+      }
+    }
+  }
+}
+
+proof fn proposal_leaves_retained_bytes(
+  before: State,
+  after: State,
+  key: RunKey,
+  proposal: Proposal,
+) {
   require before.is_valid() and before.proposals.row(key) == proposal
   require after.has_discarded(before, key, proposal.discard, none)
   claim bytes_before(after.checkpoints, key, max_number + 1)
@@ -254,26 +281,7 @@ proof fn retained_bytes_are_left(before: State, after: State, key: RunKey, propo
   }
 }
 
-proof fn thinning_for_upload_is_safe(state: State, key: RunKey, upload: Entry, choice: Choice) {
-  require state.may_thin_for(key, upload, choice)
-  claim state.may_displace(key, choice.discard, upload.step)
-
-  prove every history: [Entry] {
-    if state.has_history_with(key, upload, history) and is_right(choice, history) {
-      state.may_displace(key, choice.discard, upload.step)
-    }
-  } by {
-    prove every at, entry in history {
-      if choice.discard.has(entry.step) {
-        0 < at < history.size - 1
-          and history[0].step < entry.step < history[history.size - 1].step
-          and state.is_inside_with(key, entry.step, upload.step)
-      }
-    }
-  }
-}
-
-proof fn discards_make_room(
+proof fn upload_leaves_retained_bytes(
   before: State,
   after: State,
   key: RunKey,
@@ -308,7 +316,7 @@ proof fn discards_make_room(
   }
 }
 
-proof fn thinning_keeps_limit(
+proof fn upload_keeps_limit(
   before: State,
   after: State,
   checkpoint: Checkpoint,
@@ -339,6 +347,8 @@ proof fn thinning_keeps_limit(
     }
   }
 }
+
+// ## Lemmas about any change to a run
 
 // A change to one run can only spoil another by losing the checkpoint that it branched from.
 proof fn only_this_run_matters(before: State, after: State, key: RunKey) {
