@@ -46,17 +46,7 @@ pub fn FoundRun.put_checkpoint(self, edit state: State, step: Step, take checkpo
 
   spec before = state
   state.put_checkpoint(step, checkpoint)
-  prove if before.is_valid() { state.is_valid() } by {
-    prove before.has_its_ends(@key)
-      and before.has_its_origin(@key)
-      and before.has_right_total(@key)
-      and before.has_right_proposal(@key)
-    prove every other: Step {
-      if before.is_inside(@key, other) { state.is_inside(@key, other) }
-    }
-
-    only_this_run_matters(before, state, @key)
-  }
+  prove if before.is_valid() { state.is_valid() } by { change_stays_valid(before, state, @key) }
 }
 
 // Adds a file, and discards those that `choice` gives up to make room for it.
@@ -98,14 +88,7 @@ pub fn FoundRun.put_and_thin(
 
   state.put_checkpoint(step, checkpoint)
   proof upload_keeps_limit(before, state, checkpoint, upload, choice)
-  prove if before.is_valid() { state.is_valid() } by {
-    prove before.has_its_ends(@key) and before.has_its_origin(@key) and before.has_right_total(@key)
-    prove every other: Step {
-      if before.is_inside_with(@key, other, step) { state.is_inside(@key, other) }
-    }
-
-    only_this_run_matters(before, state, @key)
-  }
+  prove if before.is_valid() { state.is_valid() } by { change_stays_valid(before, state, @key) }
 }
 
 // Saves a checkpoint, and keeps its run's total right. A proposal is only right for the
@@ -160,14 +143,7 @@ pub fn FoundRun.discard_as_bad(self, edit state: State, step: Step) -> Checkpoin
   @discard_files(edit state, [step], discarded_for: none)
   bad_file = checkpoint.file else panic("a stored checkpoint has a file")
   state.bad_files.put(file_key(@key, step, bad_file), bad_file.blob.size)
-  prove if before.is_valid() { state.is_valid() } by {
-    prove before.has_its_ends(@key) and before.has_its_origin(@key) and before.has_right_total(@key)
-    prove every other: Step {
-      if before.is_inside(@key, other) { state.is_inside(@key, other) }
-    }
-
-    only_this_run_matters(before, state, @key)
-  }
+  prove if before.is_valid() { state.is_valid() } by { change_stays_valid(before, state, @key) }
 
   @checkpoint(state, step) else panic("checkpoints are never forgotten")
 }
@@ -249,13 +225,7 @@ pub fn FoundRun.accept(self, edit state: State, id: Str) {
 
   state.runs.put(@key, Run { ..state.run(@key), budget_bytes: proposal.budget_bytes })
   state.proposals.remove(@key)
-  prove if before.is_valid() { state.is_valid() } by {
-    prove every other: Step {
-      if before.is_inside(@key, other) { state.is_inside(@key, other) }
-    }
-
-    only_this_run_matters(before, state, @key)
-  }
+  prove if before.is_valid() { state.is_valid() } by { change_stays_valid(before, state, @key) }
 }
 
 fn not_open() -> error.Error {

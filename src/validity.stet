@@ -350,8 +350,9 @@ proof fn upload_keeps_limit(
 
 // ## Lemmas about any change to a run
 
-// A change to one run can only spoil another by losing the checkpoint that it branched from.
-proof fn only_this_run_matters(before: State, after: State, key: RunKey) {
+// A change to one run keeps the state valid if it forgets no checkpoint, discards neither end, and
+// leaves the rest of that run right. It could only spoil another by losing that one's branch point.
+proof fn change_stays_valid(before: State, after: State, key: RunKey) {
   require before.is_valid()
   require after.runs.differs_only_at(before.runs, key)
   require after.proposals.differs_only_at(before.proposals, key)
@@ -366,9 +367,20 @@ proof fn only_this_run_matters(before: State, after: State, key: RunKey) {
     }
   }
 
-  require after.has_its_ends(key) and after.has_its_origin(key)
-  require after.has_right_total(key) and after.has_right_proposal(key)
+  require every step: Step {
+    (was, now) = (before.checkpoint_at(key, step), after.checkpoint_at(key, step))
+    identical(now, was) or now?.file is not none or (now is not none and after.is_inside(key, step))
+  }
+
+  require after.has_its_origin(key)
+  require if before.has_right_total(key) { after.has_right_total(key) }
+  require if before.has_right_proposal(key) { after.has_right_proposal(key) }
   claim after.is_valid()
+
+  prove before.has_its_ends(key) and before.has_right_total(key) and before.has_right_proposal(key)
+  prove every step: Step {
+    if before.is_inside(key, step) { after.is_inside(key, step) }
+  }
 
   prove every other: RunKey {
     if other != key {
