@@ -18,7 +18,7 @@ pub fn not_in_group() -> error.Error { error.not_found("You aren't in such a gro
 
 // This is private so that a route can't choose whose id to pass.
 fn State.admit(self, user_id: Str, group: Str) -> Membership {
-  if @role(group, user_id) is none { fail not_in_group() }
+  if not @is_member(group, user_id) { fail not_in_group() }
   Membership { group }
 }
 
@@ -41,7 +41,7 @@ pub fn State.as_lead(self, tx: Tx, group: Str) -> Membership {
   claim if succeeds { result.group == group }
 
   membership = @admit(tx.user_id, group)
-  if @role(group, tx.user_id) != :lead {
+  if not @is_lead(group, tx.user_id) {
     fail error.forbidden("Only a lead of the group may do that.", code: "not_a_lead")
   }
 

@@ -1,6 +1,6 @@
 // The stored data, and the rules that it follows. Rows are kept in memory, and each change is
 // synced to a log on disk before its response is sent.
-part access, changes, lookups, privacy, validity
+part access, changes, lookups, privacy, state_rules, validity
 
 import error
 import json { Json }
@@ -31,6 +31,9 @@ pub fn step_key(run: RunKey, step: Step) -> StepKey { (run.0, run.1, step) }
 type FileKey = (Text, Text, Step, Text)  // a step's key, and the SHA-256 of a file that it held
 
 fn file_key(run: RunKey, step: Step, file: attachments.File) -> FileKey {
+  // The rules and the code that they check both call this, so they'd share a mistake in it.
+  claim result == (run.0, run.1, step, file.sha256)
+
   (run.0, run.1, step, file.sha256)
 }
 
@@ -98,7 +101,7 @@ pub spec fn Proposal.choice(self) -> Choice {
 }
 
 // A group has no row of its own. It exists once it has a member. `bad_files` has the size of each
-// file that a lead has discarded by name. Routes reach these tables only through access.stet.
+// file that a lead has discarded by name. Routes reach these tables only as access.stet says.
 pub type State {
   roles: store.Table<(Text, Text), Role> = store.Table(),  // by group and member id
   runs: store.Table<RunKey, Run> = store.Table(),
@@ -122,6 +125,10 @@ fn State.role(self, group: Str, user_id: Str) -> Role? {
 
   @roles.get((group, user_id))
 }
+
+fn State.is_member(self, group: Str, user_id: Str) -> Bool { @role(group, user_id) is not none }
+
+fn State.is_lead(self, group: Str, user_id: Str) -> Bool { @role(group, user_id) == :lead }
 
 fn State.has_lead(self, group: Str) -> Bool {
   claim result == any id: Text { @roles.row((group, id)) == :lead }
@@ -211,231 +218,23 @@ fn State.is_between_others(self, key: RunKey, step: Step) -> Bool {
   first.key().2 < step < last.key().2
 }
 
-// This reads the proposal in place and searches by halves, since it's asked about each of its
-// steps.
-fn State.proposes_to_discard(self, key: RunKey, step: Step) -> Bool {
-  claim if @proposals.row(key) is some(proposal) and is_ascending(proposal.discard) {
-    result == proposal.discard.has(step)
-  }
-
-  is_listed = @proposals.read(key, proposal => {
-    proposal.discard.get(proposal.discard.partition_point(other => other < step)) == step
-  })
-
-  is_listed == true
-}
-
-fn State.proposed_budget(self, key: RunKey) -> ByteCount? {
-  @proposals.read(key, proposal => proposal.budget_bytes)
-}
-
-// Whether this step has been uploaded since `before`, when its run had auto-thin on and no room.
-fn State.has_thinning_upload(self, before: State, key: RunKey, step: Step) -> Bool {
-  run = before.runs.get(key) else return false
-  added = @checkpoints.get(step_key(key, step)) else return false
-  before.checkpoints.get(step_key(key, step))?.file is none
-    and run.max_recompute_seconds is not none
-    and added.bytes() > run.room()
-}
-
-// Whether no other checkpoint has changed since `before`, and nor has this run's budget or limit.
-fn State.has_changed_only(self, before: State, key: RunKey, step: Step) -> Bool {
-  (was, now) = (before.runs.get(key), @runs.get(key))
-  was?.budget_bytes == now?.budget_bytes
-    and was?.max_recompute_seconds == now?.max_recompute_seconds
-    and @checkpoints.all_changes(before.checkpoints, (other, _, _) => other == step_key(key, step))
-}
-
 pub State is saved_state.Stored {
   keeps_members = true
   keeps_files = true
 
-  // This runs after every change, whichever route made it. If a rule is broken, nothing is saved.
-  // Those with a `proved require` are also proved never to be broken, by any route.
+  // This runs after every change. The rules themselves are in state_rules.stet.
   fn rules(before: State, after: State, edit tx: Tx) {
-    // A new table won't compile until it's listed here.
-    State { roles, runs, checkpoints, proposals, bad_files } = after
+    // A new table won't compile until it's listed here, as a reminder to give it rules.
+    State { roles: _, runs: _, checkpoints: _, proposals: _, bad_files: _ } = after
 
-    may_set_roles = roles.all_changes(before.roles, ((group, _), _, _) => {
-      if before.has_group(group) {
-        before.role(group, tx.user_id) == :lead
-      } else {
-        tx.role >= admin_role
-      }
-    })
-
-    kept_roles =
-      tx.keeps_rule("an admin creates a group, and then only its leads set roles", may_set_roles)
-    proved require kept_roles
-
-    has_lead = roles.all_changes(before.roles, ((group, _), _, _) => after.has_lead(group))
-    kept_lead = tx.keeps_rule("a group always has a lead", has_lead)
-    proved require kept_lead
-
-    by_member = runs.all_changes(
-      before.runs,
-      ((group, _), _, _) => before.role(group, tx.user_id) is not none,
-    )
-      and checkpoints.all_changes(
-        before.checkpoints,
-        ((group, _, _), _, _) => before.role(group, tx.user_id) is not none,
-      )
-      and proposals.all_changes(
-        before.proposals,
-        ((group, _), _, _) => before.role(group, tx.user_id) is not none,
-      )
-    kept_by_member = tx.keeps_rule("only a group's members change its runs", by_member)
-    proved require kept_by_member
-
-    is_unaltered = checkpoints.all_changes(before.checkpoints, (_, was, now) => {
-      earlier = was else return true
-      now is some(later)
-        and later.compute_seconds == earlier.compute_seconds
-        and (later.file == earlier.file or later.file is none or earlier.file is none)
-    })
-
-    kept_unaltered = tx.keeps_rule("a checkpoint is never altered or forgotten", is_unaltered)
-    proved require kept_unaltered
-
-    keeps_origin = runs.all_changes(before.runs, ((group, _), was, now) => {
-      run = now else return false
-      if was is some(earlier) { return run.origin == earlier.origin }
-      origin = run.origin else return true
-      before.checkpoints.has((group, origin.run, origin.step))
-        and after.branch_point(group, origin).is_branch_point
-    })
-
-    stays_marked = checkpoints.all_changes(before.checkpoints, (_, was, now) => {
-      was?.is_branch_point != true or now?.is_branch_point == true
-    })
-
-    kept_origin =
-      tx.keeps_rule("a branch's origin is marked for good", keeps_origin and stays_marked)
-    proved require kept_origin
-
-    // Walking a table is slow once a change has edited many of its rows, as a thinning does. So
-    // this skips the times that were already there.
-    in_order = checkpoints.all_changes(before.checkpoints, ((group, name, step), was, now) => {
-      checkpoint = now else return false
-      was?.compute_seconds == checkpoint.compute_seconds
-        or after.is_in_order((group, name), step, checkpoint.compute_seconds)
-    })
-
-    tx.guard_rule("computing time never goes back", in_order)
-
-    adds_up = checkpoints.totals_match(
-      before.checkpoints,
-      key: checkpoint => checkpoint.run,
-      amount: checkpoint => checkpoint.bytes(),
-      totals: runs,
-      totals_before: before.runs,
-      total: run => run.stored_bytes,
-    )
-    in_own_run = checkpoints.all_changes(
-      before.checkpoints,
-      ((group, name, _), _, now) => now?.run == (group, name),
-    )
-    kept_total = tx.keeps_rule("a run's total is the size of its files", adds_up and in_own_run)
-    proved require kept_total
-
-    by_lead = proposals.all_changes(before.proposals, ((group, _), _, now) => {
-      now is none or before.role(group, tx.user_id) == :lead
-    })
-
-    is_current = checkpoints.all_changes(
-      before.checkpoints,
-      ((group, name, _), _, _) => not proposals.has((group, name)),
-    )
-    kept_proposal = tx.keeps_rule(
-      "a proposal is a lead's, and closes when a checkpoint changes",
-      by_lead and is_current,
-    )
-    proved require kept_proposal
-
-    as_proposed = runs.all_changes(before.runs, (key, was, now) => {
-      was?.budget_bytes == now?.budget_bytes
-        or (before.role(key.0, tx.user_id) == :lead
-          and now?.budget_bytes == before.proposed_budget(key))
-    })
-
-    kept_budget = tx.keeps_rule("only a lead sets a budget, and as proposed", as_proposed)
-    proved require kept_budget
-
-    may_set_limit = runs.all_changes(before.runs, ((group, _), was, now) => {
-      was?.max_recompute_seconds == now?.max_recompute_seconds
-        or (before.role(group, tx.user_id) == :lead
-          and (now?.max_recompute_seconds is none or was?.budget_bytes is not none))
-    })
-
-    kept_limit = tx.keeps_rule("only a lead sets auto-thin, on a run with a budget", may_set_limit)
-    proved require kept_limit
-
-    marks_discard = bad_files.all_changes(
-      before.bad_files,
-      ((group, name, step, sha256), _, now) => {
-        now is not none
-          and before.role(group, tx.user_id) == :lead
-          and before.checkpoints.get((group, name, step))?.file?.sha256 == sha256
-          and checkpoints.get((group, name, step))?.file is none
-      },
-    )
-
-    kept_mark = tx.keeps_rule("only a lead's discard marks a file as bad, for good", marks_discard)
-    proved require kept_mark
-
-    stays_out = checkpoints.all_changes(before.checkpoints, ((group, name, step), was, now) => {
-      file = now?.file else return true
-      was?.file == file or not bad_files.has((group, name, step, file.sha256))
-    })
-
-    kept_out = tx.keeps_rule("a bad file never comes back", stays_out)
-    proved require kept_out
-
-    may_discard = checkpoints.all_changes(before.checkpoints, ((group, name, step), was, now) => {
-      file = was?.file else return true
-      if now?.file is not none { return true }
-      if now?.discarded_for is some(uploaded) {
-        return after.has_thinning_upload(before, (group, name), uploaded)
-      }
-
-      is_accepted = before.proposes_to_discard((group, name), step)
-        and runs.get((group, name))?.budget_bytes == before.proposed_budget((group, name))
-      before.role(group, tx.user_id) == :lead
-        and (is_accepted
-          or (bad_files.has((group, name, step, file.sha256))
-            and after.has_changed_only(before, (group, name), step)))
-    })
-
-    tx.guard_rule("a file is discarded only as a lead accepted or allowed", may_discard)
-
-    // These two don't rely on the proposal being right. Checkpoint's `where` isn't enough for the
-    // first, since one change could both unpin a checkpoint and discard it.
-    keeps_marked = checkpoints.all_changes(before.checkpoints, (_, was, now) => {
-      earlier = was else return true
-      now?.file is not none or not (earlier.is_pinned or earlier.is_branch_point)
-    })
-
-    tx.guard_rule("pinned and branching checkpoints stay", keeps_marked)
-
-    // Checkpoints are never forgotten, so this first walks the table as it was, which is faster.
-    // That misses only an end that this change's upload has gone past.
-    keeps_ends = checkpoints.all_changes(before.checkpoints, ((group, name, step), _, now) => {
-      now?.file is not none
-        or before.is_between_others((group, name), step)
-        or after.is_between_others((group, name), step)
-    })
-
-    tx.guard_rule("a run's first and last checkpoints stay", keeps_ends)
-
-    // Those three rest on the proposal, which an earlier change saved. `is_valid` says that it's
-    // still right, and that a run has its first and last checkpoints.
+    guard_groups(before, after, edit tx)
+    guard_checkpoints(before, after, edit tx)
+    guard_branches(before, after, edit tx)
+    guard_budgets(before, after, edit tx)
+    guard_bad_files(before, after, edit tx)
+    guard_discards(before, after, edit tx)
     if not tx.skips_proof {
       proved require if before.is_valid() { after.is_valid() }
-      proved require if before.is_valid() { may_discard }
-      proved require if before.is_valid() { keeps_marked }
-
-      // This one is only proved, since a check would have to walk the whole run.
-      proved require if before.is_valid() { after.keeps_recompute_limits(before) }
     }
   }
 }
