@@ -18,6 +18,8 @@ import ./proposals
 import ./runs
 import ./state { admin_role, database }
 import ./steps
+import ./transfers
+import ./uploads
 
 // A transfer can last for days, so whichever route sends or takes a file has to keep checking its
 // caller.
@@ -29,6 +31,7 @@ fn add_routes(edit router: http.Router<Text>) {
   groups.add_routes(edit router)
   runs.add_routes(edit router)
   checkpoints.add_routes(edit router)
+  transfers.add_routes(edit router)
   proposals.add_routes(edit router)
   steps.add_routes(edit router)
   router.health("/healthz", () => true)
@@ -40,11 +43,11 @@ fn sign_in(request: http.SignInRequest) -> auth.SignIn<Text> {
 
 // A thinning is one change, which writes up to about 700 bytes for each file that it discards.
 const store_limits = saved_state.Options {
-  max_change_bytes: 2_000 * checkpoints.max_checkpoints_per_run,
+  max_change_bytes: 2_000 * uploads.max_checkpoints_per_run,
 }
 
 // An upload's reply takes up to 17 bytes for each file that it displaced, and a retry needs it all.
-const max_kept_response = 20 * checkpoints.max_checkpoints_per_run
+const max_kept_response = 20 * uploads.max_checkpoints_per_run
 
 fn main() { serve(store_limits) }
 

@@ -18,7 +18,7 @@ const scaled_count = 100
 // A thinning is one change, however long the run. This scales the store's limit on a change down to
 // a run of `scaled_count`, and then halves it to leave a margin.
 fn serve_scaled_down() -> u8 {
-  share = store_limits.max_change_bytes * scaled_count / checkpoints.max_checkpoints_per_run
+  share = store_limits.max_change_bytes * scaled_count / uploads.max_checkpoints_per_run
   serve(saved_state.Options { ..store_limits, max_change_bytes: share / 2 }) catch _ { return 1 }
   0
 }
