@@ -1,4 +1,5 @@
-// The routes that upload and download a checkpoint's file.
+// The routes that upload and download a checkpoint's file. A transfer can last for days, so each
+// keeps asking whether it has a reason to stop, and answers with that reason if it's cut off.
 import error
 import server/attachments
 import server/http { Created, Reply, Request, SignedIn }
@@ -7,11 +8,11 @@ import server/verbs { Verbs }
 import ./accounts
 import ./history { Seconds, Step }
 import ./proposals
-import ./room
-import ./state { Checkpoint, database, Name, not_in_group, was_discarded }
-import ./uploads { check_upload, store }
+import ./state { database, Name, was_discarded }
+import ./uploads { Body, Sender, Upload }
 
 const max_file_bytes = 1 << 40
+const check_interval = 1s
 
 pub fn add_routes(edit router: http.Router<Text>) {
   router.with(accounts.open_to_keys, jobs => {
@@ -24,6 +25,12 @@ pub fn add_routes(edit router: http.Router<Text>) {
   })
 }
 
+// ## Uploads
+
+// `abort_unless` fails with this when it cuts off a write, since it can't tell whether that was
+// saved.
+const cut_off_status = 504
+
 data Progress is http.Query { compute_seconds: Seconds }
 
 fn upload(
@@ -35,55 +42,53 @@ fn upload(
   step: Step,
   progress: Progress,
 ) {
-  declared_bytes = request.header("content-length")?.to_int()
-
-  // An upload ends when its sender is removed. One that an outsider begins takes no quota or disk,
-  // so it's left to get its 404, or its 409 if it's a repeat.
-  was_member = is_member(caller, group)
+  sender: Sender = if reason_to_stop_upload(caller, group) is none { :member } else { :outsider }
+  sent = Upload { sender, group, run, step, compute_seconds: progress.compute_seconds }
   out.abort_unless(
-    1s,
-    () => not was_member or is_member(caller, group),
-    stream => {
-      attachments.receive(
-        request,
-        rules.caller(caller),
-        database.upload_folder(),
-        max_file_bytes,
-        edit stream,
-        database,
-        // This runs before the body is read, to save sending a huge file in vain, and again in the
-        // change that saves it.
-        (state, tx) => {
-          // Even if they've just joined, since nothing would end this upload if they left again.
-          if not was_member { fail not_in_group() }
-          found = state.as_member(tx, group).find_run(state, run)
-          check_upload(state, found, step, progress.compute_seconds)
-
-          // A bad file is refused as such even if there's no room, and only its body can tell.
-          if declared_bytes is some(bytes) and not found.has_bad_file_of_size(state, step, bytes) {
-            _ = room.thinning_for(state, found, step, progress.compute_seconds, bytes)
-          }
-
-          group
-        },
-        (state, tx, file) => {
-          found = state.as_member(tx, group).find_run(state, run)
-          checkpoint = Checkpoint {
-            run: found.key,
-            compute_seconds: progress.compute_seconds,
-            file,
-          }
-
-          Created(store(edit state, found, step, checkpoint)).respond()
-        },
-      )
-    },
+    check_interval,
+    // An outsider is left to get their 404, or a 409 if they're repeating an upload that was
+    // stored.
+    () => sender is :outsider or reason_to_stop_upload(caller, group) is none,
+    stream => receive(caller, edit stream, request, sent),
   ) catch e {
-    // One that was cut off gets the same answer as one that finished just after the removal.
-    if e.status == 504 and not is_member(caller, group) { fail not_in_group() }
+    if e.status == cut_off_status and reason_to_stop_upload(caller, group) is some(reason) {
+      fail reason
+    }
+
     fail e
   }
 }
+
+// An upload has to stop once its sender has left the group.
+fn reason_to_stop_upload(caller: SignedIn<Text>, group: Name) -> error.Error? {
+  _ = database.state().as_reader(caller, group) catch refusal { return refusal }
+  none
+}
+
+fn receive(caller: SignedIn<Text>, edit out: http.Stream, request: Request, sent: Upload) {
+  body: Body = match request.header("content-length")?.to_int() {
+    some(bytes) => :declared_size(bytes)
+    none => :unknown_size
+  }
+
+  attachments.receive(
+    request,
+    rules.caller(caller),
+    database.upload_folder(),
+    max_file_bytes,
+    edit out,
+    database,
+    // This runs both before and after the body is read, and says whose quota the file counts
+    // against.
+    (state, tx) => {
+      _ = sent.judge(state, tx, body)
+      sent.group
+    },
+    (state, tx, file) => Created(sent.store(edit state, tx, file)).respond(),
+  )
+}
+
+// ## Downloads
 
 fn download(
   caller: SignedIn<Text>,
@@ -96,8 +101,8 @@ fn download(
   file = stored_file(caller, request, group, run, step)
   name = "{run}-{step}.checkpoint"
   out.abort_unless(
-    1s,
-    () => refusal_to_send(caller, group, run, step, file) is none,
+    check_interval,
+    () => reason_to_stop_download(caller, group, run, step, file) is none,
     stream => {
       attachments.send(
         request,
@@ -109,7 +114,7 @@ fn download(
       )
     },
   ) catch e {
-    if refusal_to_send(caller, group, run, step, file) is some(refusal) { fail refusal }
+    if reason_to_stop_download(caller, group, run, step, file) is some(reason) { fail reason }
 
     // If the file was thinned before it could be opened, a second look fails with 410.
     if e.status == 503 { _ = stored_file(caller, request, group, run, step) }
@@ -130,9 +135,9 @@ fn stored_file(
   })
 }
 
-// Why a download that has begun has to stop, if it does. It goes by the file that's being sent, and
-// not by what the step holds now.
-fn refusal_to_send(
+// A download has to stop once its reader has left the group, or a lead has discarded its file. That
+// goes by the file that's being sent, and not by what the step holds now.
+fn reason_to_stop_download(
   caller: SignedIn<Text>,
   group: Name,
   run: Name,
@@ -142,9 +147,4 @@ fn refusal_to_send(
   state = database.state()
   found = state.as_reader(caller, group).find_run(state, run) catch refusal { return refusal }
   if found.is_bad_file(state, step, file) { was_discarded() } else { none }
-}
-
-fn is_member(caller: SignedIn<Text>, group: Name) -> Bool {
-  _ = database.state().as_reader(caller, group) catch _ { return false }
-  true
 }
