@@ -27,8 +27,8 @@ pub fn add_routes(edit router: http.Router<Text>) {
 
 // ## Uploads
 
-// `abort_unless` fails with this when it cuts off a write, since it can't tell whether that was
-// saved.
+// When `abort_unless` cuts off a write, it can't tell whether anything was saved. So it fails with
+// 504, the library's status for an unknown outcome.
 const cut_off_status = 504
 
 data Progress is http.Query { compute_seconds: Seconds }
@@ -46,8 +46,7 @@ fn upload(
   sent = Upload { sender, group, run, step, compute_seconds: progress.compute_seconds }
   out.abort_unless(
     check_interval,
-    // An outsider is left to get their 404, or a 409 if they're repeating an upload that was
-    // stored.
+    // An outsider is left to get their 404, or a 409 if they're repeating a stored upload.
     () => sender is :outsider or reason_to_stop_upload(caller, group) is none,
     stream => receive(caller, edit stream, request, sent),
   ) catch e {
@@ -78,8 +77,7 @@ fn receive(caller: SignedIn<Text>, edit out: http.Stream, request: Request, sent
     max_file_bytes,
     edit out,
     database,
-    // This runs both before and after the body is read, and says whose quota the file counts
-    // against.
+    // This runs both before and after the body is read, and returns whose quota to charge.
     (state, tx) => {
       _ = sent.judge(state, tx, body)
       sent.group

@@ -27,7 +27,8 @@ pub type Body = unknown_size | declared_size(Int) | received(attachments.File)
 // thinning that would make room if one is known to be needed. An upload is judged before its body
 // is read, to save sending a huge file in vain, and again as it's stored.
 //
-// The group's quota is the library's to check, once the file has been stored and others displaced.
+// The library checks the group's quota after each of those: first against a declared size, and then
+// against what's left once the file has been stored and others displaced.
 pub fn Upload.judge(self, state: State, tx: Tx, body: Body) -> (FoundRun, Choice?) {
   // 1. not_found
   if @sender is :outsider { fail not_in_group() }

@@ -89,8 +89,8 @@ test "nobody outside a group can tell that it has a run" with scenarios {
   })
 }
 
-// This sends thousands of generated requests, and fails if one breaks a rule in state.stet, causes
-// a panic or gets a 500.
+// This sends thousands of generated requests, and fails if one breaks a rule in state_rules.stet,
+// causes a panic or gets a 500.
 test "no sequence of requests breaks a rule" (seed: request_search.Seed) with scenarios {
   request_search.run(with_server, seed, set_up_customer)
 }
