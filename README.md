@@ -1,9 +1,13 @@
 # Simulation restart file thinner
 
-An HTTP service that stores simulation checkpoints and thins them to a budget. When a group's lead
-sets a run's budget, it proposes the files to retain, so that the longest recomputation of any
-discarded step is as short as it can be. Nothing is deleted until a lead accepts, lets the run thin
-itself as its job uploads, or discards a bad file.
+Airflow simulations save huge checkpoints, which are files that they can resume from. This HTTP
+service stores them, and thins each run's files to a storage budget. It retains the files that make
+the longest recomputation of any discarded step as short as it can be. An engineer can ask for any
+step, and gets the nearest earlier checkpoint with the cost of catching up.
+
+Runs belong to a group, whose members are leads and engineers. Nothing is deleted until a lead accepts
+a proposal for a budget, lets a run thin itself as its job uploads, or discards a bad file. A run's
+first and last checkpoints always stay, and so do those that are pinned or that a run branches from.
 
 ## Running it
 
@@ -14,46 +18,86 @@ itself as its job uploads, or discards a bad file.
 `GROUP_QUOTA_BYTES` limits what each group may store. Each checkpoint also takes up to about 1 KB of
 memory, so give the server room for all of them (`STET_MEMORY`).
 
-**Give each group two leads.** Accounts and groups can't be recovered: a password can't be changed or
-reset, and an admin can't give a group a new lead. So a group whose only lead is gone can't change its
-members, its budgets or auto-thin.
+## Thinning a first run
 
-Removing a member ends their open uploads and downloads within five seconds, and frees the quota and
-disk that those uploads took. **Leads: a member who's added back can use their old keys again.** Only
-they can revoke those, so if one has leaked, have them do that first.
-
-This walks through it, from another shell:
+Run these commands in another shell. First, Ann signs up, and the admin makes her the lead of a group.
+She then uploads seven checkpoints of 1,000 bytes, a minute of computing apart, as a job would.
 
 ```sh
 api=http://127.0.0.1:8080
 field() { python3 -c "import json, sys; print(json.load(sys.stdin)['$1'])"; }
 
-# Ann signs up, and the admin makes her the lead of a new group.
 ann=$(curl -s $api/join --json '{"name": "ann", "password": "her own password"}' | field token)
 root=$(curl -s $api/login --json '{"name": "root", "password": "a long password"}' | field token)
 curl -s $api/groups --oauth2-bearer $root --json '{"name": "aero", "lead": "ann"}'
 
-# A job uploads seven checkpoints of 1,000 bytes, a minute of computing apart.
 curl -s $api/groups/aero/runs --oauth2-bearer $ann --json '{"name": "wing"}'
 run=$api/groups/aero/runs/wing
-head -c 1000 /dev/urandom > restart.bin
+head -c 1000 /dev/zero > restart.bin
 for i in 0 1 2 3 4 5 6; do
   curl -s "$run/checkpoints/$((i * 100))?compute_seconds=$((i * 60))" --oauth2-bearer $ann -T restart.bin
 done
+```
 
-# With room for three, it proposes steps 0, 300 and 600, and Ann accepts.
-id=$(curl -s $run/proposal --oauth2-bearer $ann --json '{"budget_bytes": 3000}' | field id)
-curl -s $run/proposal --oauth2-bearer $ann
-curl -s $run/proposal/$id/accept --oauth2-bearer $ann -X POST
+Ann asks for a budget of 3,000 bytes. The service proposes to retain three files, which leaves no step
+more than 120 seconds from one of them. Your proposal's `id` will differ.
 
-# Step 500 is now 120 seconds on from checkpoint 300.
+```sh
+curl -s $run/proposal --oauth2-bearer $ann --json '{"budget_bytes": 3000}' | tee proposal.json
+```
+```json
+{"id": "066483bcb40e1051b11ead44c51e3439", "budget_bytes": 3000, "retained_bytes": 3000,
+ "worst_recompute_seconds": 120, "retain": [0, 300, 600], "discard": [100, 200, 400, 500]}
+```
+
+She accepts it, which sets the budget and deletes the other four files.
+
+```sh
+curl -s $run/proposal/$(field id < proposal.json)/accept --oauth2-bearer $ann -X POST
+```
+```json
+{"name": "wing", "origin": null, "budget_bytes": 3000, "stored_bytes": 3000,
+ "max_recompute_seconds": null}
+```
+
+Someone who now needs step 500 is told to resume from step 300, and can download that.
+
+```sh
 curl -s $run/steps/500 --oauth2-bearer $ann
 curl -s $run/checkpoints/300 --oauth2-bearer $ann -o resume.bin
+```
+```json
+{"checkpoint": {"run": "wing", "step": 300, "bytes": 1000,
+                "path": "/groups/aero/runs/wing/checkpoints/300"},
+ "recompute_steps": 200, "recompute_seconds": 120, "is_exact": true}
+```
 
-# Ann lets the run thin itself, so step 700 displaces step 600.
-curl -s $run/auto-thin --oauth2-bearer $ann -X PUT --json '{"max_recompute_seconds": 180}'
+The budget is full, so Ann turns on auto-thin, which lets the run thin itself. The upload of step 700
+then displaces step 600.
+
+```sh
+curl -s $run/auto-thin --oauth2-bearer $ann -X PUT --json '{"max_recompute_seconds": 180}' > /dev/null
 curl -s "$run/checkpoints/700?compute_seconds=420" --oauth2-bearer $ann -T restart.bin
 ```
+```json
+{"step": 700, "compute_seconds": 420, "bytes": 1000,
+ "sha256": "541b3e9daa09b20bf85fa273e5cbd3e80185aa4ec298e765db87742b70138a53",
+ "is_pinned": false, "is_branch_point": false, "discarded_for": null,
+ "discarded": [600], "worst_recompute_seconds": 180}
+```
+
+## Members and keys
+
+**Give each group two leads.** Accounts and groups can't be recovered: a password can't be changed or
+reset, and an admin can't give a group a new lead. So a group whose only lead is gone can't change its
+members, its budgets or auto-thin.
+
+A member can make a key for a compute job, which can only upload, download and ask for a step. A key
+acts as the member who made it, so it loses a group when they do.
+
+Removing a member ends their open uploads and downloads within five seconds, and frees the quota and
+disk that those uploads took. **Leads: a member who's added back can use their old keys again.** Only
+they can revoke those, so if one has leaked, have them do that first.
 
 ## Spare room
 
@@ -74,6 +118,7 @@ binds only uploads that need room, so a lead may accept a proposal that goes ove
 
 An upload's reply has `discarded`, the steps that it displaced, and `worst_recompute_seconds`, which
 is null if there were none. Each of those checkpoints then has the upload's step in `discarded_for`.
+The group's quota counts what's left after those discards.
 
 **Leads: with auto-thin on, a job's key can cause discards,** as can any member, and they can't be
 undone. The limit goes by the computing times that uploads report, and nothing checks what a file
@@ -108,8 +153,7 @@ step that takes longer than the limit to recompute, later uploads that need room
 ## Routes
 
 `RUN` stands for `/groups/:group/runs/:run`. Callers send a bearer token. A compute job can use a
-key instead, which works only on the routes marked "or key". A key acts as the member who made it, so
-it loses a group when they do.
+key instead, which works only on the routes marked "or key".
 
 | Route | Who | What it does |
 |-|-|-|
@@ -139,101 +183,101 @@ with its `etag` in `If-Range`.
 
 ## How sure it is
 
-The numbers are those of the rules in NOTES.md. The proofs take the store's library at its word, and
-say nothing of a request that panics, which saves nothing. They share three more gaps:
-- The longest recomputation counts only steps that were once uploaded. A step between two of them
-  can cost far more than a proposal shows, or than auto-thin's limit.
-- They trust sign-in to name the caller, and count a key as the member who made it. That a lead's key
-  can't do what only a lead may is only tested.
-- That each route acts on the run, step, budget, limit or pin that it was sent is only tested.
+What's **proved** holds for every input, and what's **tested** has been tried only on some. Each
+heading below is one of the rules in NOTES.md. The proofs about stored data cover every route,
+including any that's added later, on a server that started out empty. The rules about what
+a write may change are also checked on every write, except for auto-thin's limit.
 
-**Proved for every route,** including any that's added later, on a server that started out empty
-(src/validity.stet, and `State.rules` in src/state.stet):
-- A run's first, last, pinned and branching checkpoints are never discarded (1).
-- A run's total is the size of its files, and no route takes it over the run's budget (2).
-- An open proposal is never out of date: the next list holds for the run as it is now (3).
-- Only a lead sets a budget, and only as the open proposal says. A proposal closes when one of its
-  run's checkpoints changes (4).
-- A file is discarded only by a lead, or along with storing an upload that didn't fit a run with
-  auto-thin on. Such an upload leaves the longest recomputation within the limit, though a lead may
-  later go over it. Only a lead changes that setting (4).
-- A lead discards either files that the open proposal lists, or a single file. Discarding a single
-  file changes no other checkpoint, nor the run's budget or limit (4).
-- Only a group's members change its runs, checkpoints or proposals. Only its leads set its roles
-  once an admin has created it, and it always has a lead (7).
-- A checkpoint keeps its computing time, and its file is never overwritten. But once a step is
-  discarded, it can be uploaded again with different contents.
-- A file that's marked as bad is never stored at that step again. Only a lead marks one, as it's
-  discarded, and the mark is never removed (8). Files are told apart by their SHA-256.
+All of the proofs share these gaps:
+- The longest recomputation counts only steps that were once uploaded, including discarded ones. A
+  step between two of them can cost far more than a proposal shows, or than auto-thin's limit.
+- They trust the store's library, and say nothing of a request that panics, which saves nothing.
+- They trust sign-in to name the caller, and count a key as its maker. Keys are only tested, including
+  that a lead's key can't do what only a lead may.
+- Only tests show that each route acts on the run, step, budget, limit or pin that it was sent, that
+  valid uploads, pins and branches are accepted, and that lists leave nothing out. They compare
+  generated requests with a plain model. Crashes and races between callers are also only tested.
 
-**Proved of the proposal that a lead sees** (3, src/choice_rules.stet):
-- Each stored file is in just one of `retain` and `discard`, and the first, last, pinned and
-  branching checkpoints are retained.
-- `retained_bytes` is the size of the retained files. They fit the budget, and no discarded file
-  would have fitted too.
-- `worst_recompute_seconds` is exact, and no other choice within the budget has a shorter one.
-- The search refuses a budget only if no choice fits it. The size in that refusal is only tested.
-- Accepting an open proposal by its id discards just its files, and leaves the run with its budget
-  and its `retained_bytes`. No other id is accepted.
+### First, last, pinned and branching checkpoints stay
+**Proved:** They're never discarded, and a budget is refused only if no choice that keeps them fits.
 
-**Proved of an upload** (3 and 4, src/room.stet, and `store` in src/checkpoints.stet):
-- One that fits passes the check for room, and discards nothing.
-- With auto-thin on, that check refuses it only if no choice that keeps it meets both the budget and
-  the limit. Which refusal it gets, and the figures in it, are only tested.
-- It keeps its own file, and discards just the steps in `discarded`. Each of those gets the upload's
-  step as its `discarded_for`.
-- If it discards any, its choice and `worst_recompute_seconds` meet the rules for a proposal above,
-  at the run's budget and with the upload counted as pinned.
+**Only tested:** The refusal says how many bytes they need. A pin stays on until a member takes it off,
+and an upload isn't left pinned.
 
-**Proved of a lead's discard** (4, `discard_as_bad` in src/changes.stet):
-- Just the named file goes, and it's marked as bad (8). The step keeps its computing time, and the
-  run its budget and limit.
-- It refuses a step only if that has no file, or is first, last, pinned or branched from. It then
-  changes nothing. Whether that refusal is 404, 409 or 410 is only tested.
+### A run stays within its budget
+**Proved:** A run's total is the size of its files, and no route takes it over the budget.
 
-**Proved of the answer for a step,** from the stored rows (5, src/step_rules.stet):
-- It names the nearest stored checkpoint at or before the step, among the run's own and its
-  ancestors' up to where it left them. The run, size and path are that checkpoint's. It finds none
-  only if there's none that early.
-- A step that was once uploaded costs what it took the first time, and no other cost is called exact.
-- An estimate is read off the line that NOTES.md describes, and rounded up. If there is such a line,
-  it's null only if it's too large.
+**Only tested:** No reader or crash finds an upload's thinning half done. The quota counts what's left
+after it. The largest run fits the server's limits on one thinning.
 
-**Proved of what a group keeps private** (7, src/access.stet and src/privacy.stet). The tables are
-private, so a route can't read a run without first passing the check for its group.
-- That check admits just the group's members, or just its leads. Anyone outside gets the same
-  refusal, whatever is stored and whether or not the group exists.
-- What it then lets a route look up doesn't depend on other groups, and the lists and counts have
-  only this group's rows.
-- A download or an upload keeps repeating a check while it's sent. That this stops someone who has
-  left the group, and lets members go on, is only tested.
+### A thinning makes the best choice
+**Proved:** An open proposal is right for the run as it is now. Each stored file is in just one of
+`retain` and `discard`. The retained files add up to `retained_bytes` and fit the budget, and no
+discarded one would fit too. `worst_recompute_seconds` is exact, and no choice within the budget has a
+shorter one. The same holds of an upload's choice, with its own file counted as pinned.
 
-These proofs don't cover how long a reply takes, or the saved reply that a retry gets under its
-idempotency key. That a page's cursor and the check of an upload's computing time ignore other groups
-is only tested. A new function in src/access.stet needs a claim of its own.
+An upload that fits is never refused by the budget, and discards nothing. With auto-thin on, the check
+for room refuses one only if no choice that keeps it meets both the budget and the limit.
 
-**Checked as it runs, and not proved:** that computing time never goes back. Each write is refused
-if it would, and a proposal or an answer for a step first checks that the run is in order. Every
-write is also checked against `State.rules`, even where that's proved, except for auto-thin's limit.
+**Only tested:** Spare room is spread as described above, including the bound for one size. An upload
+is judged both before and after its body, and gets the right refusal with the right figures.
 
-**Only tested:**
-- That valid uploads, pins and branches are accepted, and that lists leave nothing out. Generated
-  requests are compared with a plain model.
-- That a pin stays on until a member takes it off, and auto-thin until a lead does. That a new run
-  starts with auto-thin off, and an upload isn't left pinned.
-- That an upload is judged both before its body and after it, that one that's cut off or refused
-  discards nothing, and that the quota counts what's left after its discards.
-- That an acknowledged discard outlasts a crash, and its step then gets 410 (8). That it frees the
-  quota and the disk, that a key can't ask for one, and that other refusals of one change nothing.
-- That a bad file's mark outlasts a crash (8), that a thinned file gets none, and which refusal an
-  upload of a bad file gets.
-- That a download of a bad file is cut off, and one of a thinned file isn't.
-- That a removed member's upload gives back its quota and disk within five seconds (7).
-- How spare room is spread, including the bound for files of one size.
-- That the largest run fits the server's limits on one thinning.
-- That no reader or crash finds an upload's thinning half done.
-- That files come back intact after crashes and disk faults (6), races between callers, and keys.
-- That whole replies to an outsider, headers included, are the same whether or not a group has a run.
+### A file is deleted in only three ways
+**Proved:** There's no way but these, and only a lead sets a budget or auto-thin.
+- A lead accepts the open proposal by its id. That discards just its files, and leaves the run with its
+  budget and `retained_bytes`. A budget is set only as proposed, and a proposal closes when one of its
+  run's checkpoints changes.
+- An upload doesn't fit a run that has auto-thin on. It keeps its own file, and discards just the steps
+  in `discarded`, which get its step as their `discarded_for`. It leaves the longest recomputation
+  within the limit, though a lead may later go over that.
+- A lead names one file. No other checkpoint changes, nor the budget or the limit. The step is refused
+  only if it has no file or must stay, and then nothing changes.
+
+**Only tested:** Auto-thin starts off, and stays on until a lead turns it off. An upload that's cut off
+or refused discards nothing. A lead's discard frees the quota and the disk. A refused one gets the
+right status, and changes nothing if it's refused for any other reason, such as a full disk.
+
+### A step leads to the nearest checkpoint
+**Proved:** The answer gives the run, size and path of the nearest stored checkpoint at or before the
+step, if there is one. That may be an ancestor's, up to where the run branched off. A step that was
+once uploaded costs what it took the first time, and no other cost is called exact. An estimate is
+read off the line that NOTES.md describes, and rounded up. If there's such a line, the estimate is
+null only if it's too large.
+
+**Checked on every call, and not proved:** Computing time never goes back. A write is refused if it
+would, and a proposal or an answer for a step first checks that the run is in order.
+
+### A checkpoint comes back byte for byte
+**Proved:** A checkpoint keeps its computing time, and its file is never overwritten. But once a step
+is discarded, it can be uploaded again with different contents.
+
+**Only tested:** Files come back intact, even after crashes and disk faults.
+
+### Nobody outside a group sees or changes its runs
+**Proved:** Only members change a group's runs, checkpoints or proposals. Once an admin has created a
+group, only its leads set roles, and it always has a lead. A route can't read a run without passing a
+check that admits just the group's members, or just its leads. An outsider gets the same refusal
+whatever is stored, and whether or not the group exists. What a member looks up doesn't depend on
+other groups, and lists and counts have only their group's rows. An upload or a download keeps repeating
+a check while it's sent.
+
+**Only tested:** The repeated check stops someone who has left, and lets members go on. A removed
+member's upload gives back its quota and disk within five seconds. A page's cursor and the check of
+computing time ignore other groups. Whole replies to an outsider, headers included, are the same
+whether or not a group has a run.
+
+**Not covered:** These proofs say nothing of how long a reply takes, or of the saved reply that a retry
+gets under its idempotency key.
+
+### A bad file never comes back
+**Proved:** A lead's discard marks the file as bad by its SHA-256. Only a lead marks a file, as it's
+discarded, and the mark is never removed. A marked file is never stored at that step again.
+
+**Only tested:** The discard and its mark outlast a crash, and the step then gets 410. An upload of a
+bad file gets the right refusal, and its download is cut off. A thinned file gets no mark, and its
+download goes on.
+
+## How fast it is
 
 slow/longest_run.sh tries a 6 GB file, and two runs of 100,000 checkpoints with the longest names. On
 a 4-core machine, a proposal for such a run took up to 0.3 s, and so did each upload that displaced a
@@ -241,3 +285,8 @@ few files. Discarding nearly all of it, by a proposal or by one upload, took 4 t
 wait for all of those. The group's uploads then waited as long again while the files were deleted.
 The server used 450 MB of memory at most. The largest file that has been tried by hand is 40 GiB.
 A lead's discards of 200 files from such a run took about 0.1 s in all.
+
+## Changing it
+
+AGENTS.md says where things are in the code. To check a change, run `stet prove --thorough`, and then
+`stet test --thorough --scripts`.
