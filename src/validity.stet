@@ -378,9 +378,6 @@ proof fn change_stays_valid(before: State, after: State, key: RunKey) {
   claim after.is_valid()
 
   prove before.has_its_ends(key) and before.has_right_total(key) and before.has_right_proposal(key)
-  prove every step: Step {
-    if before.is_inside(key, step) { after.is_inside(key, step) }
-  }
 
   prove every other: RunKey {
     if other != key {
